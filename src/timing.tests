@@ -1,0 +1,40 @@
+import random
+
+const onset = 5
+
+fn timing_for(seed: u32, source: House, fault: Fault, lag: Lag, quirk: Quirk = 0) -> Timing {
+  var rng = random.new(seed)
+  quirks = [quirk; house_count]
+  Timing.new(Secret { street: Street.new(edit rng), source, fault, onset, lag, quirks })
+}
+
+// How many times the beat is handed on between the source and this house, if it comes that way.
+fn hops(secret: Secret, house: House) -> Int? {
+  if house == secret.source { return 0 }
+  1 + (try hops(secret, try secret.street.leaders[house]))
+}
+
+test "a follower repeats the fault one lag later for each house between them" (
+  seed: u32,
+  source: House,
+  fault: Fault,
+) {
+  lag: Lag = each(1, 4)
+  var timing = timing_for(seed, source, fault, lag)
+  for now in 0..90 {
+    timing.tick()
+    for house in 0..house_count {
+      age = hops(timing.secret, house).map(count => now - onset - count * lag)
+      expected = if age is some(ticks) and ticks >= 0 { fault.slip_at(ticks) } else { 0 }
+      expect timing.slip(house) == expected
+    }
+  }
+}
+
+test "a trace keeps the latest ticks, newest first" {
+  var timing = timing_for(1, 7, :stumble, 2)
+  for _ in 0..onset + 7 { timing.tick() }
+  expect timing.traces[7][..9] == [6, 6, 2, 2, 2, 2, 2, 0, 0]
+}
+
+expect copied(0, 2) == 0 and copied(5, 2) == 7 and copied(1, -2) == 1 and copied(15, 2) == 16
