@@ -5,6 +5,9 @@ import ./street { House, Street, house_count }
 pub const tick_length = 250ms
 pub const trace_length = 64
 
+// How long a follower stays on the beat after a reset.
+pub const hold_ticks = 12
+
 // A house's slip at each of the last ticks, with the newest first.
 pub type Trace = [Slip; trace_length]
 
@@ -29,15 +32,22 @@ pub type Timing {
   pub readonly secret: Secret,
   pub readonly ticks: Size = 0,
   pub readonly traces: [Trace; house_count] = [[0; trace_length]; house_count],
+  // How many more ticks each house ignores its leader for.
+  pub readonly holds: [Size; house_count] = [0; house_count],
+  pub readonly is_mended: Bool = false,
 }
   // **An error spreads only to the faulty house's followers.**
   claim every house in 0..house_count {
     @secret.street.is_downstream(house, @secret.source)
       or every ago in 0..trace_length { @traces[house][ago] == 0 }
   }
-  // The source's trace shows every tick of the fault, and nothing before it.
+  // The source's trace shows nothing before the fault, and every tick of it until it's mended.
   claim every ago in 0..trace_length {
-    (@traces[@secret.source][ago] > 0) == (ago < @ticks - @secret.onset)
+    if ago >= @ticks - @secret.onset {
+      @traces[@secret.source][ago] == 0
+    } else {
+      @is_mended or @traces[@secret.source][ago] > 0
+    }
   }
   // No other trace leaves the beat as early as the source's.
   claim every house in 0..house_count {
@@ -52,9 +62,42 @@ pub fn Timing.new(secret: Secret) -> Timing { Timing { secret } }
 
 pub fn Timing.slip(self, house: House) -> Slip { @traces[house][0] }
 
+// A house that was just reset counts as on the beat, though its trace won't say so until the next
+// tick.
+pub fn Timing.is_on_beat(self, house: House) -> Bool { @slip(house) == 0 or @holds[house] > 0 }
+
+pub fn Timing.reset(edit self, house: House) {
+  // Only a reset of the source mends the fault. Any other lasts for three seconds.
+  claim @is_mended == (old @is_mended or house == @secret.source)
+  claim every other in 0..house_count {
+    @holds[other] == if other == house { 12 } else { (old @holds)[other] }
+  }
+
+  @holds[house] = hold_ticks
+  if house == @secret.source { @is_mended = true }
+}
+
 pub fn Timing.tick(edit self) {
+  // A hold wears off, and then the house is behind exactly when its leader was.
+  claim every house in 0..house_count { @holds[house] == max((old @holds)[house] - 1, 0) }
+  claim every house in 0..house_count {
+    if house != @secret.source and @secret.street.leaders[house] is some(leader) {
+      (@slip(house) > 0)
+        == ((old @holds)[house] == 0 and (old @traces)[leader][@secret.lag - 1] > 0)
+    }
+  }
+
   var traces = @traces
-  for house in 0..house_count { traces[house] = extended(@traces[house], @next_slip(house)) }
+  for house in 0..house_count {
+    invariant every done in 0..house { traces[done][0] == @next_slip(done) }
+    invariant every done in 0..house {
+      every ago in 1..trace_length { traces[done][ago] == @traces[done][ago - 1] }
+    }
+
+    traces[house] = extended(@traces[house], @next_slip(house))
+  }
+
+  for edit hold in @holds { hold = max(hold - 1, 0) }
 
   @traces = traces
   @ticks += 1
@@ -62,9 +105,11 @@ pub fn Timing.tick(edit self) {
 
 fn Timing.next_slip(self, house: House) -> Slip {
   if house == @secret.source {
-    return if @ticks < @secret.onset { 0 } else { @secret.fault.slip_at(@ticks - @secret.onset) }
+    if @is_mended or @ticks < @secret.onset { return 0 }
+    return @secret.fault.slip_at(@ticks - @secret.onset)
   }
 
+  if @holds[house] > 0 { return 0 }
   leader = @secret.street.leaders[house] else return 0
   copied(@traces[leader][@secret.lag - 1], @secret.quirks[house])
 }

@@ -37,4 +37,34 @@ test "a trace keeps the latest ticks, newest first" {
   expect timing.traces[7][..9] == [6, 6, 2, 2, 2, 2, 2, 0, 0]
 }
 
+// A street on which the timekeeper has drifted, and every house has caught it.
+fn all_astray(seed: u32) -> Timing {
+  leaders = timing_for(seed, 0, :creep, 1).secret.street.leaders
+  timekeeper: House = leaders.find(none) else panic("every street has a timekeeper")
+  var timing = timing_for(seed, timekeeper, :creep, 1)
+  for _ in 0..onset + house_count { timing.tick() }
+  timing
+}
+
+test "a follower that's reset is back astray after three seconds" (seed: u32, house: House) {
+  var timing = all_astray(seed)
+  if house == timing.secret.source { return }
+
+  timing.reset(house)
+  for _ in 0..12 {
+    timing.tick()
+    expect timing.slip(house) == 0
+  }
+
+  timing.tick()
+  expect timing.slip(house) > 0 and not timing.is_mended
+}
+
+test "the whole street comes back to the beat once the source is reset" (seed: u32) {
+  var timing = all_astray(seed)
+  timing.reset(timing.secret.source)
+  for _ in 0..house_count + trace_length { timing.tick() }
+  expect timing.traces.all(trace => trace.all(slip => slip == 0))
+}
+
 expect copied(0, 2) == 0 and copied(5, 2) == 7 and copied(1, -2) == 1 and copied(15, 2) == 16

@@ -1,0 +1,105 @@
+// One night of the show: the spectators, the resets and the score.
+import ./street { House }
+import ./timing { Secret, Timing }
+
+pub const full_crowd = 40
+pub const points_per_spectator = 25
+pub const points_per_spare_reset = 100
+
+// How long the spectators take to notice a fault.
+const warning_ticks = 16
+
+// How many ticks of one house being off the beat it takes to drive one spectator away.
+pub type Patience = Int where 1 <= it <= 1000
+
+pub type Outcome = saved | lost
+
+pub type ResetResult = found_source | follower | on_beat | none_left | night_over
+
+pub type Night {
+  pub readonly timing: Timing,
+  pub readonly resets_left: Size,
+  patience: Patience,
+  // What's left of the whole crowd's patience.
+  goodwill: Size,
+}
+  claim @goodwill <= full_crowd * @patience
+
+pub fn Night.new(secret: Secret, resets: Size, patience: Patience) -> Night {
+  claim result.crowd() == full_crowd and result.resets_left == resets and result.outcome() is none
+
+  timing = Timing.new(secret)
+  Night { timing, resets_left: resets, patience, goodwill: full_crowd * patience }
+}
+
+pub fn Night.crowd(self) -> Int { @goodwill.ceil_div(@patience) }
+
+// This is none while the night is still being played.
+pub fn Night.outcome(self) -> Outcome? {
+  if @goodwill == 0 { :lost } else if @timing.is_mended { :saved } else { none }
+}
+
+// The score that the night would get if its source were mended as things stand.
+pub fn Night.points_at_stake(self) -> Int {
+  @crowd() * points_per_spectator + @resets_left * points_per_spare_reset
+}
+
+pub fn Night.score(self) -> Int {
+  // A night scores if, and only if, the source was reset while somebody was still watching.
+  claim (result > 0) == (@timing.is_mended and @crowd() > 0)
+
+  if @outcome() == :saved { @points_at_stake() } else { 0 }
+}
+
+// The lights go on after the night is decided, but the crowd and the score stay as they were.
+pub fn Night.tick(edit self) {
+  // **A fault shows before it costs points.** Nobody leaves until the source's trace has shown it
+  // for the last four seconds.
+  claim if @crowd() != old @crowd() {
+    every ago in 0..=16 { @timing.traces[@timing.secret.source][ago] > 0 }
+  }
+
+  claim @crowd() <= old @crowd() and @resets_left == old @resets_left
+  claim if old @outcome() is not none { @outcome() == old @outcome() and @score() == old @score() }
+
+  @timing.tick()
+  if @outcome() is none and @timing.ticks - @timing.secret.onset > warning_ticks {
+    @goodwill = max(@goodwill - @houses_astray(), 0)
+  }
+}
+
+pub fn Night.houses_astray(self) -> Size { @timing.traces.count(trace => trace[0] > 0) }
+
+pub fn Night.reset(edit self, house: House) -> ResetResult {
+  // A reset is spent exactly when one is left and the house needs it, and otherwise nothing
+  // changes.
+  claim (result is :found_source | :follower)
+    == (old @outcome() is none and old @resets_left > 0 and not (old @timing).is_on_beat(house))
+  claim if result is :found_source | :follower {
+    @resets_left == old @resets_left - 1 and @timing.is_on_beat(house)
+  } else {
+    identical(self, old self)
+  }
+
+  // Resetting the source saves the night, and resetting any other house doesn't.
+  claim if result is :found_source { house == @timing.secret.source and @outcome() == :saved }
+  claim if result is :follower { house != @timing.secret.source and @outcome() is none }
+  claim @crowd() == old @crowd()
+
+  if @outcome() is not none { return :night_over }
+  if @resets_left == 0 { return :none_left }
+  if @timing.is_on_beat(house) { return :on_beat }
+
+  @resets_left -= 1
+  @timing.reset(house)
+  if @timing.is_mended { :found_source } else { :follower }
+}
+
+// With no resets left the night can't be saved, so there's no need to watch the crowd drain away.
+pub fn Night.is_hopeless(self) -> Bool { @outcome() is none and @resets_left == 0 }
+
+pub fn Night.give_up(edit self) {
+  require @is_hopeless()
+
+  @goodwill = 0
+}
