@@ -1,0 +1,48 @@
+// The five nights of a season, each harder than the last, and how a seed turns them into puzzles.
+import random { Rng }
+import ./fault { Fault }
+import ./night { Night }
+import ./street { House, Street, house_count }
+import ./timing { Lag, Quirk, Secret }
+
+pub type Seed = u64
+
+// `stay` is the ticks between one spectator leaving and the next, once the fault has spread fully.
+pub table Level | title: Str | followers: Size | lag: Lag | max_quirk: Quirk | resets: Size
+    | stay: Size {
+  opening  | "Opening Night"     | 5  | 5 | 0 | 4 | 7
+  carols   | "Carol Night"       | 8  | 4 | 1 | 4 | 6
+  solstice | "The Longest Night" | 11 | 3 | 1 | 3 | 5
+  news     | "The News Van"      | 14 | 2 | 2 | 3 | 4
+  finale   | "Grand Finale"      | 19 | 1 | 2 | 2 | 4
+}
+
+// In ticks. Every night opens with the whole street together.
+const earliest_onset = 16
+const latest_onset = 32
+
+pub fn Level.number(self) -> Int { Int(self) + 1 }
+pub fn Level.next(self) -> Level? { Level.all.get(Int(self) + 1) }
+
+// Each night has its own stream of numbers, so nothing that the player does can change a later one.
+pub fn Level.night(self, seed: Seed) -> Night uses nothing {
+  var rng = random.stream(seed, Int(self))
+  (street, source) = street_with_source(edit rng, @followers)
+  fault = Fault.all[rng.below(Fault.all.size)]
+  onset = rng.between(earliest_onset, latest_onset)
+  var quirks: [Quirk; house_count] = [0; house_count]
+  for edit quirk in quirks { quirk = rng.between(-@max_quirk, @max_quirk) }
+
+  secret = Secret { street, source, fault, onset, lag: @lag, quirks }
+  Night.new(secret, @resets, patience: (@followers + 1) * @stay)
+}
+
+// Draws streets and houses until the house has just this many followers, which takes a few dozen
+// tries.
+fn street_with_source(edit rng: Rng, followers: Size) -> (Street, House) {
+  loop {
+    street = Street.new(edit rng)
+    source: House = rng.below(house_count)
+    if street.follower_count(source) == followers { return (street, source) }
+  }
+}
