@@ -12,6 +12,7 @@ pub type House = Int where 0 <= it < house_count
 
 pub fn door_of(house: House) -> Int { house / 2 }
 pub fn side_of(house: House) -> Int { house % 2 }
+pub fn house_at(door: Int, side: Int) -> House { door * 2 + side }
 
 // The number on the door, which is what the player sees.
 pub fn number_of(house: House) -> Int { house + 1 }
