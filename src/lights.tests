@@ -15,4 +15,6 @@ test "in every pattern, a house that's half a beat late looks wrong some of the 
   expect times.count(time => eaves(2, time) != eaves(2, time - 500)) >= 10
 }
 
-test "a house can be late at the very start" { _ = eaves(0, -800) }
+test "a house that's late at the very start is still finishing the last pattern" {
+  expect eaves(0, -100) == eaves(0, 39_900)
+}

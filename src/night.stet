@@ -63,9 +63,11 @@ pub fn Night.tick(edit self) {
   claim if old @outcome() is not none { @outcome() == old @outcome() and @score() == old @score() }
 
   @timing.tick()
-  if @outcome() is none and @timing.ticks - @timing.secret.onset > warning_ticks {
-    @goodwill = max(@goodwill - @houses_astray(), 0)
-  }
+  if @is_losing_crowd() { @goodwill = max(@goodwill - @houses_astray(), 0) }
+}
+
+pub fn Night.is_losing_crowd(self) -> Bool {
+  @outcome() is none and @timing.ticks - @timing.secret.onset > warning_ticks
 }
 
 pub fn Night.houses_astray(self) -> Size { @timing.traces.count(trace => trace[0] > 0) }

@@ -1,0 +1,109 @@
+// The picture of the street: two rows of houses, and the spectators on the road between them.
+import random
+import extra/tui { Frame, Style }
+import ./fault { slip_step }
+import ./game { Game }
+import ./ink
+import ./lights { Bulb, Hue }
+import ./night { full_crowd }
+import ./street { House, door_of, house_count, number_of, side_of }
+
+const north_row = 1
+const road_row = 6
+const south_row = 8
+const end_row = 13
+const plot_width = 8
+
+// Each o is a bulb. The house's number goes on the row below.
+const house_art = [
+  "   o   ",
+  " o▟█▙o ",
+  "ooooooo",
+  " █▀█▀█ ",
+]
+
+const eaves_row = 2
+
+const wall_colors: [u8; 7] = [95, 60, 66, 101, 96, 59, 137]
+const coat_colors: [u8; 6] = [167, 74, 179, 108, 140, 173]
+
+// Where each spectator stands. The last in the list is the first to leave.
+const spots: List<Int> = shuffled_spots()
+
+fn shuffled_spots() -> List<Int> {
+  var rng = random.new(12)
+  rng.sample(List.filled_by(ink.columns - 4, column => column + 2), full_crowd)
+}
+
+table bulb_color(hue: Hue) -> u8 {
+  :red    => 196
+  :green  => 46
+  :gold   => 220
+  :ice    => 123
+  :violet => 177
+}
+
+pub fn draw(edit frame: Frame, game: Game) {
+  draw_snow(edit frame, game.now)
+  for house in 0..house_count { draw_house(edit frame, game, house) }
+  draw_crowd(edit frame, game)
+}
+
+fn draw_snow(edit frame: Frame, now: Duration) {
+  for flake in 0..16 {
+    fallen = now.ms() / (600 + flake * 37) + flake * 5
+    (laps, row) = (fallen / (end_row - north_row), north_row + fallen % (end_row - north_row))
+    frame.put((flake * 29 + laps * 17 + row / 3) % ink.columns, row, ".", ink.quiet)
+  }
+}
+
+fn draw_house(edit frame: Frame, game: Game, house: House) {
+  left = door_of(house) * plot_width
+  top = if side_of(house) == 0 { north_row } else { south_row }
+  time = (game.now - slip_step * game.night.timing.slip(house)).ms()
+  wall = ink.on_sky(wall_colors[house % wall_colors.size])
+
+  for row, line in house_art {
+    for across, cell in line.char_list() {
+      (column, bulb) =
+        (left + across, Bulb { along: left + across, across, height: eaves_row - row })
+      match cell {
+        ' ' => {}
+        'o' => draw_bulb(edit frame, column, top + row, bulb.hue(time))
+        else => frame.put(column, top + row, "{cell}", wall)
+      }
+    }
+  }
+
+  (text, style) = label(game, house)
+  frame.put(left + (plot_width - text.char_count()) / 2, top + house_art.size, text, style)
+}
+
+fn draw_bulb(edit frame: Frame, column: Int, row: Int, hue: Hue?) {
+  if hue is some(lit) {
+    frame.put(column, row, "●", ink.on_sky(bulb_color(lit), bold: true))
+  } else {
+    frame.put(column, row, "·", ink.faint)
+  }
+}
+
+fn label(game: Game, house: House) -> (Text, Style) {
+  is_pinned = game.pins.has(house)
+  text = if is_pinned { "[{number_of(house)}]" } else { " {number_of(house)} " }
+  if house == game.selected { return (text, Style { ..ink.selected, reverse: true }) }
+  (text, if is_pinned { ink.pinned } else { ink.quiet })
+}
+
+fn draw_crowd(edit frame: Frame, game: Game) {
+  crowd = game.night.crowd()
+  is_cheering = game.night.outcome() == :saved
+  for person, column in spots[..crowd] {
+    // Those who are next to leave look puzzled first.
+    is_puzzled = game.night.is_losing_crowd() and person >= crowd - 3
+    is_jumping = is_cheering and (game.now.ms() / 300 + person) % 2 == 0
+    coat = ink.on_sky(coat_colors[person % coat_colors.size])
+    (head, style) = if is_puzzled { ("?", ink.bad) } else { ("o", ink.on_sky(223)) }
+    frame.put(column, road_row, head, style)
+    frame.put(column, road_row + 1, if is_jumping { "Y" } else { "▲" }, coat)
+  }
+}
