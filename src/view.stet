@@ -4,6 +4,7 @@ import extra/tui { Frame, Key }
 import ./game { Action, Game }
 import ./ink
 import ./scene
+import ./traces
 
 const frame_time = 50ms
 
@@ -49,6 +50,7 @@ fn picture(game: Game) -> Frame {
   var frame = ink.sky((ink.columns, ink.rows))
   draw_header(edit frame, game)
   scene.draw(edit frame, game)
+  traces.draw(edit frame, game)
   keys = "arrows choose   Space pin   r reset   p pause   q quit"
   ink.centered(edit frame, ink.rows - 1, keys, ink.quiet)
   frame

@@ -63,3 +63,22 @@ test "a window of any size shows the game, or asks for more room" (columns: u8, 
   expect screen.contains("Spectators") == (columns >= 80 and rows >= 24)
   if 20 <= columns < 80 and rows >= 2 { expect screen.contains("Enlarge to 80x24") }
 }
+
+test "a pinned trace stays while another house is chosen" {
+  var player = Player.new(1)
+  screen = player.press("\r l l")
+  expect ["House 5", "House 3", "House 1", "[1]", "[3]"].all(text => screen.contains(text))
+  expect not player.press("hh l").contains("House 1")
+}
+
+test "the fault is on the screen for four seconds before anyone leaves" (seed: u64) {
+  var player = Player.new(seed), ticks_shown = 0
+  _ = player.press("\r")
+  var screen = player.go_to(player.game.night.timing.secret.source)
+  while screen.contains("Spectators 40") {
+    if screen.contains("ms late") { ticks_shown += 1 }
+    screen = player.wait(250ms)
+  }
+
+  expect ticks_shown >= 16
+}

@@ -1,0 +1,64 @@
+// The timing traces: the selected house's, and the pinned ones under it on the same time axis.
+import extra/tui { Frame, Style }
+import ./fault { Slip, slip_step }
+import ./game { Game, max_pins }
+import ./ink
+import ./street { House, number_of }
+import ./timing { Trace, tick_length, trace_length }
+
+const axis_row = 13
+const now_column = 78
+const ticks_per_gridline = 8
+
+// Two rows of these give each step of slip its own height, so no error is too small to see.
+const bars: [Str; 9] = ["", "▁", "▂", "▃", "▄", "▅", "▆", "▇", "█"]
+
+// Neighboring traces differ in shade, since a tall one touches the one above.
+const pin_colors: [u8; max_pins] = [117, 68, 152]
+
+pub fn draw(edit frame: Frame, game: Game) {
+  draw_axis(edit frame)
+  traces = game.night.timing.traces
+  draw_trace(edit frame, axis_row + 1, game.selected, traces[game.selected], ink.selected)
+
+  // The newest pin is next to the selected house, where it's easiest to compare.
+  pins = game.pins.reversed()
+  for slot in 0..max_pins {
+    top = axis_row + 3 + slot * 2
+    if pins.get(slot) is some(house) {
+      draw_trace(edit frame, top, house, traces[house], ink.on_sky(pin_colors[slot]))
+    } else if slot == pins.size {
+      frame.put(15, top + 1, "Space pins the chosen house here, to compare with others.", ink.faint)
+    }
+  }
+}
+
+fn draw_axis(edit frame: Frame) {
+  frame.put(0, axis_row, "─".repeat(ink.columns), ink.faint)
+  frame.put(1, axis_row, " Timing ", ink.plain)
+  for ago in 0..trace_length by ticks_per_gridline * 2 {
+    text = if ago == 0 { " now " } else { " {tick_length * ago} ago " }
+    frame.put(now_column - ago - text.size / 2 - 1, axis_row, text, ink.quiet)
+  }
+}
+
+fn draw_trace(edit frame: Frame, top: Int, house: House, trace: Trace, style: Style) {
+  frame.put(2, top, "House {number_of(house)}", style)
+  frame.put(2, top + 1, reading(trace[0]), ink.quiet)
+  for ago, slip in trace {
+    column = now_column - ago
+    is_gridline = ago % ticks_per_gridline == 0
+    if is_gridline { frame.put(column, top, "┊", ink.faint) }
+
+    if slip == 0 {
+      frame.put(column, top + 1, if is_gridline { "┊" } else { "." }, ink.faint)
+    } else {
+      frame.put(column, top + 1, bars[min(slip, 8)], style)
+      if slip > 8 { frame.put(column, top, bars[slip - 8], style) }
+    }
+  }
+}
+
+fn reading(slip: Slip) -> Text {
+  if slip == 0 { "on the beat" } else { "{(slip_step * slip).ms()} ms late" }
+}
