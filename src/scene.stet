@@ -7,6 +7,7 @@ import ./ink
 import ./lights { Bulb, Hue }
 import ./night { full_crowd }
 import ./street { House, door_of, house_count, number_of, side_of }
+import ./timing { Secret }
 
 const north_row = 1
 const road_row = 6
@@ -61,6 +62,7 @@ fn draw_house(edit frame: Frame, game: Game, house: House) {
   left = door_of(house) * plot_width
   top = if side_of(house) == 0 { north_row } else { south_row }
   time = (game.now - slip_step * game.night.timing.slip(house)).ms()
+  is_dark = game.phase is :paused
   wall = ink.on_sky(wall_colors[house % wall_colors.size])
 
   for row, line in house_art {
@@ -69,7 +71,7 @@ fn draw_house(edit frame: Frame, game: Game, house: House) {
         (left + across, Bulb { along: left + across, across, height: eaves_row - row })
       match cell {
         ' ' => {}
-        'o' => draw_bulb(edit frame, column, top + row, bulb.hue(time))
+        'o' => draw_bulb(edit frame, column, top + row, if is_dark { none } else { bulb.hue(time) })
         else => frame.put(column, top + row, "{cell}", wall)
       }
     }
@@ -88,10 +90,23 @@ fn draw_bulb(edit frame: Frame, column: Int, row: Int, hue: Hue?) {
 }
 
 fn label(game: Game, house: House) -> (Text, Style) {
-  is_pinned = game.pins.has(house)
-  text = if is_pinned { "[{number_of(house)}]" } else { " {number_of(house)} " }
-  if house == game.selected { return (text, Style { ..ink.selected, reverse: true }) }
-  (text, if is_pinned { ink.pinned } else { ink.quiet })
+  (text, style) = if game.night.outcome() is not none {
+    revealed_label(game.night.timing.secret, house)
+  } else if game.pins.has(house) {
+    ("[{number_of(house)}]", ink.pinned)
+  } else {
+    (" {number_of(house)} ", ink.quiet)
+  }
+
+  (text, if house == game.selected { Style { ..ink.selected, reverse: true } } else { style })
+}
+
+// Once the night is decided, each label says whom the house followed, and marks the source.
+fn revealed_label(secret: Secret, house: House) -> (Text, Style) {
+  link = if secret.street.leaders[house] is some(leader) { "←{number_of(leader)}" } else { "" }
+  text = "{number_of(house)}{link}"
+  if house == secret.source { return ("*{text}*", ink.bad) }
+  (text, if secret.street.follows(house, secret.source) { ink.misled } else { ink.quiet })
 }
 
 fn draw_crowd(edit frame: Frame, game: Game) {

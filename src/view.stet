@@ -5,6 +5,7 @@ import ./game { Action, Game }
 import ./ink
 import ./scene
 import ./traces
+import ./words
 
 const frame_time = 50ms
 
@@ -50,9 +51,16 @@ fn picture(game: Game) -> Frame {
   var frame = ink.sky((ink.columns, ink.rows))
   draw_header(edit frame, game)
   scene.draw(edit frame, game)
-  traces.draw(edit frame, game)
-  keys = "arrows choose   Space pin   r reset   p pause   q quit"
-  ink.centered(edit frame, ink.rows - 1, keys, ink.quiet)
+  match game.phase {
+    :briefing | :paused => words.draw_rules(edit frame, game)
+    :season_over => words.draw_results(edit frame, game)
+    :watching => {
+      traces.draw(edit frame, game)
+      words.draw_message(edit frame, game)
+    }
+  }
+
+  words.draw_keys(edit frame, game)
   frame
 }
 

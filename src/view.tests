@@ -1,4 +1,5 @@
 // A Session runs the view with no terminal.
+import ./helpers
 import ./street { House, door_of, side_of }
 
 type Player { game: Game, session: ui.Session }
@@ -81,4 +82,64 @@ test "the fault is on the screen for four seconds before anyone leaves" (seed: u
   }
 
   expect ticks_shown >= 16
+}
+
+test "a pause hides the traces and the lights" {
+  var player = Player.new(1)
+  expect player.screen().contains("Enter start the show")
+  _ = player.press("\r")
+  expect player.wait(9s).contains("House 1")
+  screen = player.press("p")
+  expect screen.contains("Paused") and not screen.contains("House 1") and not screen.contains("●")
+}
+
+test "a reset says what it did, for a few seconds" {
+  var player = Player.new(1)
+  expect player.press("\rr").contains("House 1 was on the beat, so you keep that reset.")
+  expect player.wait(4s).contains("Tonight is worth 1,400.")
+
+  _ = player.wait(20s)
+  secret = player.game.night.timing.secret
+  follower = List
+      .filled_by(20, house => House(house))
+      .first_where(house => secret.street.follows(house, secret.source))
+    else panic("it has five")
+  _ = player.go_to(follower)
+  expect player.press("r").contains("House {follower + 1} is only a follower.")
+}
+
+test "who followed whom is shown only when the night is decided" {
+  var player = Player.new(1)
+  _ = player.press("\r")
+  expect not player.wait(20s).contains("←")
+
+  source = player.game.night.timing.secret.source
+  screen = player.wait(2m)
+  expect screen.contains("Everyone went home. House {source + 1} had a ")
+  expect screen.contains("*{source + 1}←") and screen.count("←") == 19 + 1
+}
+
+test "the last wasted reset offers to end the night" {
+  var player = Player.new(1)
+  helpers.watch_for_fault(edit player.game)
+  helpers.waste_resets(edit player.game)
+  _ = player.wait(player.game.now)
+  expect player.screen().contains("your last reset") and player.press("\r").contains("went home")
+}
+
+test "the season ends with each night's score" {
+  var player = Player.new(5)
+  _ = player.press("\r")
+  _ = player.wait(2m)
+  for _ in 0..4 {
+    _ = player.press("\r\r")
+    while player.game.night.houses_astray() == 0 { _ = player.wait(1s) }
+    _ = player.go_to(player.game.night.timing.secret.source)
+    expect player.press("r").contains("Found it!")
+  }
+
+  screen = player.press("\r")
+  expect screen.contains("Opening Night         lost")
+    and screen.contains("Carol Night          1,300")
+  expect screen.contains("Total                4,800") and screen.contains("--seed 5")
 }

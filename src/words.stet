@@ -1,0 +1,105 @@
+// What the game tells the player: the cards between nights, and the two lines under the traces.
+import extra/tui { Frame, Style }
+import ./game { Game, ResetReport }
+import ./ink
+import ./season { Level }
+import ./street { number_of }
+
+const card_row = 13
+const message_row = 22
+const keys_row = 23
+const report_time = 4s
+
+const rules = [
+  "Each house secretly copies the beat of another, up to two doors away.",
+  "One will drift, and its followers will repeat the error a little later.",
+  "Compare their traces, and reset the house that slipped first.",
+  "A follower that's reset only holds the beat for three seconds.",
+]
+
+table forecast(level: Level) -> Str {
+  :opening  => "Tonight the error spreads slowly, and not far."
+  :carols   => "Some houses overdo what they copy: the tallest trace may be a follower's."
+  :solstice => "The error spreads faster. Pin a suspect, and look for an earlier trace."
+  :news     => "The cameras are here, and the crowd won't wait long."
+  :finale   => "The whole street will go astray, each house one step behind its leader."
+}
+
+// The rules take the place of the traces, so a pause can't be used to study them.
+pub fn draw_rules(edit frame: Frame, game: Game) {
+  draw_title(edit frame, if game.phase is :paused { "Paused" } else { "Keep the Street Together" })
+  for row, line in rules {
+    ink.centered(edit frame, card_row + 2 + row, line, ink.plain)
+  }
+
+  ink.centered(edit frame, card_row + 7, forecast(game.level), ink.selected)
+}
+
+pub fn draw_results(edit frame: Frame, game: Game) {
+  draw_title(edit frame, "The season is over")
+  scores = game.past_scores + [game.night.score()]
+  for row, score in scores {
+    points = if score == 0 { "lost" } else { score.with_commas() }
+    line = Level.all[row].title.pad_end(20) + points.pad_start(6)
+    ink.centered(edit frame, card_row + 2 + row, line, if score == 0 { ink.bad } else { ink.plain })
+  }
+
+  total = "Total".pad_end(20) + game.total().with_commas().pad_start(6)
+  ink.centered(edit frame, card_row + 7, total, ink.good)
+  ink.centered(edit frame, message_row, "--seed {game.seed} plays these nights again.", ink.quiet)
+}
+
+fn draw_title(edit frame: Frame, title: Str) {
+  frame.put(0, card_row, "─".repeat(ink.columns), ink.faint)
+  ink.centered(edit frame, card_row, " {title} ", ink.heading)
+}
+
+pub fn draw_message(edit frame: Frame, game: Game) {
+  (text, style) = message(game)
+  ink.centered(edit frame, message_row, text, style)
+}
+
+fn message(game: Game) -> (Text, Style) {
+  tonight = game.night
+  if tonight.outcome() is some(outcome) {
+    secret = tonight.timing.secret
+    culprit = "House {number_of(secret.source)} had {secret.fault.description}."
+    return match outcome {
+      :saved => ("Found it! {culprit} You score {tonight.score().with_commas()}.", ink.good)
+      :lost => ("Everyone went home. {culprit}", ink.bad)
+    }
+  }
+
+  if tonight.is_hopeless() {
+    return ("That was a follower, and your last reset.", ink.bad)
+  }
+
+  if game.last_reset is some(report) and game.now - report.at < report_time {
+    return (report_text(report), ink.selected)
+  }
+
+  stake = "Tonight is worth {tonight.points_at_stake().with_commas()}."
+  if tonight.is_losing_crowd() { return ("People are leaving! {stake}", ink.bad) }
+  ("Whose trace leaves the beat first? {stake}", ink.plain)
+}
+
+// Any other result ends the night or its hopes, which has a message of its own.
+fn report_text(report: ResetReport) -> Text {
+  name = "House {number_of(report.house)}"
+  if report.result is :on_beat { return "{name} was on the beat, so you keep that reset." }
+  "{name} is only a follower. It will soon copy the error again."
+}
+
+pub fn draw_keys(edit frame: Frame, game: Game) {
+  keys = match game.phase {
+    :briefing => "Enter start the show   q quit"
+    :paused => "p resume   q quit"
+    :season_over => "q quit"
+    :watching if game.night.outcome() is not none =>
+      "4←7 means that 4 followed 7   Enter go on   q quit"
+    :watching if game.night.is_hopeless() => "Enter end the night   q quit"
+    :watching => "arrows choose   Space pin   r reset   p pause   q quit"
+  }
+
+  ink.centered(edit frame, keys_row, keys, ink.quiet)
+}
