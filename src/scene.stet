@@ -1,6 +1,6 @@
 // The picture of the street: two rows of houses, and the spectators on the road between them.
 import random
-import extra/tui { Frame, Style }
+import extra/tui { Color, Frame, Style }
 import ./fault { slip_step }
 import ./game { Game }
 import ./ink
@@ -15,7 +15,7 @@ const south_row = 8
 const end_row = 13
 const plot_width = 8
 
-// Each o is a bulb. The house's number goes on the row below.
+// Each o is a bulb, and each ▀ has a window under it. The house's number goes on the row below.
 const house_art = [
   "   o   ",
   " o▟█▙o ",
@@ -26,6 +26,8 @@ const house_art = [
 const eaves_row = 2
 
 const wall_colors: [u8; 7] = [95, 60, 66, 101, 96, 59, 137]
+const eaves_color = Color.numbered(236)
+const window_color = Color.numbered(222)
 const coat_colors: [u8; 6] = [167, 74, 179, 108, 140, 173]
 
 // Where each spectator stands. The last in the list is the first to leave.
@@ -67,11 +69,20 @@ fn draw_house(edit frame: Frame, game: Game, house: House) {
 
   for row, line in house_art {
     for across, cell in line.char_list() {
-      (column, bulb) =
-        (left + across, Bulb { along: left + across, across, height: eaves_row - row })
+      column = left + across
       match cell {
         ' ' => {}
-        'o' => draw_bulb(edit frame, column, top + row, if is_dark { none } else { bulb.hue(time) })
+        'o' => {
+          bulb = Bulb { along: column, across, height: eaves_row - row }
+          draw_bulb(
+            edit frame,
+            column,
+            top + row,
+            bulb,
+            if is_dark { none } else { bulb.hue(time) },
+          )
+        }
+        '▀' => frame.put(column, top + row, "▀", Style { ..wall, background: window_color })
         else => frame.put(column, top + row, "{cell}", wall)
       }
     }
@@ -81,12 +92,10 @@ fn draw_house(edit frame: Frame, game: Game, house: House) {
   frame.put(left + (plot_width - text.char_count()) / 2, top + house_art.size, text, style)
 }
 
-fn draw_bulb(edit frame: Frame, column: Int, row: Int, hue: Hue?) {
-  if hue is some(lit) {
-    frame.put(column, row, "●", ink.on_sky(bulb_color(lit), bold: true))
-  } else {
-    frame.put(column, row, "·", ink.faint)
-  }
+fn draw_bulb(edit frame: Frame, column: Int, row: Int, bulb: Bulb, hue: Hue?) {
+  var style = if hue is some(lit) { ink.on_sky(bulb_color(lit), bold: true) } else { ink.faint }
+  if bulb.height == 0 { style.background = eaves_color }
+  frame.put(column, row, if hue is none { "·" } else { "●" }, style)
 }
 
 fn label(game: Game, house: House) -> (Text, Style) {
