@@ -27,6 +27,7 @@ pub type Game {
   // How much of that time was spent watching this night.
   watched: Duration = 0s,
 }
+  claim 0s <= @watched <= @now
 
 pub fn Game.new(seed: Seed) -> Game {
   Game { seed, level: :opening, night: Level.opening.night(seed) }
@@ -38,9 +39,41 @@ pub fn Game.total(self) -> Int { @past_scores.sum() + @night.score() }
 pub fn Game.advance_to(edit self, now: Duration) uses nothing {
   require now >= @now
 
+  claim @watched == old @watched + if @phase is :watching { now - old @now } else { 0s }
+  claim @night.timing.ticks == max(ticks_in(@watched), (old @night).timing.ticks)
+  claim identical(
+    @night,
+    night.after_ticks(old @night, @night.timing.ticks - (old @night).timing.ticks),
+  )
+  claim identical(self, Game { ..old self, night: @night, watched: @watched, now })
+
   if @phase is :watching { @watched += now - @now }
   @now = now
-  while @night.timing.ticks < @watched.ms() / tick_length.ms() { @night.tick() }
+  @night.run_until(ticks_in(@watched))
+}
+
+fn ticks_in(time: Duration) -> Int { time.ms() / tick_length.ms() }
+
+// **The frame rate doesn't matter.** Drawing an extra frame on the way to some moment leaves the
+// game exactly as it would have been.
+pub fn frames_change_nothing(game: Game, frame: Duration, now: Duration) -> ProofOnly<Bool> {
+  require game.now <= frame <= now
+  claim result
+
+  var drawn = copy game, skipped = copy game
+  drawn.advance_to(frame)
+  spec first = drawn.night.timing.ticks - game.night.timing.ticks
+  drawn.advance_to(now)
+  skipped.advance_to(now)
+  proof night.ticks_add_up(
+    game.night,
+    first,
+    drawn.night.timing.ticks - game.night.timing.ticks - first,
+  )
+  prove drawn.watched == skipped.watched
+  prove drawn.night.timing.ticks == skipped.night.timing.ticks
+  prove identical(drawn.night, skipped.night)
+  proof_only(identical(drawn, skipped))
 }
 
 // The game catches up first, so a key lands on the tick when it was pressed, and not on the last

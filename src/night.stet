@@ -62,8 +62,51 @@ pub fn Night.tick(edit self) {
   claim @crowd() <= old @crowd() and @resets_left == old @resets_left
   claim if old @outcome() is not none { @outcome() == old @outcome() and @score() == old @score() }
 
+  // Once the warning is over, every tick of an unmended fault costs goodwill.
+  claim if old @outcome() is none and @timing.ticks > @timing.secret.onset + 16 {
+    @goodwill < old @goodwill
+  }
+
   @timing.tick()
   if @is_losing_crowd() { @goodwill = max(@goodwill - @houses_astray(), 0) }
+}
+
+// Runs the ticks that it takes for the night to have had this many.
+pub fn Night.run_until(edit self, ticks: Int) {
+  claim identical(self, after_ticks(old self, ticks - (old @timing).ticks))
+  claim @timing.ticks == max(ticks, (old @timing).ticks)
+
+  while @timing.ticks < ticks {
+    invariant (old @timing).ticks <= @timing.ticks <= max(ticks, (old @timing).ticks)
+    invariant identical(self, after_ticks(old self, @timing.ticks - (old @timing).ticks))
+
+    self = ticked(self)
+  }
+}
+
+fn ticked(take night: Night) -> Night {
+  claim result.timing.ticks == (old night).timing.ticks + 1
+
+  night.tick()
+  night
+}
+
+pub spec fn after_ticks(night: Night, count: Int) -> Night {
+  decreases count
+
+  if count <= 0 { night } else { ticked(after_ticks(night, count - 1)) }
+}
+
+// It makes no difference how a run of ticks is divided.
+pub proof fn ticks_add_up(night: Night, first: Int, second: Int) {
+  require first >= 0, second >= 0
+  claim identical(
+    after_ticks(after_ticks(night, first), second),
+    after_ticks(night, first + second),
+  )
+  decreases second
+
+  if second > 0 { ticks_add_up(night, first, second - 1) }
 }
 
 pub fn Night.is_losing_crowd(self) -> Bool {
