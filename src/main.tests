@@ -41,3 +41,25 @@ test "a seed that isn't a whole number is refused" {
   Env.arguments = ["--seed", each("-1", "soon", "18446744073709551616")]
   expect main() == 2
 }
+
+// With seed 3, the first night's source is house 16.
+test "the same seed and timed keys print the same score, whenever the show is started" {
+  run_as_written()
+  Env.arguments = ["--seed", "3"]
+  start = each(100ms, 1037ms, 20s)
+  Terminal.after(start + 3s, each(40, 200), 50)
+  Signals.after(start + 3s, :winch)
+
+  Stdin.after(start, "\r")
+  Stdin.after(start + 5s, "hhhj")
+  Stdin.after(start + 20100ms, "r")
+  Stdin.after(start + 25s, "q")
+  expect main() == 0 and Stdout.out.ends_with("Seed 3: 1150 points\n")
+}
+
+test "without --seed, the game picks one and says which" {
+  run_as_written()
+  Env.arguments = []
+  Stdin.after(1s, "q")
+  expect main() == 0 and Stdout.out.ends_with(": 0 points\n")
+}

@@ -143,3 +143,19 @@ test "the season ends with each night's score" {
     and screen.contains("Carol Night          1,300")
   expect screen.contains("Total                4,800") and screen.contains("--seed 5")
 }
+
+type Pause = Int where 0 <= it <= 20_000
+
+test "whatever keys are pressed, the screen is drawn and the score never falls" (
+  seed: u64,
+  presses: List<(u8, Pause)>,
+) {
+  keys = ["h", "j", "k", "l", " ", "r", "r", "\r", "\r", "p", "x", "\x1b[C"]
+  var player = Player.new(seed), best = 0
+  for (choice, pause) in presses {
+    _ = player.wait(Duration.from_ms(pause))
+    expect player.press(keys[choice % keys.size]).contains("q quit")
+    expect player.game.total() >= best and player.game.pins.size <= 3
+    best = player.game.total()
+  }
+}
