@@ -13,3 +13,19 @@
 4. Resetting the source wins the night, and resetting a follower helps only briefly.
 5. I never get more resets than the night allows, and never lose one that did nothing.
 6. The same seed and timed key presses give the same score, however fast my terminal draws.
+
+## Other rules
+- Each night has one fault, which begins 4 to 8 seconds in, and only ever makes a house late.
+- From the first night to the fifth, the source has 5, 8, 11, 14 and 19 followers, the error takes
+  1.25, 1, 0.75, 0.5 and 0.25 seconds to pass from house to house, and there are 4, 4, 3, 3 and 2
+  resets.
+- From the second night on, a follower may enlarge or shrink an error that it copies, but it never
+  invents or hides one.
+- Forty spectators come each night. The more houses are late, the faster they leave, and they don't
+  come back.
+- A reset of a house that's on the beat is refused, and isn't spent.
+- With no resets left, Enter ends the night at once, as lost. A lost night doesn't end the season.
+- A pause stops the night's clock, and hides the lights and the traces.
+- A fourth pin replaces the oldest, and each night starts with none.
+- A window under 80 by 24 hides the game but doesn't pause it, so its size can't change a score.
+- Nothing is saved. Quitting keeps the points of the nights already won, and Ctrl-C exits with 130.
