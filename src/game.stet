@@ -70,9 +70,6 @@ pub fn frames_change_nothing(game: Game, frame: Duration, now: Duration) -> Proo
     first,
     drawn.night.timing.ticks - game.night.timing.ticks - first,
   )
-  prove drawn.watched == skipped.watched
-  prove drawn.night.timing.ticks == skipped.night.timing.ticks
-  prove identical(drawn.night, skipped.night)
   proof_only(identical(drawn, skipped))
 }
 

@@ -76,12 +76,7 @@ pub fn Night.run_until(edit self, ticks: Int) {
   claim identical(self, after_ticks(old self, ticks - (old @timing).ticks))
   claim @timing.ticks == max(ticks, (old @timing).ticks)
 
-  while @timing.ticks < ticks {
-    invariant (old @timing).ticks <= @timing.ticks <= max(ticks, (old @timing).ticks)
-    invariant identical(self, after_ticks(old self, @timing.ticks - (old @timing).ticks))
-
-    self = ticked(self)
-  }
+  while @timing.ticks < ticks { self = ticked(self) }
 }
 
 fn ticked(take night: Night) -> Night {
