@@ -38,12 +38,12 @@ These are about the game's state, for every seed. Time is counted in ticks, four
   most two doors away.
 - Only the source and its followers are ever off the beat, and no trace leaves the beat as early as
   the source's.
-- No spectator is driven away until the source's trace has held the fault for 16 ticks. From then on,
-  the crowd loses patience at every tick until the night is decided.
+- No spectator is driven away until the source's trace has held the fault for 16 ticks, unless you
+  end the night yourself. From then on, the crowd loses patience at every tick until it's decided.
 - Only a reset of the source saves the night, and a night scores only if that came while somebody
   was still watching. A follower that's reset is held for 12 ticks, and then copies its leader again.
-- A reset is spent exactly when the night is undecided, one is left and the house is off the beat. A
-  refused reset changes nothing, and time never brings one back.
+- A reset is spent exactly when the night is undecided, one is left, and the house is late and
+  not already held. A refused reset changes nothing, and time never brings one back.
 - An extra frame between two moments leaves the game exactly as it would have been without it. The
   compiler also checks that the rules read no clock or outside randomness. So the same seed and timed
   actions give the same score.

@@ -59,7 +59,9 @@ pub fn Night.tick(edit self) {
     every ago in 0..=16 { @timing.traces[@timing.secret.source][ago] > 0 }
   }
 
+  // Waiting never brings back a spectator or a reset, and never mends or moves the fault.
   claim @crowd() <= old @crowd() and @resets_left == old @resets_left
+  claim @timing.is_mended == old @timing.is_mended and @timing.secret == old @timing.secret
   claim if old @outcome() is not none { @outcome() == old @outcome() and @score() == old @score() }
 
   // Once the warning is over, every tick of an unmended fault costs goodwill.
@@ -114,9 +116,12 @@ pub fn Night.reset(edit self, house: House) -> ResetResult {
   // A reset is spent exactly when one is left and the house needs it, and otherwise nothing
   // changes.
   claim (result is :found_source | :follower)
-    == (old @outcome() is none and old @resets_left > 0 and not (old @timing).is_on_beat(house))
+    == (old @outcome() is none
+      and old @resets_left > 0
+      and (old @timing).traces[house][0] > 0
+      and (old @timing).holds[house] == 0)
   claim if result is :found_source | :follower {
-    @resets_left == old @resets_left - 1 and @timing.is_on_beat(house)
+    @resets_left == old @resets_left - 1 and @timing.holds[house] == 12
   } else {
     identical(self, old self)
   }
@@ -124,7 +129,7 @@ pub fn Night.reset(edit self, house: House) -> ResetResult {
   // Resetting the source saves the night, and resetting any other house doesn't.
   claim if result is :found_source { house == @timing.secret.source and @outcome() == :saved }
   claim if result is :follower { house != @timing.secret.source and @outcome() is none }
-  claim @crowd() == old @crowd()
+  claim @crowd() == old @crowd() and @timing.secret == old @timing.secret
 
   if @outcome() is not none { return :night_over }
   if @resets_left == 0 { return :none_left }
