@@ -9,6 +9,9 @@ pub const points_per_spare_reset = 100
 // How long the spectators take to notice a fault.
 const warning_ticks = 16
 
+// The most that a Size can count. No Duration holds this many ticks.
+const max_ticks = 1 << 56
+
 // How many ticks of one house being off the beat it takes to drive one spectator away.
 pub type Patience = Int where 1 <= it <= 1000
 
@@ -74,7 +77,7 @@ pub fn Night.tick(edit self) {
 }
 
 // Runs the ticks that it takes for the night to have had this many.
-pub fn Night.run_until(edit self, ticks: Int) {
+pub fn Night.run_until(edit self, ticks: Size) {
   claim identical(self, after_ticks(old self, ticks - (old @timing).ticks))
   claim @timing.ticks == max(ticks, (old @timing).ticks)
 
@@ -82,6 +85,11 @@ pub fn Night.run_until(edit self, ticks: Int) {
 }
 
 fn ticked(take night: Night) -> Night {
+  require night.timing.ticks < max_ticks
+
+  // The claims about time are built on this call, so they'd say nothing if it didn't return.
+  claim never panics
+  claim terminates
   claim result.timing.ticks == (old night).timing.ticks + 1
 
   night.tick()
@@ -89,6 +97,8 @@ fn ticked(take night: Night) -> Night {
 }
 
 pub spec fn after_ticks(night: Night, count: Int) -> Night {
+  require night.timing.ticks + count <= max_ticks
+  claim result.timing.ticks == night.timing.ticks + max(count, 0)
   decreases count
 
   if count <= 0 { night } else { ticked(after_ticks(night, count - 1)) }
@@ -96,7 +106,7 @@ pub spec fn after_ticks(night: Night, count: Int) -> Night {
 
 // It makes no difference how a run of ticks is divided.
 pub proof fn ticks_add_up(night: Night, first: Int, second: Int) {
-  require first >= 0, second >= 0
+  require first >= 0, second >= 0, night.timing.ticks + first + second <= max_ticks
   claim identical(
     after_ticks(after_ticks(night, first), second),
     after_ticks(night, first + second),
