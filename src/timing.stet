@@ -57,6 +57,8 @@ pub type Timing {
         or ago + @secret.lag < @ticks - @secret.onset
     }
   }
+  // No follower is ever held for more than three seconds.
+  claim every house in 0..house_count { @holds[house] <= 12 }
 
 pub fn Timing.new(secret: Secret) -> Timing { Timing { secret } }
 
@@ -73,6 +75,8 @@ pub fn Timing.reset(edit self, house: House) {
     @holds[other] == if other == house { 12 } else { (old @holds)[other] }
   }
 
+  claim identical(self, Timing { ..old self, holds: @holds, is_mended: @is_mended })
+
   @holds[house] = hold_ticks
   if house == @secret.source { @is_mended = true }
 }
@@ -85,6 +89,23 @@ pub fn Timing.tick(edit self) {
       (@slip(house) > 0)
         == ((old @holds)[house] == 0 and (old @traces)[leader][@secret.lag - 1] > 0)
     }
+  }
+
+  // It's behind by as much as its leader was, plus its own quirk, as far as a trace can show that.
+  claim every house in 0..house_count {
+    if house != @secret.source
+        and @secret.street.leaders[house] is some(leader)
+        and @slip(house) > 0 {
+      @slip(house) == ((old @traces)[leader][@secret.lag - 1] + @secret.quirks[house]).clamp(1, 16)
+    }
+  }
+
+  // A source that's been reset stays on the beat.
+  claim if @is_mended { @slip(@secret.source) == 0 }
+
+  // What a trace has shown is never rewritten.
+  claim every house in 0..house_count {
+    every ago in 1..trace_length { @traces[house][ago] == (old @traces)[house][ago - 1] }
   }
 
   var traces = @traces

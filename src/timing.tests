@@ -31,6 +31,20 @@ test "a follower repeats the fault one lag later for each house between them" (
   }
 }
 
+test "each follower adds its own quirk to what it copies, and hands that on" (
+  seed: u32,
+  quirks: [Quirk; house_count],
+) {
+  var timing = Timing.new(Secret { ..all_astray(seed).secret, fault: :stumble, lag: 3, quirks })
+  for _ in 0..onset + 3 * house_count { timing.tick() }
+
+  for house, leader in timing.secret.street.leaders {
+    if leader is some(other) {
+      expect timing.slip(house) == min(max(timing.traces[other][3] + quirks[house], 1), 16)
+    }
+  }
+}
+
 test "a trace keeps the latest ticks, newest first" {
   var timing = timing_for(1, 7, :stumble, 2)
   for _ in 0..onset + 7 { timing.tick() }
