@@ -17,9 +17,10 @@ pub table Level | title: Str | followers: Size | lag: Lag | max_quirk: Quirk | r
   finale   | "Grand Finale"      | 19 | 1 | 2 | 2 | 4
 }
 
-// In ticks. Every night opens with the whole street together.
-const earliest_onset = 16
-const latest_onset = 32
+// Every night opens with the whole street together for this many ticks. The source slips on the one
+// after them, which is 4 to 8 seconds in.
+const earliest_onset = 15
+const latest_onset = 31
 
 pub fn Level.number(self) -> Int { Int(self) + 1 }
 pub fn Level.next(self) -> Level? { Level.all.get(Int(self) + 1) }

@@ -29,4 +29,15 @@ test "the source could be any house" {
   expect sources.size == house_count
 }
 
+test "the first house goes late anywhere from 4 to 8 seconds in" {
+  var times = List<Duration>()
+  for seed in 0..100 {
+    var night = Level.opening.night(Seed(seed))
+    while night.houses_astray() == 0 { night.tick() }
+    times.push(250ms * night.timing.ticks)
+  }
+
+  expect (times.min(), times.max()) == (some(4s), some(8s))
+}
+
 expect Level.opening.next() == :carols and Level.finale.next() is none
