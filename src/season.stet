@@ -27,6 +27,9 @@ pub fn Level.next(self) -> Level? { Level.all.get(Int(self) + 1) }
 
 // Each night has its own stream of numbers, so nothing that the player does can change a later one.
 pub fn Level.night(self, seed: Seed) -> Night uses nothing {
+  claim is_as_promised(self, result.timing.secret, result.resets_left)
+  claim result.timing.ticks == 0 and result.crowd() == 40 and result.outcome() is none
+
   var rng = random.stream(seed, Int(self))
   (street, source) = street_with_source(edit rng, @followers)
   fault = Fault.all[rng.below(Fault.all.size)]
@@ -38,9 +41,22 @@ pub fn Level.night(self, seed: Seed) -> Night uses nothing {
   Night.new(secret, @resets, patience: (@followers + 1) * @stay)
 }
 
+// The figures in NOTES.md, night by night. They're written out again so that a slip in the Level
+// table can't change them too.
+pub spec fn is_as_promised(level: Level, secret: Secret, resets: Int) -> Bool {
+  night = Int(level)
+  secret.street.count_downstream(secret.source) == [5, 8, 11, 14, 19][night]
+    and secret.lag * 250 == [1250, 1000, 750, 500, 250][night]
+    and resets == [4, 4, 3, 3, 2][night]
+    and 4000 <= (secret.onset + 1) * 250 <= 8000
+    and (night > 0 or every quirk in secret.quirks { quirk == 0 })
+}
+
 // Draws streets and houses until the house has just this many followers, which takes a few dozen
 // tries.
 fn street_with_source(edit rng: Rng, followers: Size) -> (Street, House) {
+  claim result.0.count_downstream(result.1) == followers
+
   loop {
     street = Street.new(edit rng)
     source: House = rng.below(house_count)

@@ -40,4 +40,41 @@ test "the first house goes late anywhere from 4 to 8 seconds in" {
   expect (times.min(), times.max()) == (some(4s), some(8s))
 }
 
-expect Level.opening.next() == :carols and Level.finale.next() is none
+test "from the second night on, some followers enlarge an error and some shrink it" {
+  (level, most) = each(
+    (Level.opening, 0),
+    (Level.carols, 1),
+    (Level.solstice, 1),
+    (Level.news, 2),
+    (Level.finale, 2),
+  )
+  quirks = List
+    .filled_by(10, seed => level.night(Seed(seed)))
+    .flat_map(night => copy night.timing.secret.quirks[..])
+  expect (quirks.min(), quirks.max()) == (some(-most), some(most))
+}
+
+test "every kind of fault turns up" {
+  faults = List.filled_by(30, seed => Level.opening.night(Seed(seed)).timing.secret.fault)
+  expect Fault.all.all(fault => faults.has(fault))
+}
+
+// People pass seeds to each other, so think twice before you change these.
+test "seed 3 deals the same five nights from one build to the next" {
+  nights = Level.all.map(level => {
+    var night = level.night(3)
+    while night.outcome() is none { night.tick() }
+    secret = night.timing.secret
+    "house {secret.source + 1}, {secret.fault.name}, lost at {250ms * night.timing.ticks}"
+  })
+
+  expect nights == [
+    "house 16, wobble, lost at 78.75s",
+    "house 8, creep, lost at 70.25s",
+    "house 14, wobble, lost at 60.75s",
+    "house 18, stumble, lost at 51.5s",
+    "house 18, stumble, lost at 47.75s",
+  ]
+}
+
+expect Level.all.map(level => level.next()) == [:carols, :solstice, :news, :finale, none]

@@ -79,6 +79,9 @@ pub fn Street.follows(self, house: House, origin: House) -> Bool {
 }
 
 pub fn Street.follower_count(self, origin: House) -> Size {
+  claim result == @count_downstream(origin)
+
+  proof following_never_forms_a_circle(self, origin)
   var count: Size = 0
   for house in 0..house_count {
     if @follows(house, origin) { count += 1 }
@@ -92,6 +95,11 @@ pub spec fn Street.is_downstream(self, house: House, origin: House) -> Bool {
   decreases @depths[house]
 
   house == origin or (@leaders[house] is some(leader) and @is_downstream(leader, origin))
+}
+
+// How many other houses an error at `origin` can reach.
+pub spec fn Street.count_downstream(self, origin: House) -> Int {
+  range_list(0, house_count).count(house => house != origin and @is_downstream(house, origin))
 }
 
 // **No circle.** Going from leader to leader never comes back to the house that it started from.
