@@ -1,5 +1,5 @@
 // One night of the show: the spectators, the resets and the score.
-import ./street { House }
+import ./street { House, house_count }
 import ./timing { Secret, Timing }
 
 pub const full_crowd = 40
@@ -8,9 +8,6 @@ pub const points_per_spare_reset = 100
 
 // How long the spectators take to notice a fault.
 const warning_ticks = 16
-
-// The most that a Size can count. No Duration holds this many ticks.
-const max_ticks = 1 << 56
 
 // How many ticks of one house being off the beat it takes to drive one spectator away.
 pub type Patience = Int where 1 <= it <= 1000
@@ -27,6 +24,10 @@ pub type Night {
   goodwill: Size,
 }
   claim @goodwill <= full_crowd * @patience
+  // Everyone stays for the fault's first four seconds, unless the player gives up.
+  claim if @timing.ticks <= @timing.secret.onset + 16 {
+    @goodwill == 40 * @patience or (@goodwill == 0 and @resets_left == 0)
+  }
 
 pub fn Night.new(secret: Secret, resets: Size, patience: Patience) -> Night {
   claim result.crowd() == full_crowd and result.resets_left == resets and result.outcome() is none
@@ -35,32 +36,48 @@ pub fn Night.new(secret: Secret, resets: Size, patience: Patience) -> Night {
   Night { timing, resets_left: resets, patience, goodwill: full_crowd * patience }
 }
 
-pub fn Night.crowd(self) -> Int { @goodwill.ceil_div(@patience) }
+pub fn Night.crowd(self) -> Int {
+  // A spectator stays until the last of their patience is gone.
+  claim 0 <= result <= 40 and (result - 1) * @patience < @goodwill <= result * @patience
+
+  @goodwill.ceil_div(@patience)
+}
 
 // This is none while the night is still being played.
 pub fn Night.outcome(self) -> Outcome? {
+  claim (result == :lost) == (@crowd() == 0)
+  claim (result == :saved) == (@timing.is_mended and @crowd() > 0)
+
   if @goodwill == 0 { :lost } else if @timing.is_mended { :saved } else { none }
 }
 
 // The score that the night would get if its source were mended as things stand.
 pub fn Night.points_at_stake(self) -> Int {
+  claim result == 25 * @crowd() + 100 * @resets_left
+
   @crowd() * points_per_spectator + @resets_left * points_per_spare_reset
 }
 
 pub fn Night.score(self) -> Int {
   // A night scores if, and only if, the source was reset while somebody was still watching.
   claim (result > 0) == (@timing.is_mended and @crowd() > 0)
+  claim result == 0 or result == @points_at_stake()
 
   if @outcome() == :saved { @points_at_stake() } else { 0 }
 }
 
+// Whether the source's trace shows the fault now, and at every tick of the last four seconds.
+pub spec fn Night.has_warned(self) -> Bool {
+  every ago in 0..=16 { @timing.traces[@timing.secret.source][ago] > 0 }
+}
+
 // The lights go on after the night is decided, but the crowd and the score stay as they were.
 pub fn Night.tick(edit self) {
-  // **A fault shows before it costs points.** Nobody leaves until the source's trace has shown it
-  // for the last four seconds.
-  claim if @crowd() != old @crowd() {
-    every ago in 0..=16 { @timing.traces[@timing.secret.source][ago] > 0 }
-  }
+  // **A fault shows before it costs points.** Nobody leaves, and the night is worth no less, until
+  // the source's trace has shown it for the last four seconds.
+  claim if @crowd() != old @crowd() { @has_warned() }
+  claim if @points_at_stake() != old @points_at_stake() { @has_warned() }
+  claim @score() == old @score()
 
   // Waiting never brings back a spectator or a reset, and never mends or moves the fault.
   claim @crowd() <= old @crowd() and @resets_left == old @resets_left
@@ -72,12 +89,18 @@ pub fn Night.tick(edit self) {
     @goodwill < old @goodwill
   }
 
+  // The more houses are late, the more it costs.
+  claim @goodwill == old @goodwill
+    or @goodwill == max(old @goodwill - @timing.traces.count(trace => trace[0] > 0), 0)
+
   @timing.tick()
   if @is_losing_crowd() { @goodwill = max(@goodwill - @houses_astray(), 0) }
 }
 
 // Runs the ticks that it takes for the night to have had this many.
 pub fn Night.run_until(edit self, ticks: Size) {
+  claim never panics
+  claim terminates
   claim identical(self, after_ticks(old self, ticks - (old @timing).ticks))
   claim @timing.ticks == max(ticks, (old @timing).ticks)
 
@@ -85,28 +108,25 @@ pub fn Night.run_until(edit self, ticks: Size) {
 }
 
 fn ticked(take night: Night) -> Night {
-  require night.timing.ticks < max_ticks
-
-  // The claims about time are built on this call, so they'd say nothing if it didn't return.
-  claim never panics
-  claim terminates
   claim result.timing.ticks == (old night).timing.ticks + 1
 
   night.tick()
   night
 }
 
+// It stands still at a tick that wouldn't return, so that no proof has to assume that one does.
 pub spec fn after_ticks(night: Night, count: Int) -> Night {
-  require night.timing.ticks + count <= max_ticks
-  claim result.timing.ticks == night.timing.ticks + max(count, 0)
   decreases count
 
-  if count <= 0 { night } else { ticked(after_ticks(night, count - 1)) }
+  if count <= 0 { return night }
+  before = after_ticks(night, count - 1)
+  if ticked(before) returns next { return next }
+  before
 }
 
 // It makes no difference how a run of ticks is divided.
 pub proof fn ticks_add_up(night: Night, first: Int, second: Int) {
-  require first >= 0, second >= 0, night.timing.ticks + first + second <= max_ticks
+  require first >= 0, second >= 0
   claim identical(
     after_ticks(after_ticks(night, first), second),
     after_ticks(night, first + second),
@@ -141,6 +161,13 @@ pub fn Night.reset(edit self, house: House) -> ResetResult {
   claim if result is :follower { house != @timing.secret.source and @outcome() is none }
   claim @crowd() == old @crowd() and @timing.secret == old @timing.secret
 
+  // A reset holds only the chosen house, and leaves the evidence as it was.
+  claim every other in 0..house_count {
+    other == house or @timing.holds[other] == (old @timing).holds[other]
+  }
+
+  claim @timing.traces == (old @timing).traces and @timing.ticks == (old @timing).ticks
+
   if @outcome() is not none { return :night_over }
   if @resets_left == 0 { return :none_left }
   if @timing.is_on_beat(house) { return :on_beat }
@@ -155,6 +182,9 @@ pub fn Night.is_hopeless(self) -> Bool { @outcome() is none and @resets_left == 
 
 pub fn Night.give_up(edit self) {
   require @is_hopeless()
+
+  // Only a night that could never have been saved is given up.
+  claim @outcome() == :lost and old @resets_left == 0 and not (old @timing).is_mended
 
   @goodwill = 0
 }
