@@ -28,12 +28,42 @@ pub type Game {
   watched: Duration = 0s,
 }
   claim 0s <= @watched <= @now
+  // The night has had a tick for each quarter of a second that it was watched.
+  claim @night.timing.ticks == @watched.ms() / 250
+  // Each night is played once, in order, and the season is over only when the last is decided.
+  claim @past_scores.size == Int(@level)
+  claim if @phase is :season_over { @level is :finale and @night.outcome() is not none }
+  claim season.is_as_promised(@level, @night.timing.secret, @level.resets)
+  // **There are never more resets than the night allows.**
+  claim @night.resets_left <= @level.resets
+  claim @pins.size <= 3 and every house in @pins { @pins.count(pin => pin == house) == 1 }
 
 pub fn Game.new(seed: Seed) -> Game {
+  claim result.seed == seed and result.level is :opening and result.points() == 0
+  claim result.is_fresh() and result.now == 0s
+
   Game { seed, level: :opening, night: Level.opening.night(seed) }
 }
 
-pub fn Game.total(self) -> Int { @past_scores.sum() + @night.score() }
+// Whether tonight has yet to begin, with its whole crowd and every reset.
+spec fn Game.is_fresh(self) -> Bool {
+  @phase is :briefing
+    and @watched == 0s
+    and @pins.is_empty()
+    and @last_reset is none
+    and @night.outcome() is none
+    and @night.crowd() == 40
+    and @night.resets_left == @level.resets
+}
+
+pub fn Game.total(self) -> Int {
+  claim result == @points()
+
+  @past_scores.sum() + @night.score()
+}
+
+// What the saved nights have scored, including tonight.
+pub spec fn Game.points(self) -> Int { @past_scores.sum() + @night.score() }
 
 // Runs every tick that's due, so it doesn't matter how often this is called.
 pub fn Game.advance_to(edit self, now: Duration) uses nothing {
@@ -46,6 +76,15 @@ pub fn Game.advance_to(edit self, now: Duration) uses nothing {
     night.after_ticks(old @night, @night.timing.ticks - (old @night).timing.ticks),
   )
   claim identical(self, Game { ..old self, night: @night, watched: @watched, now })
+
+  // **A fault shows before it costs points.** Waiting never touches the points that are won, and
+  // lowers those at stake only while the source's trace holds four seconds of the fault.
+  claim @points() == old @points()
+  claim if @night.points_at_stake() != old @night.points_at_stake() { @night.has_warned() }
+
+  // The night stands still unless it's being watched.
+  claim if @phase is not :watching { identical(@night, old @night) }
+  claim never panics
 
   if @phase is :watching { @watched += now - @now }
   @now = now
@@ -76,7 +115,67 @@ pub fn frames_change_nothing(game: Game, frame: Duration, now: Duration) -> Proo
 // The game catches up first, so a key lands on the tick when it was pressed, and not on the last
 // one that was drawn.
 pub fn Game.press(edit self, action: Action, now: Duration) uses nothing {
+  require now >= @now
+
+  // Points are won only by resetting the source, and are never taken away.
+  claim @points() == old @points()
+    or (action is :reset
+      and old @phase is :watching
+      and old @selected == (old @night).timing.secret.source
+      and old @night.outcome() is none
+      and @night.outcome() == :saved
+      and @points() == old @points() + @night.points_at_stake())
+
+  // Only the reset key spends a reset, and a spectator leaves without warning only if the player
+  // gives up.
+  claim if @level == old @level and action is not :reset {
+    @night.resets_left == (old @night).resets_left
+  }
+
+  claim if @level == old @level and @night.crowd() != old @night.crowd() {
+    @night.has_warned() or (action is :proceed and (old @night).resets_left == 0)
+  }
+
   @advance_to(now)
+  @respond(action)
+}
+
+fn Game.respond(edit self, action: Action) {
+  spec before = old @night
+  spec is_playing = old @phase is :watching and before.outcome() is none
+  spec spends = action is :reset
+    and is_playing
+    and before.resets_left > 0
+    and before.timing.traces[old @selected][0] > 0
+    and before.timing.holds[old @selected] == 0
+  spec wins = spends and old @selected == before.timing.secret.source
+  spec gives_up = action is :proceed and is_playing and before.resets_left == 0
+  spec moves_on = action is :proceed
+    and old @phase is :watching
+    and before.outcome() is not none
+    and old @level is not :finale
+
+  // **Resetting the source wins the night.** No other action changes the season's total.
+  claim @points()
+    == old @points() + if wins { 25 * before.crowd() + 100 * (before.resets_left - 1) } else { 0 }
+
+  // Only Enter leaves a night, once it's decided, and the next one starts afresh.
+  claim Int(@level) == Int(old @level) + if moves_on { 1 } else { 0 }
+  claim if moves_on {
+    @is_fresh()
+  } else if spends {
+    @night.resets_left == before.resets_left - 1
+      and @night.crowd() == before.crowd()
+      and @night.timing.holds[old @selected] == 12
+  } else if gives_up {
+    @night.outcome() == :lost and @night.resets_left == 0
+  } else {
+    // Nothing else costs a reset or a spectator.
+    identical(@night, before)
+  }
+
+  claim @seed == old @seed and @now == old @now and (moves_on or @watched == old @watched)
+
   match @phase {
     :briefing => if action is :proceed { @phase = :watching }
     :paused => if action is :proceed | :pause { @phase = :watching }

@@ -104,6 +104,13 @@ pub fn Night.run_until(edit self, ticks: Size) {
   claim identical(self, after_ticks(old self, ticks - (old @timing).ticks))
   claim @timing.ticks == max(ticks, (old @timing).ticks)
 
+  // However many ticks that is, they keep the rules of one.
+  claim @points_at_stake() == old @points_at_stake()
+    or (@points_at_stake() < old @points_at_stake() and @has_warned())
+  claim @score() == old @score() and @resets_left == old @resets_left
+  claim @timing.is_mended == old @timing.is_mended and @timing.secret == old @timing.secret
+  claim if old @outcome() is not none { @outcome() == old @outcome() }
+
   while @timing.ticks < ticks { self = ticked(self) }
 }
 
