@@ -1,4 +1,6 @@
 // A season in progress, and what the player can do to it. The caller says what time it is.
+part replay
+
 import ./night { Night, ResetResult }
 import ./season { Level, Seed }
 import ./street { House, door_of, doors, house_at, side_of }
@@ -93,25 +95,6 @@ pub fn Game.advance_to(edit self, now: Duration) uses nothing {
 
 fn ticks_in(time: Duration) -> Int { time.ms() / tick_length.ms() }
 
-// **The frame rate doesn't matter.** Drawing an extra frame on the way to some moment leaves the
-// game exactly as it would have been.
-pub fn frames_change_nothing(game: Game, frame: Duration, now: Duration) -> ProofOnly<Bool> {
-  require game.now <= frame <= now
-  claim result
-
-  var drawn = copy game, skipped = copy game
-  drawn.advance_to(frame)
-  spec first = drawn.night.timing.ticks - game.night.timing.ticks
-  drawn.advance_to(now)
-  skipped.advance_to(now)
-  proof night.ticks_add_up(
-    game.night,
-    first,
-    drawn.night.timing.ticks - game.night.timing.ticks - first,
-  )
-  proof_only(identical(drawn, skipped))
-}
-
 // The game catches up first, so a key lands on the tick when it was pressed, and not on the last
 // one that was drawn.
 pub fn Game.press(edit self, action: Action, now: Duration) uses nothing {
@@ -136,8 +119,15 @@ pub fn Game.press(edit self, action: Action, now: Duration) uses nothing {
     @night.has_warned() or (action is :proceed and (old @night).resets_left == 0)
   }
 
+  // All that a press does is to catch up, and then respond to the action.
+  claim any caught_up: Game {
+    caught_up.has_only_waited(old self) and caught_up.now == now and @is_response(caught_up, action)
+  }
+
   @advance_to(now)
+  spec caught_up = self
   @respond(action)
+  prove caught_up.has_only_waited(old self) and @is_response(caught_up, action)
 }
 
 fn Game.respond(edit self, action: Action) {

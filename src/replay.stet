@@ -1,0 +1,84 @@
+// Why the frame rate can't change a score. Nothing here runs: it's only for the prover.
+part of game
+
+// An action, and the frames that were drawn since the one before it.
+pub data Turn { frames: List<Duration>, action: Action, at: Duration }
+
+// **The same seed and timed actions give the same game,** and so the same score. However many
+// frames are drawn between the actions, and whenever, it ends as it would have with none.
+pub fn replays_agree(seed: Seed, turns: [Turn]) -> ProofOnly<Bool> {
+  claim result
+
+  var drawn = Game.new(seed), skipped = Game.new(seed)
+  for turn in turns {
+    invariant identical(drawn, skipped)
+
+    for frame in turn.frames {
+      invariant drawn.has_only_waited(skipped)
+
+      spec earlier = drawn
+      drawn.advance_to(frame)
+      proof waits_add_up(skipped, earlier, drawn)
+    }
+
+    drawn.press(turn.action, turn.at)
+    skipped.press(turn.action, turn.at)
+  }
+
+  proof_only(identical(drawn, skipped))
+}
+
+// **The frame rate doesn't matter.** Drawing an extra frame on the way to some moment leaves the
+// game exactly as it would have been.
+pub fn frames_change_nothing(game: Game, frame: Duration, now: Duration) -> ProofOnly<Bool> {
+  require game.now <= frame <= now
+  claim result
+
+  var drawn = copy game, skipped = copy game
+  drawn.advance_to(frame)
+  spec first = drawn.night.timing.ticks - game.night.timing.ticks
+  drawn.advance_to(now)
+  skipped.advance_to(now)
+  proof night.ticks_add_up(
+    game.night,
+    first,
+    drawn.night.timing.ticks - game.night.timing.ticks - first,
+  )
+  proof_only(identical(drawn, skipped))
+}
+
+// Whether this is `start` at a later time, with nothing pressed in between.
+spec fn Game.has_only_waited(self, start: Game) -> Bool {
+  @now >= start.now
+    and @watched == start.watched + if start.phase is :watching { @now - start.now } else { 0s }
+    and identical(
+      @night,
+      night.after_ticks(start.night, @night.timing.ticks - start.night.timing.ticks),
+    )
+    and identical(self, Game { ..start, night: @night, watched: @watched, now: @now })
+}
+
+proof fn waits_add_up(first: Game, second: Game, third: Game) {
+  about second.has_only_waited(first), third.has_only_waited(second)
+
+  require second.has_only_waited(first), third.has_only_waited(second)
+
+  claim third.has_only_waited(first)
+
+  night.ticks_add_up(
+    first.night,
+    second.night.timing.ticks - first.night.timing.ticks,
+    third.night.timing.ticks - second.night.timing.ticks,
+  )
+}
+
+// Whether this is what `action` makes of `before`.
+spec fn Game.is_response(self, before: Game, action: Action) -> Bool {
+  if responded(before, action) returns after { return identical(self, after) }
+  false
+}
+
+fn responded(take game: Game, action: Action) -> Game {
+  game.respond(action)
+  game
+}
