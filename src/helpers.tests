@@ -1,6 +1,11 @@
-// Ways for a test to play the game.
+// Ways for a test to play the game, and to look at it.
+import extra/term_ui as ui
+import extra/tui { Style }
 import ./game { Action, Game }
+import ./ink
+import ./season { Level, Seed }
 import ./street { House, door_of, side_of }
+import ./view
 
 pub fn wait(edit game: Game, time: Duration) { game.advance_to(game.now + time) }
 
@@ -32,3 +37,57 @@ pub fn waste_resets(edit game: Game) {
     if game.selected != game.night.timing.secret.source { act(edit game, [:reset]) }
   }
 }
+
+// Wins each night before this one, and stops at its briefing.
+pub fn reach(seed: Seed, level: Level) -> Game {
+  var game = Game.new(seed)
+  while game.level != level {
+    watch_for_fault(edit game)
+    reset_source(edit game)
+    act(edit game, [:proceed])
+  }
+
+  game
+}
+
+type Millis = Int where 0 <= it <= 5000
+
+// The player waits, chooses a house, and then pins it or resets it.
+pub data Move { after: Millis, house: House, resets: Bool }
+
+pub type Moves = List<Move> where it.size <= 8
+
+// The game after each move, on a night whose fault has had three seconds to spread.
+pub fn moments(seed: Seed, level: Level, moves: [Move]) -> List<Game> {
+  var game = reach(seed, level)
+  watch_for_fault(edit game)
+  wait(edit game, 3s)
+  var games: List<Game> = [game]
+  for move in moves {
+    wait(edit game, Duration.from_ms(move.after))
+    select(edit game, move.house)
+    act(edit game, [if move.resets { :reset } else { :pin }])
+    games.push(game)
+  }
+
+  games
+}
+
+pub data Cell { glyph: Char, style: Style }
+
+// What the player sees in a window of 80 by 24, by row and then column.
+pub fn cells_of(take game: Game) -> List<List<Cell>> {
+  var session = ui.Session.new((80, 24))
+  frame = session.render((edit provider) => with ui.View = edit provider { view.show(edit game) })
+  frame.runs().map(runs => {
+    var row =
+      runs.flat_map(run => run.text.char_list().map(glyph => Cell { glyph, style: run.style }))
+    row.grow_to(80, Cell { glyph: ' ', style: ink.plain })
+    row
+  })
+}
+
+pub fn text_of(cells: [Cell]) -> Text { cells.map(cell => "{cell.glyph}").join("") }
+
+// How many eighths of the cell a bar of a trace fills.
+pub fn Cell.bar_height(self) -> Int { ("▁▂▃▄▅▆▇█".char_list().find(@glyph) else -1) + 1 }

@@ -1,4 +1,6 @@
 import ./fault { max_slip }
+import ./helpers { Moves, act, cells_of, moments, reach, select, text_of, wait }
+import ./season { Level, Seed }
 
 // Reads a column back as a player would, by the height of its bar.
 fn height_at(frame: Frame, column: Size) -> Int {
@@ -12,6 +14,54 @@ test "every slip in a trace is drawn at its own time and height" (trace: Trace) 
   var frame = Frame.new((80, 2))
   draw_trace(edit frame, 0, 0, trace, ink.plain)
   for ago, slip in trace { expect height_at(frame, 78 - ago) == slip }
+}
+
+// The chosen house comes first, and then the pins from the newest, with two rows for each.
+fn expect_own_traces(game: Game) {
+  cells = cells_of(game)
+  for slot, house in [game.selected] + game.pins.reversed() {
+    (upper, lower) = (cells[14 + slot * 2], cells[15 + slot * 2])
+    trace = game.night.timing.traces[house]
+    expect text_of(upper[..15]).trim() == "House {house + 1}"
+    expect text_of(lower[..15]).trim()
+      == if trace[0] == 0 { "on the beat" } else { "{trace[0] * 50} ms late" }
+
+    for ago, slip in trace {
+      bars = [upper[78 - ago], lower[78 - ago]].filter(cell => cell.bar_height() > 0)
+      expect bars.sum(cell => cell.bar_height()) == slip
+      expect bars.all(cell => cell.style == upper[2].style)
+    }
+  }
+}
+
+test "four houses whose traces all differ each get their own, under their own name" {
+  var game = reach(3, :finale)
+  act(edit game, [:proceed])
+  wait(edit game, 20s)
+  houses: List<House> = [0, 6, 12, 17]
+  for house in houses {
+    select(edit game, house)
+    if game.pins.size < 3 { act(edit game, [:pin]) }
+  }
+
+  expect Set.of(houses.map(house => game.night.timing.traces[house])).size == 4
+  expect_own_traces(game)
+}
+
+test "whatever is chosen, pinned or reset, each row shows the trace of the house that it names" (
+  seed: Seed,
+  level: Level,
+  moves: Moves,
+) {
+  for game in moments(seed, level, moves) { expect_own_traces(game) }
+}
+
+test "the axis says how long ago each bar was" {
+  var game = Game.new(1)
+  act(edit game, [:proceed])
+  axis = cells_of(game)[13]
+  (column, label) = each((78, "now"), (62, "4s ago"), (46, "8s ago"), (30, "12s ago"))
+  expect text_of(axis[column - 5..min(column + 4, 80)]).contains(label)
 }
 
 expect reading(0) == "on the beat" and reading(max_slip) == "800 ms late"
