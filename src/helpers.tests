@@ -4,7 +4,7 @@ import extra/tui { Style }
 import ./game { Action, Game }
 import ./ink
 import ./season { Level, Seed }
-import ./street { House, door_of, side_of }
+import ./street { House, door_of, house_count, side_of }
 import ./view
 
 pub fn wait(edit game: Game, time: Duration) { game.advance_to(game.now + time) }
@@ -27,6 +27,16 @@ pub fn watch_for_fault(edit game: Game) {
 pub fn reset_source(edit game: Game) {
   select(edit game, game.night.timing.secret.source)
   act(edit game, [:reset])
+}
+
+// Resets the first follower that's late, if one is.
+pub fn reset_follower(edit game: Game) {
+  for house in 0..house_count {
+    if house != game.night.timing.secret.source and not game.night.timing.is_on_beat(house) {
+      select(edit game, house)
+      return act(edit game, [:reset])
+    }
+  }
 }
 
 // Resets followers until there are no resets left.

@@ -1,23 +1,24 @@
-import ./helpers { Cell, Moves, act, cells_of, moments, reach, wait }
+import ./helpers { Cell, Moves, act, cells_of, moments, reach, reset_source, text_of, wait }
 import ./season { Level, Seed }
 
 // Each bulb of a house, as its distance from the house's left side and its height above the eaves.
 const bulbs = [(0, 0), (1, 0), (2, 0), (3, 0), (4, 0), (5, 0), (6, 0), (1, 1), (5, 1), (3, 2)]
 
-// The colors of a house's bulbs on the screen, with none for each that's off.
-fn lights_seen(cells: [List<Cell>], house: House) -> List<Color?> {
+// How a house's bulbs look on the screen, with none for each that's off.
+fn lights_seen(cells: [List<Cell>], house: House) -> List<Style?> {
   eaves = if house % 2 == 0 { 3 } else { 10 }
   bulbs.map(((across, height)) => {
     cell = cells[eaves - height][house / 2 * 8 + across]
-    if cell.glyph == '●' { some(cell.style.color) } else { none }
+    if cell.glyph == '●' { some(cell.style) } else { none }
   })
 }
 
-// The colors that the show gives those bulbs, this many milliseconds in.
-fn lights_due(house: House, time: Int) -> List<Color?> {
+// How the show wants those bulbs to look, this many milliseconds in.
+fn lights_due(house: House, time: Int) -> List<Style?> {
   bulbs.map(((across, height)) => {
     bulb = Bulb { along: house / 2 * 8 + across, across, height }
-    bulb.hue(time).map(hue => Color.numbered(bulb_color(hue)))
+    background = if height == 0 { eaves_color } else { ink.plain.background }
+    bulb.hue(time).map(hue => Style { color: :numbered(bulb_color(hue)), background, bold: true })
   })
 }
 
@@ -53,6 +54,64 @@ test "through the whole show, the houses that look wrong are the source and its 
   for house in 0..house_count {
     expect looked_wrong.has(house)
       == (house == secret.source or secret.street.follows(house, secret.source))
+  }
+}
+
+// The cells under a house, apart from blanks and snow.
+fn label_seen(cells: [List<Cell>], house: House) -> List<Cell> {
+  left = house / 2 * 8
+  cells[if house % 2 == 0 { 5 } else { 12 }][left..left + 8].filter(
+    cell => cell.glyph is not ' ' | '.'
+  )
+}
+
+test "until the night is decided, a label shows only the number, the pin and the choice" (
+  seed: Seed,
+  level: Level,
+  moves: Moves,
+) {
+  for game in moments(seed, level, moves) {
+    if game.night.outcome() is not none { return }
+
+    cells = cells_of(game)
+    for house in 0..house_count {
+      (text, style) = if game.pins.has(house) {
+        ("[{house + 1}]", ink.pinned)
+      } else {
+        ("{house + 1}", ink.quiet)
+      }
+
+      seen = label_seen(cells, house)
+      expect text_of(seen) == text
+      expect seen.all(
+        cell => cell.style
+          == if house == game.selected { Style { ..ink.selected, reverse: true } } else { style }
+      )
+    }
+  }
+}
+
+test "once it's decided, the labels say who followed whom, and mark the source and those it misled" (
+  seed: Seed,
+  level: Level,
+  is_saved: Bool,
+) {
+  var game = moments(seed, level, [])[0]
+  if is_saved { reset_source(edit game) } else { wait(edit game, 2m) }
+
+  cells = cells_of(game)
+  secret = game.night.timing.secret
+  for house, leader in secret.street.leaders {
+    name = "{house + 1}" + (leader.map(other => "←{other + 1}") else "")
+    (text, style) = if house == secret.source {
+      ("*{name}*", ink.bad)
+    } else {
+      (name, if secret.street.follows(house, secret.source) { ink.misled } else { ink.quiet })
+    }
+
+    seen = label_seen(cells, house)
+    expect text_of(seen) == text
+    expect house == game.selected or seen.all(cell => cell.style == style)
   }
 }
 

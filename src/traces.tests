@@ -25,6 +25,7 @@ fn expect_own_traces(game: Game) {
     expect text_of(upper[..15]).trim() == "House {house + 1}"
     expect text_of(lower[..15]).trim()
       == if trace[0] == 0 { "on the beat" } else { "{trace[0] * 50} ms late" }
+    expect lower[..15].all(cell => cell.glyph == ' ' or cell.style == ink.quiet)
 
     for ago, slip in trace {
       bars = [upper[78 - ago], lower[78 - ago]].filter(cell => cell.bar_height() > 0)

@@ -1,5 +1,6 @@
 // A Session runs the view with no terminal.
-import ./helpers
+import ./helpers { Cell, act, cells_of }
+import ./season { Level }
 import ./street { House, door_of, side_of }
 
 type Player { game: Game, session: ui.Session }
@@ -117,6 +118,69 @@ test "who followed whom is shown only when the night is decided" {
   screen = player.wait(2m)
   expect screen.contains("Everyone went home. House {source + 1} had a ")
   expect screen.contains("*{source + 1}←") and screen.count("←") == 19 + 1
+}
+
+// What a night tells the player openly, besides the lights and the traces.
+fn open_facts(game: Game) -> (Int, Bool, Int, House?) {
+  tonight = game.night
+  just_reset = if game.last_reset is some(report) and game.now - report.at < 4s {
+    some(report.house)
+  } else {
+    none
+  }
+
+  (tonight.crowd(), tonight.is_losing_crowd(), tonight.resets_left, just_reset)
+}
+
+// A lit bulb, a bar, or the reading beside a trace. scene.tests and traces.tests check those.
+fn shows_timing(cell: Cell, row: Int, column: Int) -> Bool {
+  cell.glyph == '●'
+    or (row >= 14 and cell.bar_height() > 0)
+    or (row is 15 | 17 | 19 | 21 and column < 15)
+}
+
+fn expect_alike(first: [List<Cell>], second: [List<Cell>]) {
+  for row, line in first {
+    for column, cell in line {
+      other = second[row][column]
+      expect cell == other or shows_timing(cell, row, column) or shows_timing(other, row, column)
+    }
+  }
+}
+
+// One second of a night in which the player looks around, pins, pauses, and wastes every reset.
+fn search_in_vain(edit game: Game, second: Int) {
+  if game.phase is not :watching and second > 0 { act(edit game, [:proceed]) }
+  helpers.wait(edit game, 1s)
+  if game.phase is not :watching { return }
+
+  if second >= 14 and second % 5 == 4 { helpers.reset_follower(edit game) }
+  helpers.select(edit game, second * 7 % 20)
+  if second % 3 == 0 { act(edit game, [:pin]) }
+  if second % 10 == 6 { act(edit game, [:pause]) }
+}
+
+test "until a night is decided, only the lights and the traces tell one seed from another" {
+  level = each(Level.all)
+  var games = List.filled_by(12, seed => helpers.reach(u64(seed), level))
+  for edit game in games { game.advance_to(1m) }
+
+  var compared = List<(Int, Bool, Int, House?)>()
+  for second in 0..45 {
+    for edit game in games { search_in_vain(edit game, second) }
+    for facts, alike in games.group_by(open_facts) {
+      if alike.size < 2 { continue }
+      screens = alike.map(game => cells_of(game))
+      for screen in screens[1..] { expect_alike(screens[0], screen) }
+      compared.push(facts)
+    }
+  }
+
+  // The seeds were compared before the crowd noticed, as it left, and with no resets left.
+  expect compared.size >= 30
+  expect compared.any(facts => not facts.1)
+    and compared.any(facts => facts.1)
+    and compared.any(facts => facts.2 == 0)
 }
 
 test "the last wasted reset offers to end the night" {
