@@ -47,8 +47,9 @@ pub fn Game.new(seed: Seed) -> Game {
   Game { seed, level: :opening, night: Level.opening.night(seed) }
 }
 
-// Whether tonight has yet to begin, with its whole crowd and every reset.
+// Whether tonight is just as the seed dealt it, with its whole crowd and every reset.
 spec fn Game.is_fresh(self) -> Bool {
+  if @level.night(@seed) returns dealt and not identical(@night, dealt) { return false }
   @phase is :briefing
     and @watched == 0s
     and @pins.is_empty()
@@ -162,6 +163,13 @@ fn Game.respond(edit self, action: Action) {
   } else {
     // Nothing else costs a reset or a spectator.
     identical(@night, before)
+  }
+
+  // Away from the show, all that a key can do is to start it or resume it.
+  spec resumes = (old @phase is :briefing | :paused and action is :proceed)
+    or (old @phase is :paused and action is :pause)
+  claim if old @phase is not :watching {
+    identical(self, Game { ..old self, phase: if resumes { :watching } else { old @phase } })
   }
 
   claim @seed == old @seed and @now == old @now and (moves_on or @watched == old @watched)
