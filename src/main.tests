@@ -57,6 +57,39 @@ test "the same seed and timed keys print the same score, whenever the show is st
   expect main() == 0 and Stdout.out.ends_with("Seed 3: 1150 points\n")
 }
 
+test "leaving during a later night keeps the points that were won" {
+  run_as_written()
+  Env.arguments = ["--seed", "3"]
+  (key, code) = each(("q", 0), ("\x03", 130))
+  Stdin.after(1s, "\rhhhj")
+  Stdin.after(10s, "r\r\r")
+  Stdin.after(30s, key)
+  expect main() == code and Stdout.out.contains("Carol Night")
+  expect Stdout.out.ends_with("Seed 3: 1300 points\n")
+}
+
+test "a stray Esc doesn't swallow the key after it" {
+  run_as_written()
+  Env.arguments = ["--seed", "3"]
+  Stdin.after(1s, "\rhhhj")
+  Stdin.after(10s, "\x1br")
+  Stdin.after(11s, "q")
+  expect main() == 0 and Stdout.out.ends_with("Seed 3: 1300 points\n")
+}
+
+test "without --seed, each run has its own" {
+  run_as_written()
+  Env.arguments = []
+  var endings = Set<List<u8>>()
+  for run in 1..=3 {
+    Stdin.after(1s * run, "q")
+    expect main() == 0
+    endings.add(Stdout.out.cut_last('S').1 else [])
+  }
+
+  expect endings.size > 1
+}
+
 test "without --seed, the game picks one and says which" {
   run_as_written()
   Env.arguments = []

@@ -47,6 +47,82 @@ test "arrows and letters both move the highlight" {
   expect ui.highlighted_text(player.frame()).trim() == "4"
 }
 
+test "each key does what README.md says, and any other does nothing" {
+  (keys, action) = each(
+    ("h", some(Action.left)),
+    ("\x1b[D", some(Action.left)),
+    ("l", some(Action.right)),
+    ("\x1b[C", some(Action.right)),
+    ("k", some(Action.up)),
+    ("\x1b[A", some(Action.up)),
+    ("j", some(Action.down)),
+    ("\x1b[B", some(Action.down)),
+    (" ", some(Action.pin)),
+    ("r", some(Action.reset)),
+    ("R", some(Action.reset)),
+    ("\r", some(Action.proceed)),
+    ("p", some(Action.pause)),
+    ("P", some(Action.pause)),
+    ("?", some(Action.pause)),
+    ("x", none),
+    ("\t", none),
+    ("\x12", none),
+    ("\x1b[200~r\x1b[201~", none),
+  )
+
+  // It's tried in the briefing, on each side of the road, and in a pause.
+  var player = Player.new(1)
+  _ = player.press(each("", "\r", "\rj", "\rp"))
+  var expected = copy player.game
+  if action is some(taken) { expected.press(taken, expected.now) }
+  _ = player.press(keys)
+  expect player.game == expected and not player.session.has_quit()
+}
+
+test "q quits at any point" {
+  var player = Player.new(1, each((80, 24), (30, 10)))
+  _ = player.press(each("", "\r", "\rp"))
+  _ = player.press(each("q", "Q"))
+  expect player.session.has_quit()
+}
+
+// The show starts between two frames, so the fault's first tick does too.
+test "a key counts from the moment when it's pressed, and not from the last frame" {
+  var player = Player.new(3)
+  secret = player.game.night.timing.secret
+  _ = player.wait(1020ms)
+  _ = player.press("\r")
+  _ = player.go_to(secret.source)
+  _ = player.wait(250ms * (secret.onset + 1) - 1ms)
+  expect player.press("r").contains("House 16 was on the beat")
+  _ = player.wait(1ms)
+  expect player.press("r").contains("Found it!")
+}
+
+test "the fault is drawn within 50 ms of its first tick, with no key pressed" {
+  var player = Player.new(3)
+  secret = player.game.night.timing.secret
+  _ = player.wait(each(0ms, 10ms, 120ms))
+  _ = player.press("\r")
+  var screen = player.go_to(secret.source), waited = 0s
+  while not screen.contains("ms late") {
+    screen = player.wait(10ms)
+    waited += 10ms
+  }
+
+  expect 0ms <= waited - 250ms * (secret.onset + 1) <= 50ms
+}
+
+test "a window that's too small doesn't stop the night, or the keys" {
+  var small = Player.new(3, (30, 10)), large = Player.new(3)
+  for (keys, time) in [("\rhhhj", 20s), ("p", 5s), ("p", 1s), ("r", 1s)] {
+    _ = (small.press(keys), large.press(keys))
+    _ = (small.wait(time), large.wait(time))
+  }
+
+  expect small.game == large.game and small.game.total() > 0
+}
+
 test "spectators leave the road until the source is reset" {
   var player = Player.new(1)
   _ = player.press("\r")
