@@ -115,4 +115,17 @@ test "once it's decided, the labels say who followed whom, and mark the source a
   }
 }
 
+test "the road has each spectator who's left, and some look puzzled once they've noticed" (
+  seed: Seed,
+  level: Level,
+  moves: Moves,
+) {
+  for game in moments(seed, level, moves) {
+    (cells, crowd) = (cells_of(game), game.night.crowd())
+    expect cells[7].count(cell => cell.glyph is '▲' | 'Y') == crowd
+    expect cells[6].count(cell => cell.glyph == '?')
+      == if game.night.is_losing_crowd() { min(crowd, 3) } else { 0 }
+  }
+}
+
 expect Set.of(Hue.all.map(bulb_color)).size == Hue.all.size

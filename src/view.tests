@@ -1,6 +1,6 @@
 // A Session runs the view with no terminal.
-import ./helpers { Cell, act, cells_of }
-import ./season { Level }
+import ./helpers { Cell, Moves, act, cells_of, moments, text_of }
+import ./season { Level, Seed }
 import ./street { House, door_of, side_of }
 
 type Player { game: Game, session: ui.Session }
@@ -135,6 +135,35 @@ test "spectators leave the road until the source is reset" {
   expect player.wait(1m).contains("Spectators {crowd}")
 }
 
+test "the header has the night, the crowd, the resets and the season's total" (
+  seed: Seed,
+  level: Level,
+  moves: Moves,
+) {
+  for game in moments(seed, level, moves) {
+    (header, tonight) = (cells_of(game)[0], game.night)
+    resets = "◆".repeat(tonight.resets_left) + "◇".repeat(level.resets - tonight.resets_left)
+    expect text_of(header).words().list().join(" ")
+      == "Night {Int(level) + 1}: {level.title} Spectators {tonight.crowd()} Resets {resets} Score {game.total().with_commas()}"
+    expect (header[32].style == ink.bad) == tonight.is_losing_crowd()
+  }
+}
+
+test "nothing is drawn in the color of its background" (seed: Seed, level: Level, moves: Moves) {
+  for game in moments(seed, level, moves) {
+    expect cells_of(game)
+      .all(row => row.all(cell => cell.glyph == ' ' or cell.style.color != cell.style.background))
+  }
+}
+
+test "a larger window shows the same picture, in its middle" {
+  var usual = Player.new(3), large = Player.new(3, (100, 30))
+  _ = (usual.press("\r l l "), large.press("\r l l "))
+  expected =
+    usual.wait(20s).lines().map(line => if line.is_empty() { "" } else { " ".repeat(10) + line })
+  expect large.wait(20s).lines()[3..27].join("\n") == expected.join("\n")
+}
+
 test "a window of any size shows the game, or asks for more room" (columns: u8, rows: u8) {
   var player = Player.new(1, (Int(columns), Int(rows)))
   screen = player.screen()
@@ -168,6 +197,18 @@ test "a pause hides the traces and the lights" {
   expect player.wait(9s).contains("House 1")
   screen = player.press("p")
   expect screen.contains("Paused") and not screen.contains("House 1") and not screen.contains("●")
+}
+
+test "a pause shows nothing of any house's timing" (seed: Seed, level: Level, moves: Moves) {
+  for game in moments(seed, level, moves) {
+    var paused = copy game
+    act(edit paused, [:pause])
+    cells = cells_of(paused)
+    expect cells.all(row => row.all(cell => cell.glyph != '●'))
+    expect cells[13..].all(
+      row => row.all(cell => cell.bar_height() == 0) and not text_of(row).contains("ms late")
+    )
+  }
 }
 
 test "a reset says what it did, for a few seconds" {

@@ -1,0 +1,39 @@
+import ./helpers { cells_of, reach, reset_follower, reset_source, text_of, wait, watch_for_fault }
+
+fn message_seen(game: Game) -> Text { text_of(cells_of(game)[22]).trim() }
+
+test "the message says what tonight is worth, as spectators and resets go" {
+  var game = reach(3, :carols)
+  watch_for_fault(edit game)
+  wait(edit game, 3750ms)
+  expect message_seen(game) == "Whose trace leaves the beat first? Tonight is worth 1,400."
+  wait(edit game, 250ms)
+  expect message_seen(game) == "People are leaving! Tonight is worth 1,400."
+
+  while game.night.crowd() > 30 { wait(edit game, 250ms) }
+  expect message_seen(game) == "People are leaving! Tonight is worth 1,150."
+
+  reset_follower(edit game)
+  wait(edit game, 3999ms)
+  expect message_seen(game)
+    == "House {game.selected + 1} is only a follower. It will soon copy the error again."
+  wait(edit game, 1ms)
+  worth = game.night.crowd() * 25 + 300
+  expect message_seen(game) == "People are leaving! Tonight is worth {worth.with_commas()}."
+}
+
+test "a decided night names its source and its fault, and a saved one gives its own score" {
+  (level, culprit, score) = each(
+    (Level.carols, "House 8 had a creeping timer.", "1,300"),
+    (Level.solstice, "House 14 had a wobbly timer.", "1,200"),
+    (Level.finale, "House 18 had a stumbling timer.", "1,100"),
+  )
+  var saved = reach(3, level)
+  watch_for_fault(edit saved)
+  var lost = copy saved
+
+  reset_source(edit saved)
+  expect message_seen(saved) == "Found it! {culprit} You score {score}."
+  wait(edit lost, 2m)
+  expect message_seen(lost) == "Everyone went home. {culprit}"
+}
