@@ -7,6 +7,7 @@ import screen_io { ScreenIo }
 import terminal
 import extra/term_ui as ui
 import ./game { Game }
+import ./outbox { Outbox }
 import ./season { Seed }
 import ./view
 
@@ -23,15 +24,24 @@ const fresh_seeds = 1_000_000
 // How long the program has to finish after a signal such as SIGTERM.
 const time_to_stop = 5s
 
+fn run_view(edit game: Game) -> ui.Ending {
+  ui.run(
+    edit game,
+    ui.Options { uses_mouse: false, uses_alt: false },
+    (edit draft, edit provider) => with ui.View = edit provider {
+      view.show(edit draft, skips_frames: not Outbox.is_empty())
+    },
+  )
+}
+
 // Takes over the terminal, runs the view until it ends, and then puts the terminal back.
 fn run_on_screen(edit game: Game) -> ui.Ending {
-  (ending, received) = terminal.full_screen(time_to_stop, screen => with ScreenIo = screen.io() {
-    ui.run(
-      edit game,
-      ui.Options { uses_mouse: false, uses_alt: false },
-      (edit draft, edit provider) => with ui.View = edit provider { view.show(edit draft) },
-    )
-  })
+  (ending, received) = terminal.full_screen(
+    time_to_stop,
+    screen => with ScreenIo = screen.io(), Outbox = outbox.Unsent {} {
+      outbox.deliver_during(() => with ScreenIo = outbox.Screen {} { run_view(edit game) })
+    },
+  )
 
   // If a signal stopped the program, it exits by that signal once main has returned.
   if received is some(signal) { Signals.exit_with_signal(signal) }

@@ -1,6 +1,8 @@
 // These tests run the real main on a fake terminal. Time is simulated, so waiting takes no time.
+import sim
 import sockets { FakeSignals }
 import system { FakeEnv, FakeLog, FakeStdin, FakeStdout }
+import tasks
 import unix { FakeTerminal }
 
 with Env = FakeEnv { vars: Map(), arguments: ["--seed", "7"] },
@@ -55,6 +57,49 @@ test "the same seed and timed keys print the same score, whenever the show is st
   Stdin.after(start + 20100ms, "r")
   Stdin.after(start + 25s, "q")
   expect main() == 0 and Stdout.out.ends_with("Seed 3: 1150 points\n")
+}
+
+// A terminal that takes this long over each frame.
+type SlowStdout { delay: Duration }
+
+SlowStdout is Stdout {
+  forward write, flush
+
+  fn write_unbuffered(self, data: [u8], more_ms: Int) -> Stdout.write_unbuffered {
+    _ = tasks.sleep(@delay)
+    Stdout.write_unbuffered(data, more_ms)
+  }
+}
+
+// With seed 3, house 16 first slips five seconds in, and a reset before that is refused.
+test "the same timed keys print the same score, however slowly the terminal draws" {
+  run_as_written()
+  sim.set_max_delay(0ms)
+  Env.arguments = ["--seed", "3"]
+  (reset_at, points) = each((4990ms, 0), (5010ms, 1300), (20100ms, 1150))
+  Stdin.after(10s, "\rhhhj")
+  Stdin.after(10s + reset_at, "r")
+  Stdin.after(40s, "q")
+  with Stdout = SlowStdout { delay: each(0ms, 70ms, 330ms, 3s) } { expect main() == 0 }
+  expect Stdout.out.ends_with("Seed 3: {points} points\n")
+}
+
+test "frames don't pile up for a terminal that's behind" {
+  run_as_written()
+  Stdin.after(1s, "\r")
+  Stdin.after(60s, "q")
+  with Stdout = SlowStdout { delay: 10s } { expect main() == 0 }
+  expect Stdout.out.size < 100_000
+}
+
+test "a slow terminal is put back too, after q or SIGTERM" {
+  run_as_written()
+  if each(true, false) { Stdin.after(1s, "q") } else { Signals.after(1s, :term) }
+  with Stdout = SlowStdout { delay: 3s } { _ = main() }
+  (on_screen, some(after)) =
+    Stdout.out.cut_bytes("\x1b[?1049l") else panic("it left the full screen")
+  expect Terminal.mode is :normal and on_screen.contains("Opening Night")
+  expect after.ends_with("Seed 7: 0 points\n") and not after.contains("Opening Night")
 }
 
 test "leaving during a later night keeps the points that were won" {

@@ -21,9 +21,10 @@ table action_for(key: Key) -> Action? {
   else                                   => none
 }
 
-// This runs again after every key or timer, so it changes the game only inside a handler.
-pub fn show(edit game: Game) {
-  if ui.every("frame", frame_time) { game.advance_to(ui.elapsed()) }
+// This runs again after every key or timer, so it changes the game only inside a handler. While the
+// terminal is behind, it `skips_frames`: the picture stands still, so there's nothing more to send.
+pub fn show(edit game: Game, skips_frames: Bool = false) {
+  if ui.every("frame", frame_time) and not skips_frames { game.advance_to(ui.elapsed()) }
   if ui.is_pressed(:char('q')) or ui.is_pressed(:char('Q')) { ui.quit() }
   ui.intercept_keys(event => {
     :key(key, :plain) = event else return false

@@ -1,5 +1,6 @@
 #!/usr/bin/env python3
-"""Plays one night of the built program, $PROGRAM, on a pseudo-terminal and in real time."""
+"""Plays the built program, $PROGRAM, on a pseudo-terminal and in real time."""
+import contextlib
 import fcntl
 import os
 import pty
@@ -11,7 +12,6 @@ import time
 
 keyboard, terminal = pty.openpty()
 fcntl.ioctl(terminal, termios.TIOCSWINSZ, struct.pack("4H", 24, 80, 0, 0))
-program = subprocess.Popen([os.environ["PROGRAM"], "--seed", "3"], stdin=terminal, stdout=terminal)
 
 
 def wait_for(text):
@@ -22,13 +22,33 @@ def wait_for(text):
             output += os.read(keyboard, 4096)
 
 
-try:
-    # With this seed the source is house 16. Choose it, and reset it at the first bar in its trace.
-    wait_for("Opening Night")
-    os.write(keyboard, b"\rhhhj")
+@contextlib.contextmanager
+def source_chosen():
+    """With this seed the source is house 16, and it first slips five seconds in."""
+    program = subprocess.Popen([os.environ["PROGRAM"], "--seed", "3"], stdin=terminal, stdout=terminal)
+    try:
+        wait_for("Opening Night")
+        os.write(keyboard, b"\rhhhj")
+        yield
+        assert program.wait(timeout=10) == 0
+    finally:
+        program.kill()
+
+
+# A reset at the first bar in the source's trace wins the night.
+with source_chosen():
     wait_for("▁")
     os.write(keyboard, b"rq")
     wait_for("Seed 3: 1300 points")
-    assert program.wait(timeout=10) == 0
-finally:
-    program.kill()
+
+# One that's too early is refused, even if the terminal takes no output until the fault has begun.
+with source_chosen():
+    wait_for("House 16")
+    termios.tcflow(terminal, termios.TCOOFF)
+    time.sleep(0.5)
+    os.write(keyboard, b"r")
+    time.sleep(5.5)
+    termios.tcflow(terminal, termios.TCOON)
+    wait_for("▁")
+    os.write(keyboard, b"q")
+    wait_for("Seed 3: 0 points")

@@ -1,0 +1,58 @@
+// Holds what's drawn until the terminal takes it. term_ui reads no key while it waits to draw, so
+// without this a slow terminal would make keys late, and change the score.
+import screen_io { ScreenIo }
+import tasks
+
+const changed = tasks.Notify.new()
+
+pub shared port Outbox = Unsent { add, peek, remove, is_empty }
+
+pub data Unsent { text: Text = "" }
+
+fn Unsent.add(edit self, text: Str) {
+  @text.add(text)
+  changed.wake_all()
+}
+
+fn Unsent.peek(self) -> Text { @text }
+
+fn Unsent.remove(edit self, bytes: Size) {
+  @text = copy @text[bytes..]
+  changed.wake_all()
+}
+
+fn Unsent.is_empty(self) -> Bool { @text.is_empty() }
+
+// A screen that never makes its caller wait to draw.
+pub data Screen {}
+
+pub Screen is ScreenIo {
+  forward size, palette, is_full_screen, hold, release, read, wait_for_resize
+
+  fn draw(self, text: Str) -> ScreenIo.draw {
+    Outbox.add(text)
+    :done
+  }
+
+  fn write(self, text: Str) { Outbox.add(text) }
+
+  // Nothing may be left to land on the shell's screen.
+  fn suspend(self) -> ScreenIo.suspend {
+    if not changed.wait_until(() => Outbox.is_empty()) { return :unavailable }
+    ScreenIo.suspend()
+  }
+}
+
+// Sends what's in the outbox to the terminal while `run` runs, and then whatever is left.
+pub fn deliver_during<R>(run: fn() -> R) -> R {
+  result = tasks.cancel_when(run, () => {
+    while changed.wait_until(() => not Outbox.is_empty()) {
+      text = Outbox.peek()
+      if ScreenIo.draw(text) is not :done { return }
+      Outbox.remove(text.size)
+    }
+  })
+
+  ScreenIo.write(Outbox.peek())
+  result
+}
