@@ -5,6 +5,9 @@
   circle. Twenty houses can't do both, so exactly one keeps its own beat. It can be the source too.
 - **How long before it costs points must a fault show?** SPEC.md gives no time. It's four seconds
   here, so that a person can use the warning.
+- **Does a reset that only rules a house out count as doing nothing (rule 5)?** If I reset a late
+  follower just as its leader's reset is about to reach it, no trace changes, but I'm told that it's
+  a follower. That reset is spent, since refusing it would give the same news for free.
 
 ## Rules that must always hold
 1. Following never forms a circle, and a house only follows one that's nearby.
@@ -26,6 +29,7 @@
 - A reset of a house that's on the beat is refused, and isn't spent.
 - With no resets left, Enter ends the night at once, as lost. A lost night doesn't end the season.
 - A pause stops the night's clock, and hides the lights and the traces.
+- Ctrl-Z stops the night's clock too, until the game is brought back.
 - A fourth pin replaces the oldest, and each night starts with none.
 - A window under 80 by 24 hides the game but doesn't pause it, so its size can't change a score.
 - A terminal that can't keep up misses frames, but the night goes on and each key counts from when it

@@ -71,6 +71,23 @@ test "a house that's on the beat, or was just reset, costs no reset" {
   expect night.reset(night.follower(1)) == :on_beat and night.resets_left == 2
 }
 
+// See the open question about this in NOTES.md.
+test "a late follower costs a reset, even if its leader's reset was about to reach it" {
+  var night = night_for(1)
+  night.run(40)
+  leaders = night.timing.secret.street.leaders
+  house: House = leaders.find_where(leader => leader is not none and leader != night.source())
+    else panic("the street is more than one house deep")
+  expect night.reset(leaders[house] else panic("it's a follower")) == :follower
+  night.tick()
+
+  var left_alone = copy night
+  expect night.reset(house) == :follower and night.resets_left == 1
+  night.run(30)
+  left_alone.run(30)
+  expect night.timing.traces == left_alone.timing.traces
+}
+
 test "the resets run out, even for the source" {
   var night = night_for(1, resets: 2)
   night.run(40)
