@@ -33,25 +33,50 @@ the night scores nothing. Either way, you then see who followed whom. The five n
 a perfect season is 6,100.
 
 ## What's proved
-These are about the game's state, for every seed. Time is counted in ticks, four to a second.
+These are about the game's state, and not the screen. They hold for every seed and any actions. Time
+is counted in ticks, one for each quarter of a second spent watching.
 - Following never forms a circle. One house keeps its own beat, and every other follows a house at
   most two doors away.
 - Only the source and its followers are ever off the beat, and no trace leaves the beat as early as
-  the source's.
-- No spectator is driven away until the source's trace has held the fault for 16 ticks, unless you
-  end the night yourself. From then on, the crowd loses patience at every tick until it's decided.
-- Only a reset of the source saves the night, and a night scores only if that came while somebody
-  was still watching. A follower that's reset is held for 12 ticks, and then copies its leader again.
-- A reset is spent exactly when the night is undecided, one is left, and the house is late and
-  not already held. A refused reset changes nothing, and time never brings one back.
-- An extra frame between two moments leaves the game exactly as it would have been without it. The
-  compiler also checks that the rules read no clock or outside randomness. So the same seed and timed
-  actions give the same score.
+  the source's. A follower repeats its leader's slip, plus its own quirk, and a quirk never makes an
+  error or hides one. What a trace has shown is never rewritten.
+- Waiting costs no spectator and no point at stake until the source's trace has held the fault for
+  4 seconds. From then on, the crowd loses patience at every tick, by the number of late houses.
+  Before that, you can only lose points by your own act: spending a reset, or ending the night when
+  none is left.
+- The season's total changes only when you reset the source while somebody is still watching. It
+  then rises by 25 for each spectator and 100 for each spare reset. A follower that's reset is held
+  for 12 ticks, and then copies its leader again.
+- A reset is spent exactly when you ask for one during the show, the night is undecided, one is
+  left, and the house is late and not already held. A refused reset leaves the night as it was, and
+  time never brings one back.
+- The five nights come in order, each as the seed deals it, with 40 spectators and the followers,
+  lag, resets and start of the fault that NOTES.md gives. The first night has no quirks.
+- The night stands still in a briefing or a pause, where an action can only start or resume it.
+- The same seed and timed actions give the same game, and so the same score, whatever frames are
+  drawn between them. The compiler also checks that the rules read no clock or outside randomness.
+
+### Where the proofs stop
+- They begin at an action and its time. Turning keys into those, and drawing, are only tested.
+- Letting time pass is proved never to panic, and a run of ticks to end. Otherwise a proof covers
+  the calls that return. In particular, dealing a night draws streets until one fits, and that it
+  ends is only tested.
+- They rely on the claims of Stet's own libraries.
 
 ## What's only tested
-- That keys become the right actions at the right times, and that a tick is a quarter of a second.
-- All that's drawn: that each slip in a trace is a visible bar, the lights, the messages, and that
-  who follows whom stays hidden until the night is decided.
-- The amounts of the scores, each night's difficulty, and that every night can be won from its traces.
+- That each key becomes the right action at the moment when it arrives, even if the terminal is slow
+  or stalled, or the window is too small.
+- That each row of traces is drawn for the house that it names, with a visible bar for each slip,
+  and that each house's lights run on its own slip. A terminal that keeps up shows a fault within
+  50 ms. On one that's behind or too small, you may see less than the 4 seconds of warning.
+- That nothing but the lights and the traces gives away the source, or who follows whom, until the
+  night is decided. The test compares every cell and its style between seeds. A pause shows no
+  timing at all.
+- The header, the crowd, the messages, the reveal, and the score that's printed at the end.
+- The shapes of the faults, that later nights do have quirks, how long the crowd stays, that every
+  night can be won from its traces, and that a perfect season is 6,100.
 
-Indexes and arithmetic that the compiler can't prove safe are checked at run time.
+That Ctrl-Z stops the clock was only tried by hand.
+
+## What's checked at run time
+That the clock never goes backward, and any index or arithmetic that the compiler can't prove safe.
