@@ -84,6 +84,11 @@ pub fn Night.tick(edit self) {
   claim @timing.is_mended == old @timing.is_mended and @timing.secret == old @timing.secret
   claim if old @outcome() is not none { @outcome() == old @outcome() and @score() == old @score() }
 
+  // Every hold wears off, so resetting a follower helps only briefly.
+  claim every house in 0..house_count {
+    @timing.holds[house] == max((old @timing).holds[house] - 1, 0)
+  }
+
   // Once the warning is over, every tick of an unmended fault costs goodwill.
   claim if old @outcome() is none and @timing.ticks > @timing.secret.onset + 16 {
     @goodwill < old @goodwill
