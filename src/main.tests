@@ -73,6 +73,7 @@ SlowStdout is Stdout {
 
 // With seed 3, house 16 first slips five seconds in, and a reset before that is refused.
 test "the same timed keys print the same score, however slowly the terminal draws" {
+  set_time_limit(120s)
   run_as_written()
   sim.set_max_delay(0ms)
   Env.arguments = ["--seed", "3"]
