@@ -93,6 +93,42 @@ test "frames don't pile up for a terminal that's behind" {
   expect Stdout.out.size < 100_000
 }
 
+// A terminal at the end of a link that carries 20 KB a second, which is less than the show draws.
+type SlowLink {}
+
+SlowLink is Stdout {
+  forward write, flush
+
+  fn write_unbuffered(self, data: [u8], more_ms: Int) -> Stdout.write_unbuffered {
+    _ = tasks.sleep(50us * data.size)
+    Stdout.write_unbuffered(data, more_ms)
+  }
+}
+
+// Plays seed 3 over that link, and returns what the terminal has been sent by this time.
+fn sent_by(time: Duration) -> List<u8> {
+  Env.arguments = ["--seed", "3"]
+  Stdin.after(time + 1s, "q")
+  (_, sent) = tasks.all(
+    () => with Stdout = SlowLink {} { main() },
+    () => {
+      _ = tasks.sleep(time)
+      Stdout.out
+    },
+  )
+
+  sent
+}
+
+// House 16 first slips five seconds in, and the crowd notices four seconds after that.
+test "holding an arrow on a slow link doesn't keep the fault off the screen" {
+  run_as_written()
+  sim.set_max_delay(0ms)
+  Stdin.after(1s, "\rj")
+  for step in 1..=137 { Stdin.after(1s + 33ms * step, "l") }
+  expect sent_by(7s).contains("ms late")
+}
+
 test "a slow terminal is put back too, after q or SIGTERM" {
   run_as_written()
   if each(true, false) { Stdin.after(1s, "q") } else { Signals.after(1s, :term) }
