@@ -129,6 +129,49 @@ test "holding an arrow on a slow link doesn't keep the fault off the screen" {
   expect sent_by(7s).contains("ms late")
 }
 
+type Gap = Int where 10 <= it <= 100
+type Repeats = Int where 1 <= it <= 40
+
+// Everything that can make the game draw, besides its timer.
+type Prod = move | pin | reset | unused_key | ctrl_l | resize
+
+data Burst { prod: Prod, repeats: Repeats, gap: Gap }
+
+type Bursts = List<Burst> where it.size <= 3
+
+fn resize_after(time: Duration, columns: Int, rows: Int) {
+  Terminal.after(time, columns, rows)
+  Signals.after(time, :winch)
+}
+
+test "whatever came before, a slow link shows a key or a resize within a second" (
+  bursts: Bursts,
+  ends_with_key: Bool,
+) {
+  set_time_limit(120s)
+  run_as_written()
+  sim.set_max_delay(0ms)
+  var time = 1s
+  Stdin.after(time, "\r")
+  for burst in bursts {
+    for step in 0..burst.repeats {
+      time += Duration.from_ms(burst.gap)
+      match burst.prod {
+        :move => Stdin.after(time, "l")
+        :pin => Stdin.after(time, " ")
+        :reset => Stdin.after(time, "r")
+        :unused_key => Stdin.after(time, "x")
+        :ctrl_l => Stdin.after(time, "\x0c")
+        :resize => resize_after(time, 81 - step % 2, 24)
+      }
+    }
+  }
+
+  time += 10ms
+  if ends_with_key { Stdin.after(time, "p") } else { resize_after(time, 30, 10) }
+  expect sent_by(time + 1s).contains(if ends_with_key { "Paused" } else { "Enlarge" })
+}
+
 test "a slow terminal is put back too, after q or SIGTERM" {
   run_as_written()
   if each(true, false) { Stdin.after(1s, "q") } else { Signals.after(1s, :term) }
