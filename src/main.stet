@@ -7,9 +7,9 @@ import screen_io { ScreenIo }
 import terminal
 import extra/term_ui as ui
 import ./game { Game }
-import ./outbox { Outbox }
+import ./outbox { Outbox, Window }
 import ./season { Seed }
-import ./view
+import ./view { App }
 
 // Keep the Street Together: find the house that's leading the light show astray.
 data Options {
@@ -24,22 +24,26 @@ const fresh_seeds = 1_000_000
 // How long the program has to finish after a signal such as SIGTERM.
 const time_to_stop = 5s
 
-fn run_view(edit game: Game) -> ui.Ending {
+fn run_view(edit app: App) -> ui.Ending {
   ui.run(
-    edit game,
+    edit app,
     ui.Options { uses_mouse: false, uses_alt: false },
     (edit draft, edit provider) => with ui.View = edit provider {
-      view.show(edit draft, skips_frames: not Outbox.is_empty())
+      // Ctrl-L waits its turn as a resize does. `ui.repaint` would take a moment off the clock.
+      if ui.is_pressed(:char('l'), mods: :ctrl) { Window.set_needs_redraw(true) }
+      view.show(edit draft, is_behind: not Outbox.is_empty())
     },
   )
 }
 
 // Takes over the terminal, runs the view until it ends, and then puts the terminal back.
-fn run_on_screen(edit game: Game) -> ui.Ending {
+fn run_on_screen(edit app: App) -> ui.Ending {
   (ending, received) = terminal.full_screen(
     time_to_stop,
-    screen => with ScreenIo = screen.io(), Outbox = outbox.Unsent {} {
-      outbox.deliver_during(() => with ScreenIo = outbox.Screen {} { run_view(edit game) })
+    screen => with ScreenIo = screen.io(),
+        Outbox = outbox.Unsent {},
+        Window = outbox.KnownWindow { last_size: screen.size() } {
+      outbox.deliver_during(() => with ScreenIo = outbox.Screen {} { run_view(edit app) })
     },
   )
 
@@ -50,12 +54,12 @@ fn run_on_screen(edit game: Game) -> ui.Ending {
 
 fn main() -> u8 {
   options = cli.read<Options>("street") catch e { return cli.report(e) }
-  var game = Game.new(options.seed else Seed(Random.below(fresh_seeds)))
-  ending = run_on_screen(edit game) catch e {
+  var app = App.new(Game.new(options.seed else Seed(Random.below(fresh_seeds))))
+  ending = run_on_screen(edit app) catch e {
     return io.report(1, "street: can't use the terminal: {e}")
   }
 
-  Console.print("Seed {game.seed}: {game.total()} points")
+  Console.print("Seed {app.game.seed}: {app.game.total()} points")
   match ending {
     :quit => 0
     :interrupted => 130  // as a shell reports Ctrl-C

@@ -172,6 +172,17 @@ test "whatever came before, a slow link shows a key or a resize within a second"
   expect sent_by(time + 1s).contains(if ends_with_key { "Paused" } else { "Enlarge" })
 }
 
+test "Ctrl-L on a slow link draws the whole screen again, and doesn't move the clock" {
+  run_as_written()
+  sim.set_max_delay(0ms)
+  (reset_at, points) = each((4999ms, 0), (5000ms, 1300))
+  Stdin.after(1s, "\rhhhj")
+  Stdin.after(each(1010ms, 2025ms, 3333ms), "\x0c")
+  Stdin.after(1s + reset_at, "r")
+  expect sent_by(7s).utf8_lossy().count("\x1b[2J") == 2
+  expect Stdout.out.ends_with("Seed 3: {points} points\n")
+}
+
 test "a slow terminal is put back too, after q or SIGTERM" {
   run_as_written()
   if each(true, false) { Stdin.after(1s, "q") } else { Signals.after(1s, :term) }

@@ -23,11 +23,40 @@ fn Unsent.remove(edit self, bytes: Size) {
 
 fn Unsent.is_empty(self) -> Bool { @text.is_empty() }
 
+// What term_ui knows of the window. It sends the whole screen whenever that changes, so news of a
+// change is kept here until the outbox is empty.
+pub shared port Window = KnownWindow { size, set_size, needs_redraw, set_needs_redraw }
+
+pub data KnownWindow { last_size: (Int, Int), is_stale: Bool = false }
+
+fn KnownWindow.size(self) -> (Int, Int) { @last_size }
+fn KnownWindow.set_size(edit self, size: (Int, Int)) { @last_size = size }
+fn KnownWindow.needs_redraw(self) -> Bool { @is_stale }
+fn KnownWindow.set_needs_redraw(edit self, is_stale: Bool) { @is_stale = is_stale }
+
 // A screen that never makes its caller wait to draw.
 pub data Screen {}
 
 pub Screen is ScreenIo {
-  forward size, palette, is_full_screen, hold, release, read, wait_for_resize
+  forward palette, is_full_screen, hold, release, read
+
+  fn size(self) -> (Int, Int) {
+    if Outbox.is_empty() { Window.set_size(ScreenIo.size()) }
+    Window.size()
+  }
+
+  // term_ui cancels this wait and begins it again at every key and timer.
+  fn wait_for_resize(self) -> ScreenIo.wait_for_resize {
+    if not Window.needs_redraw() {
+      outcome = ScreenIo.wait_for_resize()
+      if outcome is not :resized { return outcome }
+      Window.set_needs_redraw(true)
+    }
+
+    if not changed.wait_until(() => Outbox.is_empty()) { return :canceled }
+    Window.set_needs_redraw(false)
+    :resized
+  }
 
   fn draw(self, text: Str) -> ScreenIo.draw {
     Outbox.add(text)

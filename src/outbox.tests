@@ -39,6 +39,7 @@ test "the terminal gets everything once and in order, and only a suspend waits f
   var expected = ""
   with Received = Unsent {},
       Outbox = Unsent {},
+      Window = KnownWindow { last_size: (80, 24) },
       ScreenIo = SlowScreen { delay: Duration.from_ms(delay) } {
     deliver_during(() => with ScreenIo = Screen {} {
       for index, step in steps {

@@ -96,7 +96,7 @@ test "once it's decided, the labels say who followed whom, and mark the source a
   level: Level,
   is_saved: Bool,
 ) {
-  var game = moments(seed, level, [])[0]
+  var game = copy moments(seed, level, [])[0]
   if is_saved { reset_source(edit game) } else { wait(edit game, 2m) }
 
   cells = cells_of(game)

@@ -21,19 +21,28 @@ table action_for(key: Key) -> Action? {
   else                                   => none
 }
 
+pub type App {
+  pub game: Game,
+  // The game as it was last drawn.
+  shown: Game,
+}
+
+pub fn App.new(game: Game) -> App { App { game, shown: game } }
+
 // This runs again after every key or timer, so it changes the game only inside a handler. While the
-// terminal is behind, it `skips_frames`: the picture stands still, so there's nothing more to send.
-pub fn show(edit game: Game, skips_frames: Bool = false) {
-  if ui.every("frame", frame_time) and not skips_frames { game.advance_to(ui.elapsed()) }
+// terminal `is_behind`, the game goes on but its picture stands still, so there's no more to send.
+pub fn show(edit app: App, is_behind: Bool = false) {
+  if ui.every("frame", frame_time) { app.game.advance_to(ui.elapsed()) }
   if ui.is_pressed(:char('q')) or ui.is_pressed(:char('Q')) { ui.quit() }
   ui.intercept_keys(event => {
     :key(key, :plain) = event else return false
     action = action_for(key) else return false
-    game.press(action, ui.elapsed())
+    app.game.press(action, ui.elapsed())
     true
   })
 
-  ui.canvas((edit frame) => draw_window(edit frame, game))
+  if not is_behind { app.shown = app.game }
+  ui.canvas((edit frame) => draw_window(edit frame, app.shown))
 }
 
 // The game is always the same size, so a larger window gives no advantage.

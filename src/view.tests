@@ -3,17 +3,17 @@ import ./helpers { Cell, Moves, act, cells_of, moments, text_of }
 import ./season { Level, Seed }
 import ./street { House, door_of, side_of }
 
-type Player { game: Game, session: ui.Session }
+type Player { app: App, session: ui.Session }
 
 fn Player.new(seed: u64, size: (Int, Int) = (80, 24)) -> Player {
-  var player = Player { game: Game.new(seed), session: ui.Session.new(size) }
+  var player = Player { app: App.new(Game.new(seed)), session: ui.Session.new(size) }
   _ = player.screen()
   player
 }
 
 fn Player.frame(edit self) -> Frame {
-  edit game = @game
-  @session.render((edit provider) => with ui.View = edit provider { show(edit game) })
+  edit app = @app
+  @session.render((edit provider) => with ui.View = edit provider { show(edit app) })
 }
 
 fn Player.screen(edit self) -> Text { @frame().text() }
@@ -30,7 +30,7 @@ fn Player.wait(edit self, time: Duration) -> Text {
 }
 
 fn Player.go_to(edit self, house: House) -> Text {
-  steps = (door_of(house) - door_of(@game.selected)).floor_mod(10)
+  steps = (door_of(house) - door_of(@app.game.selected)).floor_mod(10)
   @press("l".repeat(steps) + if side_of(house) == 0 { "k" } else { "j" })
 }
 
@@ -73,10 +73,10 @@ test "each key does what README.md says, and any other does nothing" {
   // It's tried in the briefing, on each side of the road, and in a pause.
   var player = Player.new(1)
   _ = player.press(each("", "\r", "\rj", "\rp"))
-  var expected = copy player.game
+  var expected = copy player.app.game
   if action is some(taken) { expected.press(taken, expected.now) }
   _ = player.press(keys)
-  expect player.game == expected and not player.session.has_quit()
+  expect player.app.game == expected and not player.session.has_quit()
 }
 
 test "q quits at any point" {
@@ -89,7 +89,7 @@ test "q quits at any point" {
 // The show starts between two frames, so the fault's first tick does too.
 test "a key counts from the moment when it's pressed, and not from the last frame" {
   var player = Player.new(3)
-  secret = player.game.night.timing.secret
+  secret = player.app.game.night.timing.secret
   _ = player.wait(1020ms)
   _ = player.press("\r")
   _ = player.go_to(secret.source)
@@ -101,7 +101,7 @@ test "a key counts from the moment when it's pressed, and not from the last fram
 
 test "the fault is drawn within 50 ms of its first tick, with no key pressed" {
   var player = Player.new(3)
-  secret = player.game.night.timing.secret
+  secret = player.app.game.night.timing.secret
   _ = player.wait(each(0ms, 10ms, 120ms))
   _ = player.press("\r")
   var screen = player.go_to(secret.source), waited = 0s
@@ -120,17 +120,17 @@ test "a window that's too small doesn't stop the night, or the keys" {
     _ = (small.wait(time), large.wait(time))
   }
 
-  expect small.game == large.game and small.game.total() > 0
+  expect small.app.game == large.app.game and small.app.game.total() > 0
 }
 
 test "spectators leave the road until the source is reset" {
   var player = Player.new(1)
   _ = player.press("\r")
   _ = player.wait(30s)
-  crowd = player.game.night.crowd()
+  crowd = player.app.game.night.crowd()
   expect crowd < 40 and player.screen().count("▲") == crowd
 
-  _ = player.go_to(player.game.night.timing.secret.source)
+  _ = player.go_to(player.app.game.night.timing.secret.source)
   expect player.press("r").contains("Resets ◆◆◆◇")
   expect player.wait(1m).contains("Spectators {crowd}")
 }
@@ -181,7 +181,7 @@ test "a pinned trace stays while another house is chosen" {
 test "the fault is on the screen for four seconds before anyone leaves" (seed: u64) {
   var player = Player.new(seed), ticks_shown = 0
   _ = player.press("\r")
-  var screen = player.go_to(player.game.night.timing.secret.source)
+  var screen = player.go_to(player.app.game.night.timing.secret.source)
   while screen.contains("Spectators 40") {
     if screen.contains("ms late") { ticks_shown += 1 }
     screen = player.wait(250ms)
@@ -217,7 +217,7 @@ test "a reset says what it did, for a few seconds" {
   expect player.wait(4s).contains("Tonight is worth 1,400.")
 
   _ = player.wait(20s)
-  secret = player.game.night.timing.secret
+  secret = player.app.game.night.timing.secret
   follower = List
       .filled_by(20, house => House(house))
       .first_where(house => secret.street.follows(house, secret.source))
@@ -231,7 +231,7 @@ test "who followed whom is shown only when the night is decided" {
   _ = player.press("\r")
   expect not player.wait(20s).contains("←")
 
-  source = player.game.night.timing.secret.source
+  source = player.app.game.night.timing.secret.source
   screen = player.wait(2m)
   expect screen.contains("Everyone went home. House {source + 1} had a ")
   expect screen.contains("*{source + 1}←") and screen.count("←") == 19 + 1
@@ -302,9 +302,9 @@ test "until a night is decided, only the lights and the traces tell one seed fro
 
 test "the last wasted reset offers to end the night" {
   var player = Player.new(1)
-  helpers.watch_for_fault(edit player.game)
-  helpers.waste_resets(edit player.game)
-  _ = player.wait(player.game.now)
+  helpers.watch_for_fault(edit player.app.game)
+  helpers.waste_resets(edit player.app.game)
+  _ = player.wait(player.app.game.now)
   expect player.screen().contains("your last reset") and player.press("\r").contains("went home")
 }
 
@@ -314,8 +314,8 @@ test "the season ends with each night's score" {
   _ = player.wait(2m)
   for _ in 0..4 {
     _ = player.press("\r\r")
-    while player.game.night.houses_astray() == 0 { _ = player.wait(1s) }
-    _ = player.go_to(player.game.night.timing.secret.source)
+    while player.app.game.night.houses_astray() == 0 { _ = player.wait(1s) }
+    _ = player.go_to(player.app.game.night.timing.secret.source)
     expect player.press("r").contains("Found it!")
   }
 
@@ -336,7 +336,7 @@ test "whatever keys are pressed, the screen is drawn and the score never falls" 
   for (choice, pause) in presses {
     _ = player.wait(Duration.from_ms(pause))
     expect player.press(keys[choice % keys.size]).contains("q quit")
-    expect player.game.total() >= best and player.game.pins.size <= 3
-    best = player.game.total()
+    expect player.app.game.total() >= best and player.app.game.pins.size <= 3
+    best = player.app.game.total()
   }
 }
