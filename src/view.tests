@@ -123,6 +123,18 @@ test "a window that's too small doesn't stop the night, or the keys" {
   expect small.app.game == large.app.game and small.app.game.total() > 0
 }
 
+// That's what's left of an 80 by 24 terminal inside tmux.
+test "a window that's one row short still shows the fault before anyone leaves" {
+  var player = Player.new(3, (80, 23)), ticks_shown = 0
+  var screen = player.press("\rhhhj")
+  while player.app.game.night.crowd() == 40 {
+    if screen.contains("ms late") { ticks_shown += 1 }
+    screen = player.wait(250ms)
+  }
+
+  expect ticks_shown >= 16
+}
+
 test "spectators leave the road until the source is reset" {
   var player = Player.new(1)
   _ = player.press("\r")
