@@ -85,14 +85,14 @@ pub fn moments(seed: Seed, level: Level, moves: [Move]) -> List<Game> {
 
 pub data Cell { glyph: Char, style: Style }
 
-// What the player sees in a window of 80 by 24, by row and then column.
-pub fn cells_of(game: Game) -> List<List<Cell>> {
-  var app = view.App.new(game), session = ui.Session.new((80, 24))
+// What the player sees in the window, by row and then column.
+pub fn cells_of(game: Game, size: (Int, Int) = (80, 24)) -> List<List<Cell>> {
+  var app = view.App.new(game), session = ui.Session.new(size)
   frame = session.render((edit provider) => with ui.View = edit provider { view.show(edit app) })
   frame.runs().map(runs => {
     var row =
       runs.flat_map(run => run.text.char_list().map(glyph => Cell { glyph, style: run.style }))
-    row.grow_to(80, Cell { glyph: ' ', style: ink.plain })
+    row.grow_to(size.0, Cell { glyph: ' ', style: ink.plain })
     row
   })
 }

@@ -57,6 +57,35 @@ test "whatever is chosen, pinned or reset, each row shows the trace of the house
   for game in moments(seed, level, moves) { expect_own_traces(game) }
 }
 
+// 33 columns hold a house's name and four seconds of its trace, and the notice takes two rows.
+type Columns = Int where 33 <= it <= 100
+type Rows = Int where 4 <= it <= 30
+
+test "a small window shows the newest part of each trace that fits, and nothing else of the night" (
+  seed: Seed,
+  level: Level,
+  moves: Moves,
+  columns: Columns,
+  rows: Rows,
+) {
+  if columns >= 80 and rows >= 24 { return }
+
+  width = min(columns, 80)
+  left = (columns - width) / 2
+  for game in moments(seed, level, moves) {
+    (full, small) = (cells_of(game), cells_of(game, (columns, rows)))
+    traces_shown = min(1 + game.pins.size, (rows - 2) / 2)
+    for row, line in small[2..] {
+      if row < traces_shown * 2 {
+        expect line[left..left + 15] == full[14 + row][..15]
+        expect line[left + 15..left + width] == full[14 + row][80 - (width - 15)..]
+      } else {
+        expect text_of(line).is_blank()
+      }
+    }
+  }
+}
+
 test "the axis says how long ago each bar was" {
   var game = Game.new(1)
   act(edit game, [:proceed])
