@@ -31,7 +31,8 @@
 - A pause stops the night's clock, and hides the lights and the traces.
 - Ctrl-Z stops the night's clock too, until the game is brought back.
 - A fourth pin replaces the oldest, and each night starts with none.
-- A window under 80 by 24 hides the game but doesn't pause it, so its size can't change a score.
+- A window under 80 by 24 shows only the traces, or as much of them as fits. It doesn't pause the
+  game, so its size can't change a score.
 - A terminal that can't keep up misses frames, but the night goes on and each key counts from when it
   arrived.
 - Nothing is saved. Quitting keeps the points of the nights already won, and Ctrl-C exits with 130.

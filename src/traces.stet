@@ -7,7 +7,7 @@ import ./street { House, number_of }
 import ./timing { Trace, tick_length, trace_length }
 
 const axis_row = 13
-const now_column = 78
+const first_column = 15
 const ticks_per_gridline = 8
 
 // Two rows of these give each step of slip its own height, so no error is too small to see.
@@ -18,27 +18,32 @@ const pin_colors: [u8; max_pins] = [117, 68, 152]
 
 pub fn draw(edit frame: Frame, game: Game) {
   draw_axis(edit frame)
-  traces = game.night.timing.traces
-  draw_trace(edit frame, axis_row + 1, game.selected, traces[game.selected], ink.selected)
-
-  // The newest pin is next to the selected house, where it's easiest to compare.
-  pins = game.pins.reversed()
-  for slot in 0..max_pins {
-    top = axis_row + 3 + slot * 2
-    if pins.get(slot) is some(house) {
-      draw_trace(edit frame, top, house, traces[house], ink.on_sky(pin_colors[slot]))
-    } else if slot == pins.size {
-      frame.put(15, top + 1, "Space pins the chosen house here, to compare with others.", ink.faint)
-    }
+  draw_rows(edit frame, axis_row + 1, game)
+  if game.pins.size < max_pins {
+    hint = "Space pins the chosen house here, to compare with others."
+    frame.put(first_column, axis_row + 4 + game.pins.size * 2, hint, ink.faint)
   }
 }
+
+// Draws as many of the traces as fit below `top`. A narrow frame gets the newest part of each.
+pub fn draw_rows(edit frame: Frame, top: Int, game: Game) {
+  // The newest pin is next to the selected house, where it's easiest to compare.
+  for slot, house in [game.selected] + game.pins.reversed() {
+    row = top + slot * 2
+    if row + 2 > frame.rows { return }
+    style = if slot == 0 { ink.selected } else { ink.on_sky(pin_colors[slot - 1]) }
+    draw_trace(edit frame, row, house, game.night.timing.traces[house], style)
+  }
+}
+
+fn now_column(frame: Frame) -> Int { frame.columns - 2 }
 
 fn draw_axis(edit frame: Frame) {
   frame.put(0, axis_row, "─".repeat(ink.columns), ink.faint)
   frame.put(1, axis_row, " Timing ", ink.plain)
   for ago in 0..trace_length by ticks_per_gridline * 2 {
     text = if ago == 0 { " now " } else { " {tick_length * ago} ago " }
-    frame.put(now_column - ago - text.size / 2 - 1, axis_row, text, ink.quiet)
+    frame.put(now_column(frame) - ago - text.size / 2 - 1, axis_row, text, ink.quiet)
   }
 }
 
@@ -46,7 +51,9 @@ fn draw_trace(edit frame: Frame, top: Int, house: House, trace: Trace, style: St
   frame.put(2, top, "House {number_of(house)}", style)
   frame.put(2, top + 1, reading(trace[0]), ink.quiet)
   for ago, slip in trace {
-    column = now_column - ago
+    column = now_column(frame) - ago
+    if column < first_column { return }
+
     is_gridline = ago % ticks_per_gridline == 0
     if is_gridline { frame.put(column, top, "┊", ink.faint) }
 

@@ -45,16 +45,25 @@ pub fn show(edit app: App, is_behind: Bool = false) {
   ui.canvas((edit frame) => draw_window(edit frame, app.shown))
 }
 
-// The game is always the same size, so a larger window gives no advantage.
+// The game never grows past its own size, so a larger window gives no advantage.
 fn draw_window(edit frame: Frame, game: Game) {
   frame.put_frame(0, 0, ink.sky((frame.columns, frame.rows)))
   if frame.columns < ink.columns or frame.rows < ink.rows {
-    ink.centered(edit frame, frame.rows / 2 - 1, "Enlarge to {ink.columns}x{ink.rows}", ink.heading)
-    ink.centered(edit frame, frame.rows / 2, "p pauses, q quits", ink.plain)
+    small = small_picture(game, (min(frame.columns, ink.columns), frame.rows))
+    frame.put_frame((frame.columns - small.columns) / 2, 0, small)
     return
   }
 
   frame.put_frame((frame.columns - ink.columns) / 2, (frame.rows - ink.rows) / 2, picture(game))
+}
+
+// The night goes on in a window that's too small, so its fault still has to show.
+fn small_picture(game: Game, size: (Int, Int)) -> Frame {
+  var frame = ink.sky(size)
+  ink.centered(edit frame, 0, "Enlarge to {ink.columns}x{ink.rows}", ink.heading)
+  ink.centered(edit frame, 1, "p pauses, q quits", ink.plain)
+  if game.phase is :watching { traces.draw_rows(edit frame, 2, game) }
+  frame
 }
 
 fn picture(game: Game) -> Frame {

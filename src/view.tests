@@ -220,6 +220,7 @@ test "a pause shows nothing of any house's timing" (seed: Seed, level: Level, mo
     expect cells[13..].all(
       row => row.all(cell => cell.bar_height() == 0) and not text_of(row).contains("ms late")
     )
+    expect cells_of(paused, (79, 23))[2..].all(row => text_of(row).is_blank())
   }
 }
 
