@@ -135,6 +135,12 @@ test "a window that's one row short still shows the fault before anyone leaves" 
   expect ticks_shown >= 16
 }
 
+test "a small window says that p resumes a night that's paused" {
+  var player = Player.new(3, (30, 10))
+  expect player.press("\r").contains("p pauses")
+  expect player.press("p").contains("p resumes")
+}
+
 test "spectators leave the road until the source is reset" {
   var player = Player.new(1)
   _ = player.press("\r")
