@@ -359,3 +359,28 @@ test "whatever keys are pressed, the screen is drawn and the score never falls" 
     best = player.app.game.total()
   }
 }
+
+fn after_action(take game: Game, action: Action) -> Game {
+  act(edit game, [action])
+  game
+}
+
+test "in any window, p and Enter do what the screen says that they will" (
+  seed: Seed,
+  is_small: Bool,
+  presses: List<(u8, Pause)>,
+) {
+  keys = ["j", "l", "r", "r", "\r", "\r", "p"]
+  var player = Player.new(seed, if is_small { (33, 4) } else { (80, 24) })
+  for (choice, pause) in presses {
+    _ = player.wait(Duration.from_ms(pause))
+    screen = player.press(keys[choice % keys.size])
+    game = player.app.game
+    (after_p, after_enter) = (after_action(game, :pause), after_action(game, :proceed))
+    if screen.contains("p pause") { expect game.phase is :watching and after_p.phase is :paused }
+    expect screen.contains("p resume") == (game.phase is :paused and after_p.phase is :watching)
+    if screen.contains("Enter start") { expect after_enter.phase is :watching }
+    if screen.contains("Enter end") { expect after_enter.night.outcome() == :lost }
+    if screen.contains("Enter go on") { expect after_enter.phase is :briefing | :season_over }
+  }
+}
