@@ -61,7 +61,7 @@ fn draw_window(edit frame: Frame, game: Game) {
 fn small_picture(game: Game, size: (Int, Int)) -> Frame {
   var frame = ink.sky(size)
   ink.centered(edit frame, 0, "Enlarge to {ink.columns}x{ink.rows}", ink.heading)
-  ink.centered(edit frame, 1, "p pauses, q quits", ink.plain)
+  ink.centered(edit frame, 1, words.short_keys(game.phase), ink.plain)
   if game.phase is :watching { traces.draw_rows(edit frame, 2, game) }
   frame
 }

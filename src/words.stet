@@ -1,6 +1,6 @@
 // What the game tells the player: the cards between nights, and the two lines under the traces.
 import extra/tui { Frame, Style }
-import ./game { Game, ResetReport }
+import ./game { Game, Phase, ResetReport }
 import ./ink
 import ./season { Level }
 import ./street { number_of }
@@ -102,4 +102,11 @@ pub fn draw_keys(edit frame: Frame, game: Game) {
   }
 
   ink.centered(edit frame, keys_row, keys, ink.quiet)
+}
+
+// For a window that's too small for the street.
+pub table short_keys(phase: Phase) -> Str {
+  :watching                 => "p pauses, q quits"
+  :paused                   => "p resumes, q quits"
+  :briefing or :season_over => "q quits"
 }
