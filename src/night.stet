@@ -94,7 +94,8 @@ pub fn Night.tick(edit self) {
     @goodwill < old @goodwill
   }
 
-  // The more houses are late, the more it costs.
+  // The more houses are late, the more it costs, and each spectator lasts as long as the last.
+  claim @patience == old @patience
   claim @goodwill == old @goodwill
     or @goodwill == max(old @goodwill - @timing.traces.count(trace => trace[0] > 0), 0)
 
@@ -180,6 +181,9 @@ pub fn Night.reset(edit self, house: House) -> ResetResult {
 
   claim @timing.traces == (old @timing).traces and @timing.ticks == (old @timing).ticks
 
+  // That hold is all the help that it gives: the crowd is no more patient for it.
+  claim identical(self, Night { ..old self, timing: @timing, resets_left: @resets_left })
+
   if @outcome() is not none { return :night_over }
   if @resets_left == 0 { return :none_left }
   if @timing.is_on_beat(house) { return :on_beat }
@@ -197,6 +201,7 @@ pub fn Night.give_up(edit self) {
 
   // Only a night that could never have been saved is given up.
   claim @outcome() == :lost and old @resets_left == 0 and not (old @timing).is_mended
+  claim identical(self, Night { ..old self, goodwill: 0 })
 
   @goodwill = 0
 }
