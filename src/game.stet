@@ -52,6 +52,7 @@ spec fn Game.is_fresh(self) -> Bool {
   if @level.night(@seed) returns dealt and not identical(@night, dealt) { return false }
   @phase is :briefing
     and @watched == 0s
+    and @selected == 0
     and @pins.is_empty()
     and @last_reset is none
     and @night.outcome() is none
@@ -170,6 +171,25 @@ fn Game.respond(edit self, action: Action) {
     or (old @phase is :paused and action is :pause)
   claim if old @phase is not :watching {
     identical(self, Game { ..old self, phase: if resumes { :watching } else { old @phase } })
+  }
+
+  // During the show, a pause always works, and nothing else stops the clock of an undecided night.
+  claim if old @phase is :watching and action is :pause { @phase is :paused }
+  claim if is_playing and action is not :pause { @phase is :watching }
+
+  // Only the player chooses and pins houses, so neither can point at the source.
+  claim moves_on or action is :left | :right | :up | :down or @selected == old @selected
+  claim moves_on or action is :pin or @pins == old @pins
+  claim every house in @pins { house == old @selected or (old @pins).has(house) }
+  claim if old @phase is :watching {
+    (door, side) = (old @selected / 2, old @selected % 2)
+    match action {
+      :left => @selected == (door + 9) % 10 * 2 + side
+      :right => @selected == (door + 1) % 10 * 2 + side
+      :up => @selected == door * 2
+      :down => @selected == door * 2 + 1
+      else => true
+    }
   }
 
   claim @seed == old @seed and @now == old @now and (moves_on or @watched == old @watched)
