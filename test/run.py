@@ -52,3 +52,23 @@ with source_chosen():
     wait_for("▁")
     os.write(keyboard, b"q")
     wait_for("Seed 3: 0 points")
+
+# Ctrl-Z stops the night's clock. A shell brings the game back after the fault would have begun.
+shell = subprocess.Popen(
+    ["bash", "-mc", '"$PROGRAM" --seed 3; echo stopped; sleep 5.5; fg'],
+    stdin=terminal, stdout=terminal, stderr=terminal, start_new_session=True,
+    preexec_fn=lambda: fcntl.ioctl(0, termios.TIOCSCTTY, 0),
+)
+try:
+    wait_for("Opening Night")
+    os.write(keyboard, b"\rhhhj\x1a")
+    wait_for("stopped")
+    wait_for("House 16")
+    os.write(keyboard, b"r")
+    wait_for("was on the beat")
+    wait_for("▁")
+    os.write(keyboard, b"rq")
+    wait_for("Seed 3: 1300 points")
+    assert shell.wait(timeout=10) == 0
+finally:
+    shell.kill()
