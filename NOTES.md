@@ -8,6 +8,16 @@
 - **Does a reset that only rules a house out count as doing nothing (rule 5)?** If I reset a late
   follower just as its leader's reset is about to reach it, no trace changes, but I'm told that it's
   a follower. That reset is spent, since refusing it would give the same news for free.
+- **Should a refused reset be free?** It is, so a macro that tries `r` on every house ten times a
+  second scores 6,100 without reading a trace. Charging for it would stop that, but break rule 5.
+- **When the traces can't be seen, does rule 3 or rule 6 give way?** Rule 3 does: the night goes on
+  in a window under 33 by 4, on a terminal that's behind, and if another program stops the game.
+  Pausing instead would make the score depend on more than the keys.
+- **Does rule 6 cover Ctrl-Z?** Not here. The clock stops until the game is back, and a slow
+  terminal makes that later. Where no shell can take over, the game comes back after a second.
+- **Must the traces stay easy to read after the fault's start has scrolled away?** Each fault repeats
+  every 8 to 11 seconds, so a distant follower can then seem to be ahead of the source. That's so in
+  10 to 20% of the first three nights. Faults that never repeat would change every seed's traces.
 
 ## Rules that must always hold
 1. Following never forms a circle, and a house only follows one that's nearby.

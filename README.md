@@ -38,21 +38,24 @@ is counted in ticks, one for each quarter of a second spent watching.
 - Following never forms a circle. One house keeps its own beat, and every other follows a house at
   most two doors away.
 - Only the source and its followers are ever off the beat, and no trace leaves the beat as early as
-  the source's. A follower repeats its leader's slip, plus its own quirk, and a quirk never makes an
-  error or hides one. What a trace has shown is never rewritten.
+  the source's. A follower repeats its leader's slip, plus its own quirk, up to the tallest bar, and
+  a quirk never makes an error or hides one. What a trace has shown is never rewritten.
 - Waiting costs no spectator and no point at stake until the source's trace has held the fault for
   4 seconds. From then on, the crowd loses patience at every tick, by the number of late houses.
   Before that, you can only lose points by your own act: spending a reset, or ending the night when
   none is left.
 - The season's total changes only when you reset the source while somebody is still watching. It
   then rises by 25 for each spectator and 100 for each spare reset. A follower that's reset is held
-  for 12 ticks, and then copies its leader again.
+  for 12 ticks, and then copies its leader again. That's all the help that it gives.
 - A reset is spent exactly when you ask for one during the show, the night is undecided, one is
   left, and the house is late and not already held. A refused reset leaves the night as it was, and
   time never brings one back.
 - The five nights come in order, each as the seed deals it, with 40 spectators and the followers,
   lag, resets and start of the fault that NOTES.md gives. The first night has no quirks.
 - The night stands still in a briefing or a pause, where an action can only start or resume it.
+  During the show, pausing always works, and nothing else stops an undecided night.
+- Each night starts at house 1, and the choice then moves only as you direct it. Only the chosen
+  house can become pinned.
 - The same seed and timed actions give the same game, and so the same score, whatever frames are
   drawn between them. The compiler also checks that the rules read no clock or outside randomness.
 
@@ -65,18 +68,22 @@ is counted in ticks, one for each quarter of a second spent watching.
 
 ## What's only tested
 - That each key becomes the right action at the moment when it arrives, even if the terminal is slow
-  or stalled, or the window is too small.
+  or stalled, or the window is too small. A key does wait while a frame is worked out, which takes a
+  few milliseconds in a very large window.
 - That each row of traces is drawn for the house that it names, with a visible bar for each slip,
   and that each house's lights run on its own slip. A terminal that keeps up shows a fault within
-  50 ms. On one that's behind or too small, you may see less than the 4 seconds of warning.
+  50 ms, in any window of at least 33 by 4. On one that's behind or smaller than that, you may see
+  less than the 4 seconds of warning.
+- That keys and resizes don't put a slow terminal further and further behind.
 - That nothing but the lights and the traces gives away the source, or who follows whom, until the
   night is decided. The test compares every cell and its style between seeds. A pause shows no
   timing at all.
-- The header, the crowd, the messages, the reveal, and the score that's printed at the end.
-- The shapes of the faults, that later nights do have quirks, how long the crowd stays, that every
-  night can be won from its traces, and that a perfect season is 6,100.
-
-That Ctrl-Z stops the clock was only tried by hand.
+- The header, the crowd, the messages, the key hints, the reveal, and the score that's printed at
+  the end.
+- The shapes of the faults, that later nights do have quirks, how long the crowd stays, that a night
+  can be won from its traces while they still show where the fault began, and that a perfect season
+  is 6,100.
+- That Ctrl-Z stops the clock.
 
 ## What's checked at run time
 That the clock never goes backward, and any index or arithmetic that the compiler can't prove safe.
