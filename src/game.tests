@@ -53,6 +53,17 @@ test "a perfect season scores 6,100" (seed: Seed) {
   expect game.phase == :season_over and game.total() == 6100
 }
 
+test "resetting every house ten times a second wins nothing" {
+  var game = Game.new(5)
+  while game.phase is not :season_over {
+    wait(edit game, 100ms)
+    for _ in 0..10 { act(edit game, [:up, :reset, :down, :reset, :right]) }
+    act(edit game, [:proceed])
+  }
+
+  expect game.total() == 0
+}
+
 type Millis = Int where 0 <= it <= 6000
 type FrameMillis = Int where 1 <= it <= 700
 
