@@ -116,6 +116,7 @@ pub fn Night.run_until(edit self, ticks: Size) {
   claim @score() == old @score() and @resets_left == old @resets_left
   claim @timing.is_mended == old @timing.is_mended and @timing.secret == old @timing.secret
   claim if old @outcome() is not none { @outcome() == old @outcome() }
+  claim every house in 0..house_count { @timing.holds[house] <= (old @timing).holds[house] }
 
   while @timing.ticks < ticks { self = ticked(self) }
 }
@@ -156,6 +157,17 @@ pub fn Night.is_losing_crowd(self) -> Bool {
 pub fn Night.houses_astray(self) -> Size { @timing.traces.count(trace => trace[0] > 0) }
 
 pub fn Night.reset(edit self, house: House) -> ResetResult {
+  spec can_try = old @outcome() is none and old @resets_left > 0
+  spec is_held = (old @timing).holds[house] > 0
+  spec is_late = (old @timing).traces[house][0] > 0
+  spec is_late_source = is_late and house == (old @timing).secret.source
+
+  // **Trying a house always costs a reset,** unless it's still held by the last one.
+  claim if can_try and not is_held { @resets_left == old @resets_left - 1 }
+
+  // **Resetting the source while it's late saves the night,** and no other reset decides it.
+  claim @outcome() == if can_try and is_late_source { some(Outcome.saved) } else { old @outcome() }
+
   // A reset is spent exactly when one is left and the house needs it, and otherwise nothing
   // changes.
   claim (result is :found_source | :follower)
@@ -191,6 +203,28 @@ pub fn Night.reset(edit self, house: House) -> ResetResult {
   @resets_left -= 1
   @timing.reset(house)
   if @timing.is_mended { :found_source } else { :follower }
+}
+
+// **Nobody can try more houses in a night than it has resets,** whichever they try and whenever.
+// Each guess is a tick and a house. This never runs: it's only for the prover.
+pub fn tries_are_limited(
+  secret: Secret,
+  resets: Size,
+  patience: Patience,
+  guesses: [(Size, House)],
+) -> ProofOnly<Bool> {
+  claim result
+
+  var night = Night.new(secret, resets, patience), tried = Set<House>()
+  for (tick, house) in guesses {
+    invariant tried.size + night.resets_left <= resets
+    invariant every other in 0..house_count { night.timing.holds[other] == 0 or tried.has(other) }
+
+    night.run_until(tick)
+    if night.reset(house) is not :none_left | :night_over { tried.add(house) }
+  }
+
+  proof_only(tried.size <= resets)
 }
 
 // With no resets left the night can't be saved, so there's no need to watch the crowd drain away.
