@@ -8,8 +8,6 @@
 - **Does a reset that only rules a house out count as doing nothing (rule 5)?** If I reset a late
   follower just as its leader's reset is about to reach it, no trace changes, but I'm told that it's
   a follower. That reset is spent, since refusing it would give the same news for free.
-- **Should a refused reset be free?** It is, so a macro that tries `r` on every house ten times a
-  second scores 6,100 without reading a trace. Charging for it would stop that, but break rule 5.
 - **When the traces can't be seen, does rule 3 or rule 6 give way?** Rule 3 does: the night goes on
   in a window under 33 by 4, on a terminal that's behind, and if another program stops the game.
   Pausing instead would make the score depend on more than the keys.
@@ -23,8 +21,10 @@
 1. Following never forms a circle, and a house only follows one that's nearby.
 2. An error spreads only to the faulty house's followers, direct or not.
 3. Every fault shows in the timing traces for four seconds before it costs me a point.
-4. Resetting the source wins the night, and resetting a follower helps only briefly.
-5. I never get more resets than the night allows, and never lose one that did nothing.
+4. Resetting the source while it's late saves an undecided night whenever I have a reset left, and
+   nothing else saves it. Resetting a follower helps only briefly.
+5. I never get more resets than the night allows. Trying a house always costs me one, so I can't try
+   more houses in a night than it has resets.
 6. The same seed and timed key presses give the same score, however fast my terminal draws.
 
 ## Other rules
@@ -36,7 +36,8 @@
   invents or hides one.
 - Forty spectators come each night. The more houses are late, the faster they leave, and they don't
   come back.
-- A reset of a house that's on the beat is refused, and isn't spent.
+- A reset of the source before its fault looks just like one of any other house that's on the beat.
+- A reset's message stays for four seconds. That of the last one stays until the night is decided.
 - With no resets left, Enter ends the night at once, as lost. A lost night doesn't end the season.
 - A pause stops the night's clock, and hides the lights and the traces.
 - Ctrl-Z stops the night's clock too, until the game is brought back.

@@ -27,10 +27,14 @@ further to the right, so here house 10 can't be the source:
     House 14     .......┊...▁▁▂▃▃▄▅▅▆▇▇██
     House 10     .......┊......▁▁▂▃▃▄▅▅▆▇
 
-Resetting the source saves the night, and scores 25 for each spectator who's still there and 100 for
-each reset that you didn't use. Resetting a follower holds it for three seconds. If everyone leaves,
-the night scores nothing. Either way, you then see who followed whom. The five nights get harder, and
-a perfect season is 6,100.
+Resetting the source while it's late saves the night, and scores 25 for each spectator who's still
+there and 100 for each reset that you didn't use. If everyone leaves, the night scores nothing.
+Either way, you then see who followed whom. The five nights get harder, and a perfect season is 6,100.
+
+A wrong guess costs a reset, whether or not the house is late, and holds it for three seconds. While
+it's held, r on it is refused and free, so a double tap costs one reset. Resetting the source before
+it's late is a wrong guess too, and neither prevents nor delays its fault. Once it's late, another
+reset saves the night, even if it's still held.
 
 ## What's proved
 These are about the game's state, and not the screen. They hold for every seed and any actions. Time
@@ -44,12 +48,13 @@ is counted in ticks, one for each quarter of a second spent watching.
   4 seconds. From then on, the crowd loses patience at every tick, by the number of late houses.
   Before that, you can only lose points by your own act: spending a reset, or ending the night when
   none is left.
-- The season's total changes only when you reset the source while somebody is still watching. It
-  then rises by 25 for each spectator and 100 for each spare reset. A follower that's reset is held
-  for 12 ticks, and then copies its leader again. That's all the help that it gives.
+- The season's total changes only when you reset the source while it's late, the night is undecided
+  and a reset is left. That always saves the night, and scores 25 for each spectator and 100 for each
+  spare reset. An earlier reset neither prevents nor delays the fault. A follower that's reset is
+  held for 12 ticks, and then copies its leader again. That's all the help that it gives.
 - A reset is spent exactly when you ask for one during the show, the night is undecided, one is
-  left, and the house is late and not already held. A refused reset leaves the night as it was, and
-  time never brings one back.
+  left, and the house either isn't held or is the late source. A refused reset leaves the night as
+  it was, and time never brings one back. You can't try more houses in a night than it has resets.
 - The five nights come in order, each as the seed deals it, with 40 spectators and the followers,
   lag, resets and start of the fault that NOTES.md gives. The first night has no quirks.
 - The night stands still in a briefing or a pause, where an action can only start or resume it.

@@ -135,19 +135,18 @@ pub fn Game.press(edit self, action: Action, now: Duration) uses nothing {
 fn Game.respond(edit self, action: Action) {
   spec before = old @night
   spec is_playing = old @phase is :watching and before.outcome() is none
-  spec spends = action is :reset
-    and is_playing
-    and before.resets_left > 0
+  spec tries = action is :reset and is_playing and before.resets_left > 0
+  spec wins = tries
+    and old @selected == before.timing.secret.source
     and before.timing.traces[old @selected][0] > 0
-    and before.timing.holds[old @selected] == 0
-  spec wins = spends and old @selected == before.timing.secret.source
+  spec spends = wins or (tries and before.timing.holds[old @selected] == 0)
   spec gives_up = action is :proceed and is_playing and before.resets_left == 0
   spec moves_on = action is :proceed
     and old @phase is :watching
     and before.outcome() is not none
     and old @level is not :finale
 
-  // **Resetting the source wins the night.** No other action changes the season's total.
+  // **Resetting the late source wins the night.** No other action changes the season's total.
   claim @points()
     == old @points() + if wins { 25 * before.crowd() + 100 * (before.resets_left - 1) } else { 0 }
 
@@ -212,7 +211,11 @@ fn Game.play(edit self, action: Action) {
     :pin => @toggle_pin()
     :reset => {
       result = @night.reset(@selected)
-      @last_reset = ResetReport { house: @selected, result, at: @now }
+
+      // Once the resets are gone, the report of the last one stays.
+      if result is not :none_left {
+        @last_reset = ResetReport { house: @selected, result, at: @now }
+      }
     }
     :proceed => @proceed()
     :pause => @phase = :paused

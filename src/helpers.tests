@@ -29,10 +29,11 @@ pub fn reset_source(edit game: Game) {
   act(edit game, [:reset])
 }
 
-// Resets the first follower that's late, if one is.
+// Resets the first follower that's late and isn't held, if there is one.
 pub fn reset_follower(edit game: Game) {
+  timing = game.night.timing
   for house in 0..house_count {
-    if house != game.night.timing.secret.source and not game.night.timing.is_on_beat(house) {
+    if house != timing.secret.source and timing.is_late(house) and not timing.is_held(house) {
       select(edit game, house)
       return act(edit game, [:reset])
     }
@@ -43,8 +44,7 @@ pub fn reset_follower(edit game: Game) {
 pub fn waste_resets(edit game: Game) {
   while game.night.resets_left > 0 {
     wait(edit game, 100ms)
-    act(edit game, [:right, if game.now.seconds() % 2 == 0 { :up } else { :down }])
-    if game.selected != game.night.timing.secret.source { act(edit game, [:reset]) }
+    reset_follower(edit game)
   }
 }
 

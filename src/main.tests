@@ -71,7 +71,7 @@ SlowStdout is Stdout {
   }
 }
 
-// With seed 3, house 16 first slips five seconds in, and a reset before that is refused.
+// With seed 3, house 16 first slips five seconds in, and a reset before that is wasted.
 test "the same timed keys print the same score, however slowly the terminal draws" {
   set_time_limit(120s)
   run_as_written()

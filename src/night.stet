@@ -14,7 +14,8 @@ pub type Patience = Int where 1 <= it <= 1000
 
 pub type Outcome = saved | lost
 
-pub type ResetResult = found_source | follower | on_beat | none_left | night_over
+// The first three spend a reset, and the others are refusals.
+pub type ResetResult = found_source | follower | on_beat | just_reset | none_left | night_over
 
 pub type Night {
   pub readonly timing: Timing,
@@ -168,22 +169,23 @@ pub fn Night.reset(edit self, house: House) -> ResetResult {
   // **Resetting the source while it's late saves the night,** and no other reset decides it.
   claim @outcome() == if can_try and is_late_source { some(Outcome.saved) } else { old @outcome() }
 
-  // A reset is spent exactly when one is left and the house needs it, and otherwise nothing
-  // changes.
-  claim (result is :found_source | :follower)
-    == (old @outcome() is none
-      and old @resets_left > 0
-      and (old @timing).traces[house][0] > 0
-      and (old @timing).holds[house] == 0)
-  claim if result is :found_source | :follower {
+  // A held house is refused, unless it's the late source. A refusal changes nothing.
+  claim if can_try and (is_late_source or not is_held) {
     @resets_left == old @resets_left - 1 and @timing.holds[house] == 12
   } else {
     identical(self, old self)
   }
 
-  // Resetting the source saves the night, and resetting any other house doesn't.
-  claim if result is :found_source { house == @timing.secret.source and @outcome() == :saved }
-  claim if result is :follower { house != @timing.secret.source and @outcome() is none }
+  // What the player is told is true, and doesn't give away a source that's still on the beat.
+  claim match result {
+    :found_source => can_try and is_late_source
+    :follower => can_try and not is_held and is_late and not is_late_source
+    :on_beat => can_try and not is_held and not is_late
+    :just_reset => can_try and is_held and not is_late_source
+    :none_left => old @outcome() is none and old @resets_left == 0
+    :night_over => old @outcome() is not none
+  }
+
   claim @crowd() == old @crowd() and @timing.secret == old @timing.secret
 
   // A reset holds only the chosen house, and leaves the evidence as it was.
@@ -198,11 +200,17 @@ pub fn Night.reset(edit self, house: House) -> ResetResult {
 
   if @outcome() is not none { return :night_over }
   if @resets_left == 0 { return :none_left }
-  if @timing.is_on_beat(house) { return :on_beat }
+  if @timing.is_held(house) and not @timing.is_late_source(house) { return :just_reset }
 
   @resets_left -= 1
   @timing.reset(house)
-  if @timing.is_mended { :found_source } else { :follower }
+  if @timing.is_mended {
+    :found_source
+  } else if @timing.is_late(house) {
+    :follower
+  } else {
+    :on_beat
+  }
 }
 
 // **Nobody can try more houses in a night than it has resets,** whichever they try and whenever.

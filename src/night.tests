@@ -63,15 +63,25 @@ test "resetting a follower slows the crowd's leaving, but only for a while" (see
   expect helped.goodwill > ignored.goodwill and helped.houses_astray() == 20
 }
 
-test "a house that's on the beat, or was just reset, costs no reset" {
+test "a house that's on the beat costs a reset, and one that was just reset doesn't" {
   var night = night_for(1)
-  expect night.reset(night.source()) == :on_beat
+  expect night.reset(night.source()) == :on_beat and night.resets_left == 2
   night.run(40)
   expect night.reset(night.follower(1)) == :follower
-  expect night.reset(night.follower(1)) == :on_beat and night.resets_left == 2
+  expect night.reset(night.follower(1)) == :just_reset and night.resets_left == 1
 }
 
-// See the open question about this in NOTES.md.
+test "an early reset of the source changes nothing of its fault, or of the crowd" {
+  var early = night_for(1)
+  early.run(each(0..=onset))
+  var left_alone = copy early
+  expect early.reset(early.source()) == :on_beat
+
+  early.run(40)
+  left_alone.run(40)
+  expect early == Night { ..left_alone, resets_left: 2 }
+}
+
 test "a late follower costs a reset, even if its leader's reset was about to reach it" {
   var night = night_for(1)
   night.run(40)

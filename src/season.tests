@@ -28,7 +28,7 @@ fn ticks_until_lost(take night: Night, resets: [(Tick, House)]) -> (Int, Int) {
     night.tick()
     for (tick, house) in resets {
       if tick == night.timing.ticks and house != night.timing.secret.source {
-        if night.reset(house) is :follower { spent += 1 }
+        if night.reset(house) is :follower | :on_beat { spent += 1 }
       }
     }
   }

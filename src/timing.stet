@@ -5,7 +5,7 @@ import ./street { House, Street, house_count }
 pub const tick_length = 250ms
 pub const trace_length = 64
 
-// How long a follower stays on the beat after a reset.
+// How long a reset holds a house. That keeps a follower on the beat, but not the source.
 pub const hold_ticks = 12
 
 // A house's slip at each of the last ticks, with the newest first.
@@ -57,20 +57,23 @@ pub type Timing {
         or ago + @secret.lag < @ticks - @secret.onset
     }
   }
-  // No follower is ever held for more than three seconds.
+  // No house is ever held for more than three seconds.
   claim every house in 0..house_count { @holds[house] <= 12 }
 
 pub fn Timing.new(secret: Secret) -> Timing { Timing { secret } }
 
 pub fn Timing.slip(self, house: House) -> Slip { @traces[house][0] }
 
-// A house that was just reset counts as on the beat, though its trace won't say so until the next
-// tick.
-pub fn Timing.is_on_beat(self, house: House) -> Bool { @slip(house) == 0 or @holds[house] > 0 }
+pub fn Timing.is_late(self, house: House) -> Bool { @slip(house) > 0 }
+pub fn Timing.is_held(self, house: House) -> Bool { @holds[house] > 0 }
+
+pub fn Timing.is_late_source(self, house: House) -> Bool {
+  house == @secret.source and @is_late(house)
+}
 
 pub fn Timing.reset(edit self, house: House) {
-  // Only a reset of the source mends the fault. Any other lasts for three seconds.
-  claim @is_mended == (old @is_mended or house == @secret.source)
+  // Only a reset of the source while it's late mends the fault. Any other lasts for three seconds.
+  claim @is_mended == (old @is_mended or (house == @secret.source and @traces[house][0] > 0))
   claim every other in 0..house_count {
     @holds[other] == if other == house { 12 } else { (old @holds)[other] }
   }
@@ -78,7 +81,7 @@ pub fn Timing.reset(edit self, house: House) {
   claim identical(self, Timing { ..old self, holds: @holds, is_mended: @is_mended })
 
   @holds[house] = hold_ticks
-  if house == @secret.source { @is_mended = true }
+  if @is_late_source(house) { @is_mended = true }
 }
 
 pub fn Timing.tick(edit self) {
@@ -130,7 +133,7 @@ fn Timing.next_slip(self, house: House) -> Slip {
     return @secret.fault.slip_at(@ticks - @secret.onset)
   }
 
-  if @holds[house] > 0 { return 0 }
+  if @is_held(house) { return 0 }
   leader = @secret.street.leaders[house] else return 0
   copied(@traces[leader][@secret.lag - 1], @secret.quirks[house])
 }

@@ -29,9 +29,25 @@ fn Player.wait(edit self, time: Duration) -> Text {
   @screen()
 }
 
+fn Player.wait_until(edit self, time: Duration) -> Text { @wait(time - @app.game.now) }
+
 fn Player.go_to(edit self, house: House) -> Text {
   steps = (door_of(house) - door_of(@app.game.selected)).floor_mod(10)
   @press("l".repeat(steps) + if side_of(house) == 0 { "k" } else { "j" })
+}
+
+// Presses r on the house that has this number on its door.
+fn Player.reset_at(edit self, time: Duration, number: Int) -> Text {
+  _ = @wait_until(time)
+  _ = @go_to(number - 1)
+  @press("r")
+}
+
+// A player who has just started the first night.
+fn watching(seed: Seed) -> Player {
+  var player = Player.new(seed)
+  _ = player.press("\r")
+  player
 }
 
 test "the screen shows twenty houses, forty spectators and the resets" {
@@ -232,8 +248,8 @@ test "a pause shows nothing of any house's timing" (seed: Seed, level: Level, mo
 
 test "a reset says what it did, for a few seconds" {
   var player = Player.new(1)
-  expect player.press("\rr").contains("House 1 was on the beat, so you keep that reset.")
-  expect player.wait(4s).contains("Tonight is worth 1,400.")
+  expect player.press("\rr").contains("House 1 was on the beat, and that reset is gone.")
+  expect player.wait(4s).contains("Tonight is worth 1,300.")
 
   _ = player.wait(20s)
   secret = player.app.game.night.timing.secret
@@ -243,6 +259,71 @@ test "a reset says what it did, for a few seconds" {
     else panic("it has five")
   _ = player.go_to(follower)
   expect player.press("r").contains("House {follower + 1} is only a follower.")
+}
+
+// With seed 3 the source is house 16, which is first late at 5 s, and house 17 follows it.
+test "a wrong guess costs a reset, and so 100 points" {
+  var player = watching(3)
+  screen = player.reset_at(1100ms, 1)
+  expect screen.count("◆") == 3
+  expect screen.contains("House 1 was on the beat, and that reset is gone.")
+  expect player.reset_at(6100ms, 16).contains("You score 1,200.")
+}
+
+test "a source that's reset too early still slips on time, and can be mended while it's held" {
+  var player = watching(3)
+  screen = player.reset_at(4100ms, 16)
+  expect screen.count("◆") == 3
+  expect screen.contains("House 16 was on the beat, and that reset is gone.")
+  expect player.reset_at(4600ms, 16).contains("House 16 was just reset, so you keep that reset.")
+  expect not player.wait_until(4950ms).contains("ms late")
+  expect player.wait_until(5s).contains("ms late")
+  expect player.reset_at(5100ms, 16).contains("You score 1,200.")
+}
+
+test "a follower that's reset while it's on the beat is held too" {
+  var player = watching(3)
+  (resets, first_late) = each((false, 6250ms), (true, 8250ms))
+  _ = player.go_to(16)
+  if resets { expect player.reset_at(5100ms, 17).count("◆") == 3 }
+  _ = player.wait_until(first_late - 50ms)
+  expect player.app.game.night.timing.traces[16].all(slip => slip == 0)
+  expect player.wait_until(first_late).contains("ms late")
+}
+
+test "r on a house is free for three seconds after a reset of it" {
+  var player = watching(3)
+  for tenths in 11..=39 { expect player.reset_at(100ms * tenths, 1).count("◆") == 3 }
+  expect player.reset_at(4100ms, 1).count("◆") == 2
+}
+
+// With seed 5 the source is house 12.
+test "a sweep spends every reset on its first four houses, and says so until the night ends" {
+  var player = watching(5)
+  message = "House 7 was on the beat, and that was your last reset."
+  _ = player.wait(100ms)
+  expect player.press("rl".repeat(10)).contains(message)
+  for house in 0..20 {
+    expect player.app.game.night.timing.is_held(house) == (house + 1 is 1 | 3 | 5 | 7)
+  }
+
+  _ = player.wait_until(5100ms)
+  before = copy player.app.game.night
+  expect player.go_to(11).contains("ms late")
+  expect player.press("r").contains(message) and player.app.game.night == before
+  expect player.press("\r").contains("Everyone went home. House 12 had")
+}
+
+test "a reset of the source before its fault looks like one of any house that's on the beat" (
+  seed: Seed,
+  other_seed: Seed,
+) {
+  var player = watching(seed), other = watching(other_seed)
+  number = player.app.game.night.timing.secret.source + 1
+  for time in [100ms, 600ms, 3100ms, 3900ms] {
+    _ = (player.reset_at(time, number), other.reset_at(time, number))
+    expect cells_of(player.app.game) == cells_of(other.app.game)
+  }
 }
 
 test "who followed whom is shown only when the night is decided" {

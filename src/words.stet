@@ -15,6 +15,7 @@ const rules = [
   "One will drift, and its followers will repeat the error a little later.",
   "Compare their traces, and reset the house that slipped first.",
   "A follower that's reset only holds the beat for three seconds.",
+  "A wrong guess costs a reset, even if the house is on the beat.",
 ]
 
 table forecast(level: Level) -> Str {
@@ -32,7 +33,7 @@ pub fn draw_rules(edit frame: Frame, game: Game) {
     ink.centered(edit frame, card_row + 2 + row, line, ink.plain)
   }
 
-  ink.centered(edit frame, card_row + 7, forecast(game.level), ink.selected)
+  ink.centered(edit frame, card_row + 3 + rules.size, forecast(game.level), ink.selected)
 }
 
 pub fn draw_results(edit frame: Frame, game: Game) {
@@ -70,12 +71,9 @@ fn message(game: Game) -> (Text, Style) {
     }
   }
 
-  if tonight.is_hopeless() {
-    return ("That was a follower, and your last reset.", ink.bad)
-  }
-
-  if game.last_reset is some(report) and game.now - report.at < report_time {
-    return (report_text(report), ink.selected)
+  if game.last_reset is some(report) {
+    if tonight.is_hopeless() { return (hopeless_text(report), ink.bad) }
+    if game.now - report.at < report_time { return (report_text(report), ink.selected) }
   }
 
   stake = "Tonight is worth {tonight.points_at_stake().with_commas()}."
@@ -83,10 +81,16 @@ fn message(game: Game) -> (Text, Style) {
   ("Whose trace leaves the beat first? {stake}", ink.plain)
 }
 
+fn hopeless_text(report: ResetReport) -> Text {
+  if report.result is :follower { return "That was a follower, and your last reset." }
+  "House {number_of(report.house)} was on the beat, and that was your last reset."
+}
+
 // Any other result ends the night or its hopes, which has a message of its own.
 fn report_text(report: ResetReport) -> Text {
   name = "House {number_of(report.house)}"
-  if report.result is :on_beat { return "{name} was on the beat, so you keep that reset." }
+  if report.result is :on_beat { return "{name} was on the beat, and that reset is gone." }
+  if report.result is :just_reset { return "{name} was just reset, so you keep that reset." }
   "{name} is only a follower. It will soon copy the error again."
 }
 

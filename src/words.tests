@@ -1,4 +1,6 @@
-import ./helpers { cells_of, reach, reset_follower, reset_source, text_of, wait, watch_for_fault }
+import ./helpers {
+  act, cells_of, reach, reset_follower, reset_source, text_of, wait, waste_resets, watch_for_fault,
+}
 
 fn message_seen(game: Game) -> Text { text_of(cells_of(game)[22]).trim() }
 
@@ -20,6 +22,22 @@ test "the message says what tonight is worth, as spectators and resets go" {
   wait(edit game, 1ms)
   worth = game.night.crowd() * 25 + 300
   expect message_seen(game) == "People are leaving! Tonight is worth {worth.with_commas()}."
+}
+
+test "a last reset that went on a follower is still reported after another r" {
+  var game = Game.new(3)
+  watch_for_fault(edit game)
+  waste_resets(edit game)
+  act(edit game, [:reset, :right, :reset])
+  wait(edit game, 10s)
+  expect message_seen(game) == "That was a follower, and your last reset."
+}
+
+test "the rules before a night say that a wrong guess costs a reset" {
+  level = each(Level.all)
+  lines = cells_of(reach(3, level)).map(row => text_of(row))
+  expect lines[19].trim() == "A wrong guess costs a reset, even if the house is on the beat."
+  expect lines[21].trim() == forecast(level)
 }
 
 test "a decided night names its source and its fault, and a saved one gives its own score" {

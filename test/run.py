@@ -41,7 +41,7 @@ with source_chosen():
     os.write(keyboard, b"rq")
     wait_for("Seed 3: 1300 points")
 
-# One that's too early is refused, even if the terminal takes no output until the fault has begun.
+# One that's too early is wasted, even if the terminal takes no output until the fault has begun.
 with source_chosen():
     wait_for("House 16")
     termios.tcflow(terminal, termios.TCOOFF)
@@ -68,7 +68,7 @@ try:
     wait_for("was on the beat")
     wait_for("▁")
     os.write(keyboard, b"rq")
-    wait_for("Seed 3: 1300 points")
+    wait_for("Seed 3: 1200 points")
     assert shell.wait(timeout=10) == 0
 finally:
     shell.kill()
