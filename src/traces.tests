@@ -57,6 +57,27 @@ test "whatever is chosen, pinned or reset, each row shows the trace of the house
   for game in moments(seed, level, moves) { expect_own_traces(game) }
 }
 
+// Whether `trace` is `other` moved this many ticks to the right, wherever both are on the screen.
+fn repeats(trace: Trace, other: Trace, ticks: Int) -> Bool {
+  trace[..trace_length - ticks] == other[ticks..]
+}
+
+// With seed 9 the source is house 13, and its error takes 6.25 seconds to reach house 4.
+test "a distant follower doesn't seem to be ahead of the source after 30 seconds" {
+  var game = Game.new(9)
+  act(edit game, [:proceed])
+  wait(edit game, 30100ms)
+  (source, follower) = (game.night.timing.traces[12], game.night.timing.traces[3])
+  expect repeats(follower, source, 25)
+  expect not repeats(source, follower, 11)
+  expect game.night.crowd() == 29
+
+  select(edit game, 12)
+  act(edit game, [:reset])
+  expect text_of(cells_of(game)[22]).trim()
+    == "Found it! House 13 had a creeping timer. You score 1,025."
+}
+
 // 33 columns hold a house's name and four seconds of its trace, and the notice takes two rows.
 type Columns = Int where 33 <= it <= 100
 type Rows = Int where 4 <= it <= 30
