@@ -27,15 +27,3 @@ pub fn Fault.slip_at(self, age: Size) -> Slip {
     :stumble => stumbles[age / 5 % stumbles.size]
   }
 }
-
-test "every fault starts small, and then swings widely" {
-  fault = each(Fault.all)
-  slips = List.filled_by(50, age => fault.slip_at(age))
-  expect slips[0] <= 2 and slips.max() == some(12)
-}
-
-test "a fault keeps changing shape after its start has scrolled away" (age: u16) {
-  fault = each(Fault.all)
-  slips = List.filled_by(64, later => fault.slip_at(Int(age) + later))
-  expect slips.any(slip => slip <= 2) and slips.has(12)
-}

@@ -103,7 +103,12 @@ pub fn Timing.tick(edit self) {
     }
   }
 
-  // A source that's been reset stays on the beat.
+  // Until it's mended, the source's trace is its fault, whether or not it's held.
+  claim if not @is_mended and old @ticks >= @secret.onset {
+    @slip(@secret.source) == @secret.fault.slip_at(old @ticks - @secret.onset)
+  }
+
+  // A source that's been mended stays on the beat.
   claim if @is_mended { @slip(@secret.source) == 0 }
 
   // What a trace has shown is never rewritten.

@@ -78,6 +78,20 @@ test "a distant follower doesn't seem to be ahead of the source after 30 seconds
     == "Found it! House 13 had a creeping timer. You score 1,025."
 }
 
+// The traces go on after the crowd has left, so this watches for three minutes.
+test "however long I take, the source never seems to repeat eight seconds of any trace" (
+  seed: Seed,
+) {
+  var night = each(Level.all).night(seed)
+  for second in 10..=180 by 10 {
+    night.run_until(second * 4)
+    source = night.timing.traces[night.timing.secret.source]
+    for trace in night.timing.traces {
+      for lead in 1..=32 { expect not repeats(source, trace, lead) }
+    }
+  }
+}
+
 // 33 columns hold a house's name and four seconds of its trace, and the notice takes two rows.
 type Columns = Int where 33 <= it <= 100
 type Rows = Int where 4 <= it <= 30
