@@ -13,9 +13,6 @@
   Pausing instead would make the score depend on more than the keys.
 - **Does rule 6 cover Ctrl-Z?** Not here. The clock stops until the game is back, and a slow
   terminal makes that later. Where no shell can take over, the game comes back after a second.
-- **Must the traces stay easy to read after the fault's start has scrolled away?** Each fault repeats
-  every 8 to 11 seconds, so a distant follower can then seem to be ahead of the source. That's so in
-  10 to 20% of the first three nights. Faults that never repeat would change every seed's traces.
 
 ## Rules that must always hold
 1. Following never forms a circle, and a house only follows one that's nearby.
@@ -26,9 +23,15 @@
 5. I never get more resets than the night allows. Trying a house always costs me one, so I can't try
    more houses in a night than it has resets.
 6. The same seed and timed key presses give the same score, however fast my terminal draws.
+7. A fault doesn't repeat itself on the screen, however long I take.
 
 ## Other rules
 - Each night has one fault, which begins 4 to 8 seconds in, and only ever makes a house late.
+- A creep falls steadily behind and snaps back, a wobble swings without a jump, and a stumble jumps
+  every 1.25 seconds. None touches the beat, and each kind has the same shape for every seed.
+- Any two eight-second stretches of a fault that begin 4 to 16 seconds apart differ by at least
+  150 ms at 8 or more of their 32 ticks. A shape starts again after two minutes or more, which is
+  longer than any crowd stays, and far more than the traces show.
 - From the first night to the fifth, the source has 5, 8, 11, 14 and 19 followers, the error takes
   1.25, 1, 0.75, 0.5 and 0.25 seconds to pass from house to house, and there are 4, 4, 3, 3 and 2
   resets.

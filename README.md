@@ -85,6 +85,9 @@ is counted in ticks, one for each quarter of a second spent watching.
   timing at all.
 - The header, the crowd, the messages, the key hints, the reveal, and the score that's printed at
   the end.
+- That a fault doesn't repeat itself on the screen: any two eight-second stretches that begin 4 to
+  16 seconds apart differ by at least 150 ms at 8 or more of their 32 ticks. The test tries every
+  such pair.
 - The shapes of the faults, that later nights do have quirks, how long the crowd stays, that a night
   can be won from its traces while they still show where the fault began, and that a perfect season
   is 6,100.

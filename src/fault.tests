@@ -27,3 +27,59 @@ test "at any age, eight-second stretches that begin 4 to 16 seconds apart clearl
   slips = List.filled_by(96, later => fault.slip_at(Int(age) + later))
   for gap in 16..=64 { expect clear_differences(slips, 0, gap) >= 8 }
 }
+
+// That takes in the whole of each shape, and its starting again. The gaps go past the rule's 16 to
+// 64 ticks, since a follower can be 33 ticks behind, and so show a stretch from 65 ticks before.
+test "every stretch of every fault clearly differs from those that can share the screen with it" {
+  fault = each(Fault.all)
+  ages = max(creeps.size, max(wobbles.size, stumbles.size * 5))
+  slips = List.filled_by(ages + 65 + 32, age => fault.slip_at(age))
+  for age in 0..ages {
+    for gap in 8..=65 { expect clear_differences(slips, age, age + gap) >= 8 }
+  }
+}
+
+test "no eight seconds of a fault come twice in two minutes" {
+  fault = each(Fault.all)
+  var last_seen = Map<List<Slip>, Int>()
+  for age in 0..1200 {
+    stretch = List.filled_by(32, later => fault.slip_at(age + later))
+    if last_seen.get(stretch) is some(earlier) { expect age - earlier >= 480 }
+    last_seen[stretch] = age
+  }
+}
+
+// People pass seeds to each other, so think twice before you change these.
+test "each fault's first eight seconds are the same from one build to the next" {
+  (fault, hex_digits) = each(
+    (Fault.creep, "111222333444555666777888999aaabb"),
+    (Fault.wobble, "11233455677899abbcbba99877655433"),
+    (Fault.stumble, "222226666633333aaaaa77777ccccc44"),
+  )
+  expect List.filled_by(32, age => fault.slip_at(age).hex(1)).join("") == hex_digits
+}
+
+// How much later the house gets at each tick of five minutes.
+fn changes(fault: Fault) -> List<Int> {
+  List.filled_by(1200, age => fault.slip_at(age + 1) - fault.slip_at(age))
+}
+
+test "a creep gets later a step at a time, for two seconds or more, and then snaps back" {
+  for climb in changes(:creep).split_where(change => change <= -4)[..60] {
+    expect climb.size >= 8 and climb.all(change => change is 0 | 1) and climb.sum() >= 4
+  }
+}
+
+test "a wobble never jumps, and goes both ways in any eight seconds" {
+  steps = changes(:wobble)
+  expect steps.all(change => change.abs() <= 1)
+  for end in 32..=steps.size {
+    expect steps[end - 32..end].has(1) and steps[end - 32..end].has(-1)
+  }
+}
+
+test "a stumble stands still, and jumps at every fifth tick" {
+  for age, change in changes(:stumble) {
+    expect if age % 5 == 4 { change.abs() >= 3 } else { change == 0 }
+  }
+}
