@@ -1,28 +1,21 @@
 # Notes
 
 ## Open questions about the spec
-- **Who leads the first house?** SPEC.md has every house follow another, and also rules out a
-  circle. Twenty houses can't do both, so exactly one keeps its own beat. It can be the source too.
-- **How long before it costs points must a fault show?** SPEC.md gives no time. It's four seconds
-  here, so that a person can use the warning.
-- **Does a reset that only rules a house out count as doing nothing (rule 5)?** If I reset a late
-  follower just as its leader's reset is about to reach it, no trace changes, but I'm told that it's
-  a follower. That reset is spent, since refusing it would give the same news for free.
-- **When the traces can't be seen, does rule 3 or rule 6 give way?** Rule 3 does: the night goes on
-  in a window under 33 by 4, on a terminal that's behind, and if another program stops the game.
-  Pausing instead would make the score depend on more than the keys.
-- **Does rule 6 cover Ctrl-Z?** Not here. The clock stops until the game is back, and a slow
-  terminal makes that later. Where no shell can take over, the game comes back after a second.
+None.
 
 ## Rules that must always hold
-1. Following never forms a circle, and a house only follows one that's nearby.
+1. Following never forms a circle, and a house only follows one that's nearby. Exactly one house
+   keeps its own beat, and it can be the source too.
 2. An error spreads only to the faulty house's followers, direct or not.
-3. Every fault shows in the timing traces for four seconds before it costs me a point.
+3. Every fault shows in the timing traces for four seconds before it costs me a point. But the night
+   goes on where I can't see them: in a window under 33 by 4, on a terminal that's behind, or when
+   another program stops the game.
 4. Resetting the source while it's late saves an undecided night whenever I have a reset left, and
    nothing else saves it. Resetting a follower helps only briefly.
 5. I never get more resets than the night allows. Trying a house always costs me one, so I can't try
    more houses in a night than it has resets.
-6. The same seed and timed key presses give the same score, however fast my terminal draws.
+6. The same seed and timed key presses give the same score, however fast my terminal draws. Ctrl-Z
+   stops the clock until the game is brought back, and is outside this promise.
 7. A fault doesn't repeat itself on the screen, however long I take.
 
 ## Other rules
@@ -40,10 +33,10 @@
 - Forty spectators come each night. The more houses are late, the faster they leave, and they don't
   come back.
 - A reset of the source before its fault looks just like one of any other house that's on the beat.
+- A reset that only rules a house out is spent, even if no trace changes.
 - A reset's message stays for four seconds. That of the last one stays until the night is decided.
 - With no resets left, Enter ends the night at once, as lost. A lost night doesn't end the season.
 - A pause stops the night's clock, and hides the lights and the traces.
-- Ctrl-Z stops the night's clock too, until the game is brought back.
 - A fourth pin replaces the oldest, and each night starts with none.
 - A window under 80 by 24 shows only the traces, or as much of them as fits. It doesn't pause the
   game, so its size can't change a score.

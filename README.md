@@ -36,6 +36,12 @@ it's held, r on it is refused and free, so a double tap costs one reset. Resetti
 it's late is a wrong guess too, and neither prevents nor delays its fault. Once it's late, another
 reset saves the night, even if it's still held.
 
+## Limits
+- The night goes on where its traces can't be seen: in a window under 33 by 4, on a terminal that's
+  behind, or when another program stops the game.
+- Ctrl-Z stops the clock until the game is back, so keys that include it may not give the same score
+  each time.
+
 ## What's proved
 These are about the game's state, and not the screen. They hold for every seed and any actions. Time
 is counted in ticks, one for each quarter of a second spent watching.
@@ -83,6 +89,7 @@ is counted in ticks, one for each quarter of a second spent watching.
 - That nothing but the lights and the traces gives away the source, or who follows whom, until the
   night is decided. The test compares every cell and its style between seeds. A pause shows no
   timing at all.
+- That an early reset of the source looks like one of any other house that's on the beat.
 - The header, the crowd, the messages, the key hints, the reveal, and the score that's printed at
   the end.
 - That a fault doesn't repeat itself on the screen: any two eight-second stretches that begin 4 to
