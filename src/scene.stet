@@ -52,10 +52,12 @@ pub fn draw(edit frame: Frame, game: Game) {
   draw_crowd(edit frame, game)
 }
 
+// A flake skips the rows of house numbers, where it would look like part of one.
 fn draw_snow(edit frame: Frame, now: Duration) {
   for flake in 0..16 {
     fallen = now.ms() / (600 + flake * 37) + flake * 5
     (laps, row) = (fallen / (end_row - north_row), north_row + fallen % (end_row - north_row))
+    if row == north_row + house_art.size or row == south_row + house_art.size { continue }
     frame.put((flake * 29 + laps * 17 + row / 3) % ink.columns, row, ".", ink.quiet)
   }
 }

@@ -57,12 +57,22 @@ test "through the whole show, the houses that look wrong are the source and its 
   }
 }
 
-// The cells under a house, apart from blanks and snow.
+test "snow falls on every row of the street but those of the house numbers" {
+  var game = Game.new(1), snowy_rows = Set<Int>()
+  for _ in 0..30 {
+    wait(edit game, 500ms)
+    for row, line in cells_of(game)[..13] {
+      if text_of(line).contains(".") { snowy_rows.add(row) }
+    }
+  }
+
+  expect snowy_rows.keys().sorted() == [1, 2, 3, 4, 6, 7, 8, 9, 10, 11]
+}
+
+// The cells under a house, apart from blanks.
 fn label_seen(cells: [List<Cell>], house: House) -> List<Cell> {
   left = house / 2 * 8
-  cells[if house % 2 == 0 { 5 } else { 12 }][left..left + 8].filter(
-    cell => cell.glyph is not ' ' | '.'
-  )
+  cells[if house % 2 == 0 { 5 } else { 12 }][left..left + 8].filter(cell => cell.glyph != ' ')
 }
 
 test "until the night is decided, a label shows only the number, the pin and the choice" (
