@@ -15,7 +15,6 @@ pub const heading = on_sky(231, bold: true)
 pub const good = on_sky(84, bold: true)
 pub const bad = on_sky(203, bold: true)
 pub const selected = on_sky(221, bold: true)
-pub const pinned = on_sky(117)
 pub const misled = on_sky(215)
 
 pub fn sky(size: (Int, Int)) -> Frame {

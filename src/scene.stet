@@ -8,6 +8,7 @@ import ./lights { Bulb, Hue }
 import ./night { full_crowd }
 import ./street { House, door_of, house_count, number_of, side_of }
 import ./timing { Secret }
+import ./traces
 
 const north_row = 1
 const road_row = 6
@@ -90,8 +91,7 @@ fn draw_house(edit frame: Frame, game: Game, house: House) {
     }
   }
 
-  (text, style) = label(game, house)
-  frame.put(left + (plot_width - text.char_count()) / 2, top + house_art.size, text, style)
+  draw_label(edit frame, left, top + house_art.size, game, house)
 }
 
 fn draw_bulb(edit frame: Frame, column: Int, row: Int, bulb: Bulb, hue: Hue?) {
@@ -100,16 +100,30 @@ fn draw_bulb(edit frame: Frame, column: Int, row: Int, bulb: Bulb, hue: Hue?) {
   frame.put(column, row, if hue is none { "·" } else { "●" }, style)
 }
 
-fn label(game: Game, house: House) -> (Text, Style) {
+fn draw_label(edit frame: Frame, left: Int, row: Int, game: Game, house: House) {
+  (number, is_chosen) = ("{number_of(house)}", house == game.selected)
+  pin_style = traces.pin_style(game, house)
   (text, style) = if game.night.outcome() is not none {
     revealed_label(game.night.timing.secret, house)
-  } else if game.pins.has(house) {
-    ("[{number_of(house)}]", ink.pinned)
+  } else if pin_style is some(pinned) {
+    ("[{number}]", pinned)
   } else {
-    (" {number_of(house)} ", ink.quiet)
+    (" {number} ", ink.quiet)
   }
 
-  (text, if house == game.selected { Style { ..ink.selected, reverse: true } } else { style })
+  column = left + (plot_width - text.char_count()) / 2
+  frame.put(
+    column,
+    row,
+    text,
+    if is_chosen { Style { ..ink.selected, reverse: true } } else { style },
+  )
+
+  // Whatever the rest of the label marks, the number matches the pinned trace.
+  if pin_style is some(pinned) {
+    (opening, _) = text.cut_text(number)
+    frame.put(column + opening.char_count(), row, number, Style { ..pinned, reverse: is_chosen })
+  }
 }
 
 // Once the night is decided, each label says whom the house followed, and marks the source.

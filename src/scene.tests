@@ -1,4 +1,4 @@
-import ./helpers { Cell, Moves, act, cells_of, moments, reach, reset_source, text_of, wait }
+import ./helpers { Cell, Moves, act, cells_of, moments, reach, reset_source, select, text_of, wait }
 import ./season { Level, Seed }
 
 // Each bulb of a house, as its distance from the house's left side and its height above the eaves.
@@ -75,6 +75,11 @@ fn label_seen(cells: [List<Cell>], house: House) -> List<Cell> {
   cells[if house % 2 == 0 { 5 } else { 12 }][left..left + 8].filter(cell => cell.glyph != ' ')
 }
 
+fn pinned_trace_style(cells: [List<Cell>], house: House) -> Style? {
+  row = try [16, 18, 20].first_where(top => text_of(cells[top][..15]).trim() == "House {house + 1}")
+  cells[row][2].style
+}
+
 test "until the night is decided, a label shows only the number, the pin and the choice" (
   seed: Seed,
   level: Level,
@@ -85,20 +90,43 @@ test "until the night is decided, a label shows only the number, the pin and the
 
     cells = cells_of(game)
     for house in 0..house_count {
-      (text, style) = if game.pins.has(house) {
-        ("[{house + 1}]", ink.pinned)
-      } else {
-        ("{house + 1}", ink.quiet)
-      }
-
+      pinned = pinned_trace_style(cells, house)
       seen = label_seen(cells, house)
-      expect text_of(seen) == text
-      expect seen.all(
-        cell => cell.style
-          == if house == game.selected { Style { ..ink.selected, reverse: true } } else { style }
-      )
+      expect text_of(seen) == if game.pins.has(house) { "[{house + 1}]" } else { "{house + 1}" }
+      for cell in seen {
+        expect cell.style
+          == if house != game.selected {
+            pinned else ink.quiet
+          } else if pinned is some(style) and cell.glyph.is_digit() {
+            Style { ..style, reverse: true }
+          } else {
+            Style { ..ink.selected, reverse: true }
+          }
+      }
     }
   }
+}
+
+test "a pinned house's number has its trace's color, as pins come and go, and in the reveal" {
+  var game = copy moments(3, :opening, [])[0]
+  if each(false, true) { reset_source(edit game) }
+
+  for house in [House(15), 16, 0, 7, 0] {
+    select(edit game, house)
+    act(edit game, [:pin])
+    cells = cells_of(game)
+    for pin in game.pins {
+      digits = label_seen(cells, pin).filter(cell => cell.glyph.is_digit())[.."{pin + 1}".size]
+      expect digits.all(cell => cell.style.color == pinned_trace_style(cells, pin)?.color)
+    }
+  }
+}
+
+test "in the reveal, the rest of a pinned label still marks the source" {
+  var game = copy moments(3, :opening, [])[0]
+  reset_source(edit game)
+  act(edit game, [:pin, :right])
+  expect text_of(label_seen(cells_of(game), 15).filter(cell => cell.style == ink.bad)) == "*←13*"
 }
 
 test "once it's decided, the labels say who followed whom, and mark the source and those it misled" (

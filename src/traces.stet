@@ -36,6 +36,11 @@ pub fn draw_rows(edit frame: Frame, top: Int, game: Game) {
   }
 }
 
+// The style of this house's pinned trace, if it has one.
+pub fn pin_style(game: Game, house: House) -> Style? {
+  ink.on_sky(pin_colors[try game.pins.reversed().find(house)])
+}
+
 fn now_column(frame: Frame) -> Int { frame.columns - 2 }
 
 fn draw_axis(edit frame: Frame) {
