@@ -1,6 +1,6 @@
 // One night of the show: the spectators, the resets and the score.
 import ./street { House, house_count }
-import ./timing { Secret, Timing }
+import ./timing { Secret, Timing, Trace }
 
 pub const full_crowd = 40
 pub const points_per_spectator = 25
@@ -19,12 +19,15 @@ pub type ResetResult = found_source | follower | on_beat | just_reset | none_lef
 
 pub type Night {
   pub readonly timing: Timing,
+  // The traces that the player sees. They stop when the night is decided, and the timing doesn't.
+  pub readonly traces: [Trace; house_count],
   pub readonly resets_left: Size,
   patience: Patience,
   // What's left of the whole crowd's patience.
   goodwill: Size,
 }
   claim @goodwill <= full_crowd * @patience
+  claim if @goodwill > 0 and not @timing.is_mended { @traces == @timing.traces }
   // Everyone stays for the fault's first four seconds, unless the player gives up.
   claim if @timing.ticks <= @timing.secret.onset + 16 {
     @goodwill == 40 * @patience or (@goodwill == 0 and @resets_left == 0)
@@ -34,7 +37,13 @@ pub fn Night.new(secret: Secret, resets: Size, patience: Patience) -> Night {
   claim result.crowd() == full_crowd and result.resets_left == resets and result.outcome() is none
 
   timing = Timing.new(secret)
-  Night { timing, resets_left: resets, patience, goodwill: full_crowd * patience }
+  Night {
+    traces: timing.traces,
+    timing,
+    resets_left: resets,
+    patience,
+    goodwill: full_crowd * patience,
+  }
 }
 
 pub fn Night.crowd(self) -> Int {
@@ -72,7 +81,7 @@ pub spec fn Night.has_warned(self) -> Bool {
   every ago in 0..=16 { @timing.traces[@timing.secret.source][ago] > 0 }
 }
 
-// The lights go on after the night is decided, but the crowd and the score stay as they were.
+// The lights go on after the night is decided, but the traces, crowd and score stay as they were.
 pub fn Night.tick(edit self) {
   // **A fault shows before it costs points.** Nobody leaves, and the night is worth no less, until
   // the source's trace has shown it for the last four seconds.
@@ -84,6 +93,9 @@ pub fn Night.tick(edit self) {
   claim @crowd() <= old @crowd() and @resets_left == old @resets_left
   claim @timing.is_mended == old @timing.is_mended and @timing.secret == old @timing.secret
   claim if old @outcome() is not none { @outcome() == old @outcome() and @score() == old @score() }
+
+  // The traces keep up with the street until the night is decided, and then stand still.
+  claim @traces == if old @outcome() is none { @timing.traces } else { old @traces }
 
   // Every hold wears off, so resetting a follower helps only briefly.
   claim every house in 0..house_count {
@@ -101,6 +113,7 @@ pub fn Night.tick(edit self) {
     or @goodwill == max(old @goodwill - @timing.traces.count(trace => trace[0] > 0), 0)
 
   @timing.tick()
+  if @outcome() is none { @traces = @timing.traces }
   if @is_losing_crowd() { @goodwill = max(@goodwill - @houses_astray(), 0) }
 }
 
@@ -116,7 +129,7 @@ pub fn Night.run_until(edit self, ticks: Size) {
     or (@points_at_stake() < old @points_at_stake() and @has_warned())
   claim @score() == old @score() and @resets_left == old @resets_left
   claim @timing.is_mended == old @timing.is_mended and @timing.secret == old @timing.secret
-  claim if old @outcome() is not none { @outcome() == old @outcome() }
+  claim if old @outcome() is not none { @outcome() == old @outcome() and @traces == old @traces }
   claim every house in 0..house_count { @timing.holds[house] <= (old @timing).holds[house] }
 
   while @timing.ticks < ticks { self = ticked(self) }

@@ -32,7 +32,7 @@ pub fn draw_rows(edit frame: Frame, top: Int, game: Game) {
     row = top + slot * 2
     if row + 2 > frame.rows { return }
     style = if slot == 0 { ink.selected } else { ink.on_sky(pin_colors[slot - 1]) }
-    draw_trace(edit frame, row, house, game.night.timing.traces[house], style)
+    draw_trace(edit frame, row, house, game.night.traces[house], style)
   }
 }
 

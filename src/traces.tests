@@ -1,5 +1,8 @@
 import ./fault { max_slip }
-import ./helpers { Moves, act, cells_of, moments, reach, select, text_of, wait }
+import ./helpers {
+  Moves, act, cells_of, moments, reach, reset_source, select, text_of, wait, waste_resets,
+  watch_for_fault,
+}
 import ./season { Level, Seed }
 
 // Reads a column back as a player would, by the height of its bar.
@@ -21,7 +24,7 @@ fn expect_own_traces(game: Game) {
   cells = cells_of(game)
   for slot, house in [game.selected] + game.pins.reversed() {
     (upper, lower) = (cells[14 + slot * 2], cells[15 + slot * 2])
-    trace = game.night.timing.traces[house]
+    trace = game.night.traces[house]
     expect text_of(upper[..15]).trim() == "House {house + 1}"
     expect text_of(lower[..15]).trim()
       == if trace[0] == 0 { "on the beat" } else { "{trace[0] * 50} ms late" }
@@ -57,6 +60,44 @@ test "whatever is chosen, pinned or reset, each row shows the trace of the house
   for game in moments(seed, level, moves) { expect_own_traces(game) }
 }
 
+// With seed 3, house 16 is first late at 5 s, and house 17 would copy it at 6.25 s.
+test "a saved night's traces stand still, while the lights go on and I choose and pin" {
+  var game = Game.new(3)
+  act(edit game, [:proceed])
+  wait(edit game, 6100ms)
+  reset_source(edit game)
+  expect text_of(cells_of(game)[22]).trim()
+    == "Found it! House 16 had a wobbly timer. You score 1,300."
+  expect text_of(cells_of(game)[15]).trim().ends_with(".▁▁▂▃▃")
+
+  wait(edit game, 24s)
+  act(edit game, [:pin])
+  select(edit game, 16)
+  cells = cells_of(game)
+  expect text_of(cells[14]).contains("House 17") and cells[15].all(cell => cell.bar_height() == 0)
+  expect text_of(cells[16]).contains("House 16") and text_of(cells[17]).trim().ends_with(".▁▁▂▃▃")
+  expect game.night.houses_astray() == 0
+}
+
+test "a lost night's traces stand still from its last tick, in a window of any size" {
+  var game = Game.new(3)
+  watch_for_fault(edit game)
+  if each(false, true) {
+    waste_resets(edit game)
+    act(edit game, [:proceed])
+  }
+
+  select(edit game, 15)
+  while game.night.outcome() is none { wait(edit game, 250ms) }
+  expect game.night.traces == game.night.timing.traces
+
+  var later = copy game
+  wait(edit later, 7s)
+  expect later.night.timing.traces != game.night.timing.traces
+  expect cells_of(later)[13..] == cells_of(game)[13..]
+  expect cells_of(later, (40, 10)) == cells_of(game, (40, 10))
+}
+
 // Whether `trace` is `other` moved this many ticks to the right, wherever both are on the screen.
 fn repeats(trace: Trace, other: Trace, ticks: Int) -> Bool {
   trace[..trace_length - ticks] == other[ticks..]
@@ -78,7 +119,7 @@ test "a distant follower doesn't seem to be ahead of the source after 30 seconds
     == "Found it! House 13 had a creeping timer. You score 1,025."
 }
 
-// The traces go on after the crowd has left, so this watches for three minutes.
+// The timing goes on after the crowd has left, so this watches for three minutes.
 test "however long I take, the source never seems to repeat eight seconds of any trace" (
   seed: Seed,
 ) {
