@@ -82,7 +82,7 @@ pub fn Game.advance_to(edit self, now: Duration) uses nothing {
   claim identical(self, Game { ..old self, night: @night, watched: @watched, now })
 
   // **A fault shows before it costs points.** Waiting never touches the points that are won, and
-  // lowers those at stake only while the source's trace holds four seconds of the fault.
+  // lowers those at stake only while a source's trace holds four seconds of its fault.
   claim @points() == old @points()
   claim if @night.points_at_stake() != old @night.points_at_stake() { @night.has_warned() }
 
@@ -102,11 +102,11 @@ fn ticks_in(time: Duration) -> Int { time.ms() / tick_length.ms() }
 pub fn Game.press(edit self, action: Action, now: Duration) uses nothing {
   require now >= @now
 
-  // Points are won only by resetting the source, and are never taken away.
+  // Points are won only by resetting a source, and are never taken away.
   claim @points() == old @points()
     or (action is :reset
       and old @phase is :watching
-      and old @selected == (old @night).timing.secret.source
+      and (old @night).timing.secret.is_source(old @selected)
       and old @night.outcome() is none
       and @night.outcome() == :saved
       and @points() == old @points() + @night.points_at_stake())
@@ -136,19 +136,28 @@ fn Game.respond(edit self, action: Action) {
   spec before = old @night
   spec is_playing = old @phase is :watching and before.outcome() is none
   spec tries = action is :reset and is_playing and before.resets_left > 0
-  spec wins = tries
-    and old @selected == before.timing.secret.source
-    and before.timing.traces[old @selected][0] > 0
-  spec spends = wins or (tries and before.timing.holds[old @selected] == 0)
+  spec mends = tries and before.timing.is_faulty(old @selected)
+  spec wins = mends and before.timing.unmended.size == 1
+  spec spends = mends or (tries and before.timing.holds[old @selected] == 0)
   spec gives_up = action is :proceed and is_playing and before.resets_left == 0
   spec moves_on = action is :proceed
     and old @phase is :watching
     and before.outcome() is not none
     and old @level is not :finale
 
-  // **Resetting the late source wins the night.** No other action changes the season's total.
+  // **Mending the last fault wins the night.** No other action changes the season's total.
   claim @points()
     == old @points() + if wins { 25 * before.crowd() + 100 * (before.resets_left - 1) } else { 0 }
+
+  // A reset of a faulty house mends that fault alone, and nothing else mends or moves any.
+  claim moves_on or @night.timing.secret == before.timing.secret
+  claim moves_on
+    or @night.timing.unmended
+      == if mends {
+        before.timing.unmended.filter(source => source.house != old @selected)
+      } else {
+        before.timing.unmended
+      }
 
   // Only Enter leaves a night, once it's decided, and the next one starts afresh.
   claim Int(@level) == Int(old @level) + if moves_on { 1 } else { 0 }

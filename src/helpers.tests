@@ -25,7 +25,7 @@ pub fn watch_for_fault(edit game: Game) {
 }
 
 pub fn reset_source(edit game: Game) {
-  select(edit game, game.night.timing.secret.source)
+  select(edit game, game.night.timing.secret.sources[0].house)
   act(edit game, [:reset])
 }
 
@@ -33,7 +33,9 @@ pub fn reset_source(edit game: Game) {
 pub fn reset_follower(edit game: Game) {
   timing = game.night.timing
   for house in 0..house_count {
-    if house != timing.secret.source and timing.is_late(house) and not timing.is_held(house) {
+    if house != timing.secret.sources[0].house
+        and timing.is_late(house)
+        and not timing.is_held(house) {
       select(edit game, house)
       return act(edit game, [:reset])
     }

@@ -27,13 +27,14 @@ pub type Night {
   goodwill: Size,
 }
   claim @goodwill <= full_crowd * @patience
-  claim if @goodwill > 0 and not @timing.is_mended { @traces == @timing.traces }
-  // Everyone stays for the fault's first four seconds, unless the player gives up.
-  claim if @timing.ticks <= @timing.secret.onset + 16 {
+  claim if @goodwill > 0 and not @timing.unmended.is_empty() { @traces == @timing.traces }
+  // Everyone stays until some fault is four seconds old, unless the player gives up.
+  claim if every source in @timing.secret.sources { @timing.ticks <= source.onset + 16 } {
     @goodwill == 40 * @patience or (@goodwill == 0 and @resets_left == 0)
   }
 
 pub fn Night.new(secret: Secret, resets: Size, patience: Patience) -> Night {
+  require not secret.sources.is_empty()
   claim result.crowd() == full_crowd and result.resets_left == resets and result.outcome() is none
 
   timing = Timing.new(secret)
@@ -56,12 +57,12 @@ pub fn Night.crowd(self) -> Int {
 // This is none while the night is still being played.
 pub fn Night.outcome(self) -> Outcome? {
   claim (result == :lost) == (@crowd() == 0)
-  claim (result == :saved) == (@timing.is_mended and @crowd() > 0)
+  claim (result == :saved) == (@timing.unmended.is_empty() and @crowd() > 0)
 
-  if @goodwill == 0 { :lost } else if @timing.is_mended { :saved } else { none }
+  if @goodwill == 0 { :lost } else if @timing.unmended.is_empty() { :saved } else { none }
 }
 
-// The score that the night would get if its source were mended as things stand.
+// The score that the night would get if its faults were mended as things stand.
 pub fn Night.points_at_stake(self) -> Int {
   claim result == 25 * @crowd() + 100 * @resets_left
 
@@ -69,29 +70,41 @@ pub fn Night.points_at_stake(self) -> Int {
 }
 
 pub fn Night.score(self) -> Int {
-  // A night scores if, and only if, the source was reset while somebody was still watching.
-  claim (result > 0) == (@timing.is_mended and @crowd() > 0)
+  // A night scores if, and only if, every fault was mended while somebody was still watching.
+  claim (result > 0) == (@timing.unmended.is_empty() and @crowd() > 0)
   claim result == 0 or result == @points_at_stake()
 
   if @outcome() == :saved { @points_at_stake() } else { 0 }
 }
 
-// Whether the source's trace shows the fault now, and at every tick of the last four seconds.
+// Whether this house is unmended, and its trace shows its own fault now and at every tick of the
+// last four seconds.
+spec fn Night.has_warned_of(self, house: House) -> Bool {
+  (any source in @timing.unmended { source.house == house })
+    and every ago in 0..=16 { @timing.shows_own_error(house, ago) }
+}
+
 pub spec fn Night.has_warned(self) -> Bool {
-  every ago in 0..=16 { @timing.traces[@timing.secret.source][ago] > 0 }
+  any source in @timing.unmended { @has_warned_of(source.house) }
+}
+
+// How many houses are late with the error of such a fault.
+spec fn Night.count_wearing(self) -> Int {
+  range_list(0, house_count)
+    .count(house => @timing.traces[house][0] > 0 and @has_warned_of(@timing.origins[house][0]))
 }
 
 // The lights go on after the night is decided, but the traces, crowd and score stay as they were.
 pub fn Night.tick(edit self) {
   // **A fault shows before it costs points.** Nobody leaves, and the night is worth no less, until
-  // the source's trace has shown it for the last four seconds.
+  // a source's trace has shown its fault for the last four seconds.
   claim if @crowd() != old @crowd() { @has_warned() }
   claim if @points_at_stake() != old @points_at_stake() { @has_warned() }
   claim @score() == old @score()
 
-  // Waiting never brings back a spectator or a reset, and never mends or moves the fault.
+  // Waiting never brings back a spectator or a reset, and never mends or moves a fault.
   claim @crowd() <= old @crowd() and @resets_left == old @resets_left
-  claim @timing.is_mended == old @timing.is_mended and @timing.secret == old @timing.secret
+  claim @timing.unmended == old @timing.unmended and @timing.secret == old @timing.secret
   claim if old @outcome() is not none { @outcome() == old @outcome() and @score() == old @score() }
 
   // The traces keep up with the street until the night is decided, and then stand still.
@@ -102,19 +115,20 @@ pub fn Night.tick(edit self) {
     @timing.holds[house] == max((old @timing).holds[house] - 1, 0)
   }
 
-  // Once the warning is over, every tick of an unmended fault costs goodwill.
-  claim if old @outcome() is none and @timing.ticks > @timing.secret.onset + 16 {
-    @goodwill < old @goodwill
+  // Once its warning is over, every tick of an unmended fault costs goodwill.
+  claim every source in @timing.unmended {
+    if old @outcome() is none and @timing.ticks > source.onset + 16 { @goodwill < old @goodwill }
   }
 
-  // The more houses are late, the more it costs, and each spectator lasts as long as the last.
+  // **Each fault has its own warning,** whatever the others are doing: only the houses with the
+  // error of one that's had it cost anything. Each spectator lasts as long as the last.
   claim @patience == old @patience
-  claim @goodwill == old @goodwill
-    or @goodwill == max(old @goodwill - @timing.traces.count(trace => trace[0] > 0), 0)
+  claim @goodwill == max(old @goodwill - @count_wearing(), 0)
 
   @timing.tick()
-  if @outcome() is none { @traces = @timing.traces }
-  if @is_losing_crowd() { @goodwill = max(@goodwill - @houses_astray(), 0) }
+  if @outcome() is not none { return }
+  @traces = @timing.traces
+  @goodwill = max(@goodwill - houses_wearing(@timing), 0)
 }
 
 // Runs the ticks that it takes for the night to have had this many.
@@ -128,7 +142,7 @@ pub fn Night.run_until(edit self, ticks: Size) {
   claim @points_at_stake() == old @points_at_stake()
     or (@points_at_stake() < old @points_at_stake() and @has_warned())
   claim @score() == old @score() and @resets_left == old @resets_left
-  claim @timing.is_mended == old @timing.is_mended and @timing.secret == old @timing.secret
+  claim @timing.unmended == old @timing.unmended and @timing.secret == old @timing.secret
   claim if old @outcome() is not none { @outcome() == old @outcome() and @traces == old @traces }
   claim every house in 0..house_count { @timing.holds[house] <= (old @timing).holds[house] }
 
@@ -165,7 +179,25 @@ pub proof fn ticks_add_up(night: Night, first: Int, second: Int) {
 }
 
 pub fn Night.is_losing_crowd(self) -> Bool {
-  @outcome() is none and @timing.ticks - @timing.secret.onset > warning_ticks
+  claim result == (@outcome() is none and @count_wearing() > 0)
+
+  @outcome() is none and houses_wearing(@timing) > 0
+}
+
+// A late house wears on the crowd only with the error of an unmended fault that's had its warning.
+fn houses_wearing(timing: Timing) -> Size {
+  var count: Size = 0
+  for house in 0..house_count {
+    if timing.is_late(house) and is_noticed(timing, timing.origins[house][0]) { count += 1 }
+  }
+
+  count
+}
+
+fn is_noticed(timing: Timing, origin: House) -> Bool {
+  timing.unmended.any(
+    source => source.house == origin and timing.ticks - source.onset > warning_ticks
+  )
 }
 
 pub fn Night.houses_astray(self) -> Size { @timing.traces.count(trace => trace[0] > 0) }
@@ -174,27 +206,34 @@ pub fn Night.reset(edit self, house: House) -> ResetResult {
   spec can_try = old @outcome() is none and old @resets_left > 0
   spec is_held = (old @timing).holds[house] > 0
   spec is_late = (old @timing).traces[house][0] > 0
-  spec is_late_source = is_late and house == (old @timing).secret.source
+  spec has_begun = (old @timing).is_faulty(house)
+  spec mends = can_try and has_begun
 
   // **Trying a house always costs a reset,** unless it's still held by the last one.
   claim if can_try and not is_held { @resets_left == old @resets_left - 1 }
 
-  // **Resetting the source while it's late saves the night,** and no other reset decides it.
-  claim @outcome() == if can_try and is_late_source { some(Outcome.saved) } else { old @outcome() }
+  // **Resetting a source whose fault has begun mends that fault alone,** and no other reset mends
+  // any. Mending the last saves the night, and no other reset decides it.
+  spec unmended = (old @timing).unmended
+  claim @timing.unmended
+    == if mends { unmended.filter(source => source.house != house) } else { unmended }
+  claim @timing.unmended.size == unmended.size - if mends { 1 } else { 0 }
+  claim @outcome()
+    == if mends and unmended.size == 1 { some(Outcome.saved) } else { old @outcome() }
 
-  // A held house is refused, unless it's the late source. A refusal changes nothing.
-  claim if can_try and (is_late_source or not is_held) {
+  // A held house is refused, unless it's faulty. A refusal changes nothing.
+  claim if can_try and (has_begun or not is_held) {
     @resets_left == old @resets_left - 1 and @timing.holds[house] == 12
   } else {
     identical(self, old self)
   }
 
-  // What the player is told is true, and doesn't give away a source that's still on the beat.
+  // What the player is told is true, and doesn't give away a source whose fault hasn't begun.
   claim match result {
-    :found_source => can_try and is_late_source
-    :follower => can_try and not is_held and is_late and not is_late_source
+    :found_source => mends
+    :follower => can_try and not is_held and is_late and not has_begun
     :on_beat => can_try and not is_held and not is_late
-    :just_reset => can_try and is_held and not is_late_source
+    :just_reset => can_try and is_held and not has_begun
     :none_left => old @outcome() is none and old @resets_left == 0
     :night_over => old @outcome() is not none
   }
@@ -213,17 +252,12 @@ pub fn Night.reset(edit self, house: House) -> ResetResult {
 
   if @outcome() is not none { return :night_over }
   if @resets_left == 0 { return :none_left }
-  if @timing.is_held(house) and not @timing.is_late_source(house) { return :just_reset }
+  is_faulty = @timing.is_faulty(house)
+  if @timing.is_held(house) and not is_faulty { return :just_reset }
 
   @resets_left -= 1
   @timing.reset(house)
-  if @timing.is_mended {
-    :found_source
-  } else if @timing.is_late(house) {
-    :follower
-  } else {
-    :on_beat
-  }
+  if is_faulty { :found_source } else if @timing.is_late(house) { :follower } else { :on_beat }
 }
 
 // **Nobody can try more houses in a night than it has resets,** whichever they try and whenever.
@@ -255,7 +289,7 @@ pub fn Night.give_up(edit self) {
   require @is_hopeless()
 
   // Only a night that could never have been saved is given up.
-  claim @outcome() == :lost and old @resets_left == 0 and not (old @timing).is_mended
+  claim @outcome() == :lost and old @resets_left == 0 and not (old @timing).unmended.is_empty()
   claim identical(self, Night { ..old self, goodwill: 0 })
 
   @goodwill = 0

@@ -1,5 +1,8 @@
 import random
+import ./fault { Fault }
+import ./season { Level }
 import ./street { Street, house_count }
+import ./timing { Source, Sources }
 
 const onset = 8
 
@@ -8,7 +11,8 @@ fn night_for(seed: u32, resets: Size = 3, patience: Patience = 100) -> Night {
   var rng = random.new(seed)
   street = Street.new(edit rng)
   source: House = street.leaders.find(none) else panic("every street has a timekeeper")
-  secret = Secret { street, source, fault: :wobble, onset, lag: 1, quirks: [0; house_count] }
+  sources: Sources = [Source { house: source, fault: :wobble, onset }]
+  secret = Secret { street, sources, lag: 1, quirks: [0; house_count] }
   Night.new(secret, resets, patience)
 }
 
@@ -16,7 +20,7 @@ fn Night.run(edit self, ticks: Size) {
   for _ in 0..ticks { @tick() }
 }
 
-fn Night.source(self) -> House { @timing.secret.source }
+fn Night.source(self) -> House { @timing.secret.sources[0].house }
 fn Night.follower(self, nth: Size) -> House { (@source() + nth) % house_count }
 
 test "even the least patient crowd stays for four seconds after the fault first shows" {
@@ -111,4 +115,93 @@ test "the last reset can save the night" {
   var night = night_for(1, resets: 1)
   night.run(onset + 1)
   expect night.reset(night.source()) == :found_source and night.score() == 1000
+}
+
+// Seed 3's first night, where house 16 wobbles from 5 s, with a second fault and a fifth reset.
+fn with_second_fault(number: Int, fault: Fault, start: Duration) -> Night {
+  secret = Level.opening.night(3).timing.secret
+  second = Source { house: number - 1, fault, onset: start.ms() / 250 - 1 }
+  Night.new(Secret { ..secret, sources: secret.sources + [second] }, 5, patience: 42)
+}
+
+fn Night.wait_until(edit self, time: Duration) { @run_until(time.ms() / 250) }
+
+// These name a house by the number on its door.
+fn Night.reset_at(edit self, time: Duration, number: Int) -> ResetResult {
+  @wait_until(time)
+  @reset(number - 1)
+}
+
+fn Night.late_at(edit self, time: Duration, number: Int) -> Duration {
+  @wait_until(time)
+  50ms * @timing.slip(number - 1)
+}
+
+fn Night.crowd_at(edit self, time: Duration) -> Int {
+  @wait_until(time)
+  @crowd()
+}
+
+test "mending one fault doesn't stop the next, which has its own warning" {
+  var night = with_second_fault(8, :stumble, 10s)
+  expect night.reset_at(6100ms, 16) == :found_source and night.outcome() is none
+  expect night.late_at(9750ms, 8) == 0s and night.late_at(10s, 8) > 0s
+  expect night.late_at(11s, 4) == 0s and night.late_at(11250ms, 4) > 0s
+
+  var quick = copy night
+  expect quick.reset_at(13900ms, 8) == :found_source and quick.score() == 1300
+
+  expect night.crowd_at(15750ms) == 40 and night.crowd_at(16s) == 39
+  expect night.reset_at(30100ms, 8) == :found_source
+  expect night.crowd() == 33 and night.score() == 1125
+}
+
+test "two faults that are left alone both wear on the crowd" {
+  var night = with_second_fault(8, :stumble, 10s)
+  expect night.crowd_at(13900ms) == 38 and night.crowd_at(20100ms) == 31
+  expect night.crowd_at(30100ms) == 21 and night.crowd_at(49s) > 0
+  expect night.crowd_at(49250ms) == 0 and night.outcome() == :lost
+}
+
+test "a source that follows another is an ordinary house before its fault, and once it's mended" {
+  var night = with_second_fault(17, :creep, 10s)
+  expect night.reset_at(8100ms, 17) == :follower
+  expect night.late_at(8250ms, 17) == 0s and night.late_at(9750ms, 17) == 0s
+  expect night.late_at(10s, 17) == 50ms and night.timing.is_held(16)
+  expect night.reset_at(10100ms, 17) == :found_source
+  expect night.late_at(10250ms, 17) == 0s and night.late_at(13s, 17) == 0s
+  expect night.late_at(13250ms, 17) == 50ms * night.timing.traces[15][5]
+  expect night.reset_at(14100ms, 17) == :follower
+  expect night.reset_at(20100ms, 16) == :found_source
+  expect (night.crowd(), night.resets_left, night.score()) == (37, 1, 1025)
+}
+
+test "mending a leader leaves its follower's own fault" {
+  var night = with_second_fault(17, :creep, 10s)
+  expect night.reset_at(20100ms, 16) == :found_source and night.crowd() == 35
+  expect night.late_at(30s, 17) > 0s and night.late_at(30s, 18) > 0s
+  expect night.reset_at(30100ms, 17) == :found_source
+  expect night.crowd() == 31 and night.score() == 1075
+}
+
+test "a source that's mended goes on to copy the error of a later one that it follows" {
+  var night = with_second_fault(11, :stumble, 8s)
+  expect night.reset_at(8600ms, 16) == :found_source
+  expect night.late_at(8750ms, 16) == 0s and night.late_at(11500ms, 16) == 0s
+  expect night.late_at(11750ms, 16) == 300ms and night.timing.origins[15][0] == 10
+  expect night.crowd_at(14s) == 40 and night.crowd_at(14250ms) == 39
+  expect night.reset_at(20100ms, 11) == :found_source and night.score() == 1175
+}
+
+test "what's left of a mended fault's error costs nothing, though another fault is showing" {
+  var night = with_second_fault(8, :stumble, 10s)
+  night.wait_until(11100ms)
+  expect night.is_losing_crowd() and night.reset(15) == :found_source
+  goodwill = night.goodwill
+  expect not night.is_losing_crowd() and night.late_at(12s, 17) > 0s
+
+  night.wait_until(13750ms)
+  expect night.goodwill == goodwill and not night.is_losing_crowd()
+  night.tick()
+  expect night.goodwill < goodwill and night.is_losing_crowd()
 }

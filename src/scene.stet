@@ -126,12 +126,13 @@ fn draw_label(edit frame: Frame, left: Int, row: Int, game: Game, house: House) 
   }
 }
 
-// Once the night is decided, each label says whom the house followed, and marks the source.
+// Once the night is decided, each label says whom the house followed, and marks the sources.
 fn revealed_label(secret: Secret, house: House) -> (Text, Style) {
   link = if secret.street.leaders[house] is some(leader) { "←{number_of(leader)}" } else { "" }
   text = "{number_of(house)}{link}"
-  if house == secret.source { return ("*{text}*", ink.bad) }
-  (text, if secret.street.follows(house, secret.source) { ink.misled } else { ink.quiet })
+  if secret.is_source(house) { return ("*{text}*", ink.bad) }
+  is_misled = secret.sources.any(source => secret.street.follows(house, source.house))
+  (text, if is_misled { ink.misled } else { ink.quiet })
 }
 
 fn draw_crowd(edit frame: Frame, game: Game) {

@@ -53,7 +53,7 @@ test "through the whole show, the houses that look wrong are the source and its 
   secret = game.night.timing.secret
   for house in 0..house_count {
     expect looked_wrong.has(house)
-      == (house == secret.source or secret.street.follows(house, secret.source))
+      == (house == secret.sources[0].house or secret.street.follows(house, secret.sources[0].house))
   }
 }
 
@@ -141,10 +141,13 @@ test "once it's decided, the labels say who followed whom, and mark the source a
   secret = game.night.timing.secret
   for house, leader in secret.street.leaders {
     name = "{house + 1}" + (leader.map(other => "←{other + 1}") else "")
-    (text, style) = if house == secret.source {
+    (text, style) = if house == secret.sources[0].house {
       ("*{name}*", ink.bad)
     } else {
-      (name, if secret.street.follows(house, secret.source) { ink.misled } else { ink.quiet })
+      (
+        name,
+        if secret.street.follows(house, secret.sources[0].house) { ink.misled } else { ink.quiet },
+      )
     }
 
     seen = label_seen(cells, house)

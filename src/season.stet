@@ -3,7 +3,7 @@ import random { Rng }
 import ./fault { Fault }
 import ./night { Night }
 import ./street { House, Street, house_count }
-import ./timing { Lag, Quirk, Secret }
+import ./timing { Lag, Quirk, Secret, Source }
 
 pub type Seed = u64
 
@@ -31,13 +31,13 @@ pub fn Level.night(self, seed: Seed) -> Night uses nothing {
   claim result.timing.ticks == 0 and result.crowd() == 40 and result.outcome() is none
 
   var rng = random.stream(seed, Int(self))
-  (street, source) = street_with_source(edit rng, @followers)
+  (street, house) = street_with_source(edit rng, @followers)
   fault = Fault.all[rng.below(Fault.all.size)]
   onset = rng.between(earliest_onset, latest_onset)
   var quirks: [Quirk; house_count] = [0; house_count]
   for edit quirk in quirks { quirk = rng.between(-@max_quirk, @max_quirk) }
 
-  secret = Secret { street, source, fault, onset, lag: @lag, quirks }
+  secret = Secret { street, sources: [Source { house, fault, onset }], lag: @lag, quirks }
   Night.new(secret, @resets, patience: (@followers + 1) * @stay)
 }
 
@@ -45,10 +45,11 @@ pub fn Level.night(self, seed: Seed) -> Night uses nothing {
 // table can't change them too.
 pub spec fn is_as_promised(level: Level, secret: Secret, resets: Int) -> Bool {
   night = Int(level)
-  secret.street.count_downstream(secret.source) == [5, 8, 11, 14, 19][night]
+  [first] = secret.sources else return false
+  secret.street.count_downstream(first.house) == [5, 8, 11, 14, 19][night]
     and secret.lag * 250 == [1250, 1000, 750, 500, 250][night]
     and resets == [4, 4, 3, 3, 2][night]
-    and 4000 <= (secret.onset + 1) * 250 <= 8000
+    and 4000 <= (first.onset + 1) * 250 <= 8000
     and (night > 0 or every quirk in secret.quirks { quirk == 0 })
 }
 

@@ -27,7 +27,7 @@ fn ticks_until_lost(take night: Night, resets: [(Tick, House)]) -> (Int, Int) {
   while night.outcome() is none {
     night.tick()
     for (tick, house) in resets {
-      if tick == night.timing.ticks and house != night.timing.secret.source {
+      if tick == night.timing.ticks and house != night.timing.secret.sources[0].house {
         if night.reset(house) is :follower | :on_beat { spent += 1 }
       }
     }
@@ -49,7 +49,7 @@ test "each reset of a follower keeps the crowd for three more seconds at most" (
 test "the source could be any house" {
   var sources = Set<House>()
   for seed in 0..100 {
-    sources.add(Level.finale.night(Seed(seed)).timing.secret.source)
+    sources.add(Level.finale.night(Seed(seed)).timing.secret.sources[0].house)
   }
 
   expect sources.size == house_count
@@ -81,7 +81,8 @@ test "from the second night on, some followers enlarge an error and some shrink 
 }
 
 test "every kind of fault turns up" {
-  faults = List.filled_by(30, seed => Level.opening.night(Seed(seed)).timing.secret.fault)
+  faults =
+    List.filled_by(30, seed => Level.opening.night(Seed(seed)).timing.secret.sources[0].fault)
   expect Fault.all.all(fault => faults.has(fault))
 }
 
@@ -91,7 +92,7 @@ test "seed 3 deals the same five nights from one build to the next" {
     var night = level.night(3)
     while night.outcome() is none { night.tick() }
     secret = night.timing.secret
-    "house {secret.source + 1}, {secret.fault.name}, lost at {250ms * night.timing.ticks}"
+    "house {secret.sources[0].house + 1}, {secret.sources[0].fault.name}, lost at {250ms * night.timing.ticks}"
   })
 
   expect nights == [

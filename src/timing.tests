@@ -5,12 +5,13 @@ const onset = 5
 fn timing_for(seed: u32, source: House, fault: Fault, lag: Lag, quirk: Quirk = 0) -> Timing {
   var rng = random.new(seed)
   quirks = [quirk; house_count]
-  Timing.new(Secret { street: Street.new(edit rng), source, fault, onset, lag, quirks })
+  sources: Sources = [Source { house: source, fault, onset }]
+  Timing.new(Secret { street: Street.new(edit rng), sources, lag, quirks })
 }
 
 // How many times the beat is handed on between the source and this house, if it comes that way.
 fn hops(secret: Secret, house: House) -> Int? {
-  if house == secret.source { return 0 }
+  if house == secret.sources[0].house { return 0 }
   1 + (try hops(secret, try secret.street.leaders[house]))
 }
 
@@ -35,7 +36,9 @@ test "each follower adds its own quirk to what it copies, and hands that on" (
   seed: u32,
   quirks: [Quirk; house_count],
 ) {
-  var timing = Timing.new(Secret { ..all_astray(seed).secret, fault: :stumble, lag: 3, quirks })
+  secret = all_astray(seed).secret
+  sources: Sources = [Source { ..secret.sources[0], fault: :stumble }]
+  var timing = Timing.new(Secret { ..secret, sources, lag: 3, quirks })
   for _ in 0..onset + 3 * house_count { timing.tick() }
 
   for house, leader in timing.secret.street.leaders {
@@ -62,7 +65,7 @@ fn all_astray(seed: u32) -> Timing {
 
 test "a follower that's reset is back astray after three seconds" (seed: u32, house: House) {
   var timing = all_astray(seed)
-  if house == timing.secret.source { return }
+  if house == timing.secret.sources[0].house { return }
 
   timing.reset(house)
   for _ in 0..12 {
@@ -71,12 +74,12 @@ test "a follower that's reset is back astray after three seconds" (seed: u32, ho
   }
 
   timing.tick()
-  expect timing.slip(house) > 0 and not timing.is_mended
+  expect timing.slip(house) > 0 and timing.unmended.size == 1
 }
 
 test "the whole street comes back to the beat once the source is reset" (seed: u32) {
   var timing = all_astray(seed)
-  timing.reset(timing.secret.source)
+  timing.reset(timing.secret.sources[0].house)
   for _ in 0..house_count + trace_length { timing.tick() }
   expect timing.traces.all(trace => trace.all(slip => slip == 0))
 }

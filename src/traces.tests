@@ -126,7 +126,7 @@ test "however long I take, the source never seems to repeat eight seconds of any
   var night = each(Level.all).night(seed)
   for second in 10..=180 by 10 {
     night.run_until(second * 4)
-    source = night.timing.traces[night.timing.secret.source]
+    source = night.timing.traces[night.timing.secret.sources[0].house]
     for trace in night.timing.traces {
       for lead in 1..=32 { expect not repeats(source, trace, lead) }
     }

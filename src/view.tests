@@ -108,8 +108,8 @@ test "a key counts from the moment when it's pressed, and not from the last fram
   secret = player.app.game.night.timing.secret
   _ = player.wait(1020ms)
   _ = player.press("\r")
-  _ = player.go_to(secret.source)
-  _ = player.wait(250ms * (secret.onset + 1) - 1ms)
+  _ = player.go_to(secret.sources[0].house)
+  _ = player.wait(250ms * (secret.sources[0].onset + 1) - 1ms)
   expect player.press("r").contains("House 16 was on the beat")
   _ = player.wait(1ms)
   expect player.press("r").contains("Found it!")
@@ -120,13 +120,13 @@ test "the fault is drawn within 50 ms of its first tick, with no key pressed" {
   secret = player.app.game.night.timing.secret
   _ = player.wait(each(0ms, 10ms, 120ms))
   _ = player.press("\r")
-  var screen = player.go_to(secret.source), waited = 0s
+  var screen = player.go_to(secret.sources[0].house), waited = 0s
   while not screen.contains("ms late") {
     screen = player.wait(10ms)
     waited += 10ms
   }
 
-  expect 0ms <= waited - 250ms * (secret.onset + 1) <= 50ms
+  expect 0ms <= waited - 250ms * (secret.sources[0].onset + 1) <= 50ms
 }
 
 test "a window that's too small doesn't stop the night, or the keys" {
@@ -164,7 +164,7 @@ test "spectators leave the road until the source is reset" {
   crowd = player.app.game.night.crowd()
   expect crowd < 40 and player.screen().count("▲") == crowd
 
-  _ = player.go_to(player.app.game.night.timing.secret.source)
+  _ = player.go_to(player.app.game.night.timing.secret.sources[0].house)
   expect player.press("r").contains("Resets ◆◆◆◇")
   expect player.wait(1m).contains("Spectators {crowd}")
 }
@@ -215,7 +215,7 @@ test "a pinned trace stays while another house is chosen" {
 test "the fault is on the screen for four seconds before anyone leaves" (seed: u64) {
   var player = Player.new(seed), ticks_shown = 0
   _ = player.press("\r")
-  var screen = player.go_to(player.app.game.night.timing.secret.source)
+  var screen = player.go_to(player.app.game.night.timing.secret.sources[0].house)
   while screen.contains("Spectators 40") {
     if screen.contains("ms late") { ticks_shown += 1 }
     screen = player.wait(250ms)
@@ -255,7 +255,7 @@ test "a reset says what it did, for a few seconds" {
   secret = player.app.game.night.timing.secret
   follower = List
       .filled_by(20, house => House(house))
-      .first_where(house => secret.street.follows(house, secret.source))
+      .first_where(house => secret.street.follows(house, secret.sources[0].house))
     else panic("it has five")
   _ = player.go_to(follower)
   expect player.press("r").contains("House {follower + 1} is only a follower.")
@@ -319,7 +319,7 @@ test "a reset of the source before its fault looks like one of any house that's 
   other_seed: Seed,
 ) {
   var player = watching(seed), other = watching(other_seed)
-  number = player.app.game.night.timing.secret.source + 1
+  number = player.app.game.night.timing.secret.sources[0].house + 1
   for time in [100ms, 600ms, 3100ms, 3900ms] {
     _ = (player.reset_at(time, number), other.reset_at(time, number))
     expect cells_of(player.app.game) == cells_of(other.app.game)
@@ -331,7 +331,7 @@ test "who followed whom is shown only when the night is decided" {
   _ = player.press("\r")
   expect not player.wait(20s).contains("←")
 
-  source = player.app.game.night.timing.secret.source
+  source = player.app.game.night.timing.secret.sources[0].house
   screen = player.wait(2m)
   expect screen.contains("Everyone went home. House {source + 1} had a ")
   expect screen.contains("*{source + 1}←") and screen.count("←") == 19 + 1
@@ -415,7 +415,7 @@ test "the season ends with each night's score" {
   for _ in 0..4 {
     _ = player.press("\r\r")
     while player.app.game.night.houses_astray() == 0 { _ = player.wait(1s) }
-    _ = player.go_to(player.app.game.night.timing.secret.source)
+    _ = player.go_to(player.app.game.night.timing.secret.sources[0].house)
     expect player.press("r").contains("Found it!")
   }
 

@@ -63,8 +63,8 @@ pub fn draw_message(edit frame: Frame, game: Game) {
 fn message(game: Game) -> (Text, Style) {
   tonight = game.night
   if tonight.outcome() is some(outcome) {
-    secret = tonight.timing.secret
-    culprit = "House {number_of(secret.source)} had {secret.fault.description}."
+    source = tonight.timing.secret.sources[0]
+    culprit = "House {number_of(source.house)} had {source.fault.description}."
     return match outcome {
       :saved => ("Found it! {culprit} You score {tonight.score().with_commas()}.", ink.good)
       :lost => ("Everyone went home. {culprit}", ink.bad)
