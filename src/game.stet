@@ -118,7 +118,8 @@ pub fn Game.press(edit self, action: Action, now: Duration) uses nothing {
   }
 
   claim if @level == old @level and @night.crowd() != old @night.crowd() {
-    @night.has_warned() or (action is :proceed and (old @night).resets_left == 0)
+    @night.has_warned()
+      or (action is :proceed and (old @night).resets_left < (old @night).timing.unmended.size)
   }
 
   // All that a press does is to catch up, and then respond to the action.
@@ -139,7 +140,8 @@ fn Game.respond(edit self, action: Action) {
   spec mends = tries and before.timing.is_faulty(old @selected)
   spec wins = mends and before.timing.unmended.size == 1
   spec spends = mends or (tries and before.timing.holds[old @selected] == 0)
-  spec gives_up = action is :proceed and is_playing and before.resets_left == 0
+  spec gives_up =
+    action is :proceed and is_playing and before.resets_left < before.timing.unmended.size
   spec moves_on = action is :proceed
     and old @phase is :watching
     and before.outcome() is not none
@@ -168,7 +170,7 @@ fn Game.respond(edit self, action: Action) {
       and @night.crowd() == before.crowd()
       and @night.timing.holds[old @selected] == 12
   } else if gives_up {
-    @night.outcome() == :lost and @night.resets_left == 0
+    @night.outcome() == :lost and @night.resets_left == before.resets_left
   } else {
     // Nothing else costs a reset or a spectator.
     identical(@night, before)

@@ -30,7 +30,7 @@ pub type Night {
   claim if @goodwill > 0 and not @timing.unmended.is_empty() { @traces == @timing.traces }
   // Everyone stays until some fault is four seconds old, unless the player gives up.
   claim if every source in @timing.secret.sources { @timing.ticks <= source.onset + 16 } {
-    @goodwill == 40 * @patience or (@goodwill == 0 and @resets_left == 0)
+    @goodwill == 40 * @patience or (@goodwill == 0 and @resets_left < @timing.unmended.size)
   }
 
 pub fn Night.new(secret: Secret, resets: Size, patience: Patience) -> Night {
@@ -282,14 +282,34 @@ pub fn tries_are_limited(
   proof_only(tried.size <= resets)
 }
 
-// With no resets left the night can't be saved, so there's no need to watch the crowd drain away.
-pub fn Night.is_hopeless(self) -> Bool { @outcome() is none and @resets_left == 0 }
+// Each fault takes a reset. With too few left the night can't be saved, so there's no need to watch
+// the crowd drain away.
+pub fn Night.is_hopeless(self) -> Bool {
+  @outcome() is none and @resets_left < @timing.unmended.size
+}
+
+// **Giving up never costs a night that could have been saved,** whatever would have been reset and
+// whenever. This never runs: it's only for the prover.
+pub fn hopeless_is_never_saved(start: Night, guesses: [(Size, House)]) -> ProofOnly<Bool> {
+  require start.is_hopeless()
+  claim result
+
+  var night = copy start
+  for (tick, house) in guesses {
+    invariant night.resets_left < night.timing.unmended.size
+
+    night.run_until(tick)
+    _ = night.reset(house)
+  }
+
+  proof_only(night.outcome() != :saved)
+}
 
 pub fn Night.give_up(edit self) {
   require @is_hopeless()
 
   // Only a night that could never have been saved is given up.
-  claim @outcome() == :lost and old @resets_left == 0 and not (old @timing).unmended.is_empty()
+  claim @outcome() == :lost and old @resets_left < (old @timing).unmended.size
   claim identical(self, Night { ..old self, goodwill: 0 })
 
   @goodwill = 0

@@ -205,3 +205,15 @@ test "what's left of a mended fault's error costs nothing, though another fault 
   night.tick()
   expect night.goodwill < goodwill and night.is_losing_crowd()
 }
+
+test "with fewer resets than faults, begun or not, a fault can be mended but the night can't be saved" {
+  var night = with_second_fault(8, :stumble, 10s)
+  for number in [1, 3, 5, 7] {
+    expect not night.is_hopeless() and night.reset_at(1100ms, number) == :on_beat
+  }
+
+  expect night.is_hopeless() and night.resets_left == 1
+  expect night.reset_at(6100ms, 16) == :found_source and night.is_hopeless()
+  night.give_up()
+  expect night.outcome() == :lost and night.score() == 0
+}
