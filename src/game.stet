@@ -2,7 +2,7 @@
 part replay
 
 import ./night { Night, ResetResult }
-import ./season { Level, Seed }
+import ./season { Level, Seed, Weather }
 import ./street { House, door_of, doors, house_at, side_of }
 import ./timing { tick_length }
 
@@ -17,6 +17,7 @@ pub data ResetReport { house: House, result: ResetResult, at: Duration }
 
 pub type Game {
   pub readonly seed: Seed,
+  pub readonly weather: Weather,
   pub readonly level: Level,
   pub readonly night: Night,
   pub readonly phase: Phase = :briefing,
@@ -35,21 +36,22 @@ pub type Game {
   // Each night is played once, in order, and the season is over only when the last is decided.
   claim @past_scores.size == Int(@level)
   claim if @phase is :season_over { @level is :finale and @night.outcome() is not none }
-  claim season.is_as_promised(@level, @night.timing.secret, @level.resets)
+  claim season.is_as_promised(@level, @weather, @night.timing.secret, @level.resets_in(@weather))
   // **There are never more resets than the night allows.**
-  claim @night.resets_left <= @level.resets
+  claim @night.resets_left <= @level.resets_in(@weather)
   claim @pins.size <= 3 and every house in @pins { @pins.count(pin => pin == house) == 1 }
 
-pub fn Game.new(seed: Seed) -> Game {
-  claim result.seed == seed and result.level is :opening and result.points() == 0
+pub fn Game.new(seed: Seed, weather: Weather = :ordinary) -> Game {
+  claim result.seed == seed and result.weather == weather
+  claim result.level is :opening and result.points() == 0
   claim result.is_fresh() and result.now == 0s
 
-  Game { seed, level: :opening, night: Level.opening.night(seed) }
+  Game { seed, weather, level: :opening, night: Level.opening.night(seed, weather) }
 }
 
 // Whether tonight is just as the seed dealt it, with its whole crowd and every reset.
 spec fn Game.is_fresh(self) -> Bool {
-  if @level.night(@seed) returns dealt and not identical(@night, dealt) { return false }
+  if @level.night(@seed, @weather) returns dealt and not identical(@night, dealt) { return false }
   @phase is :briefing
     and @watched == 0s
     and @selected == 0
@@ -57,7 +59,7 @@ spec fn Game.is_fresh(self) -> Bool {
     and @last_reset is none
     and @night.outcome() is none
     and @night.crowd() == 40
-    and @night.resets_left == @level.resets
+    and @night.resets_left == @level.resets_in(@weather)
 }
 
 pub fn Game.total(self) -> Int {
@@ -202,7 +204,8 @@ fn Game.respond(edit self, action: Action) {
     }
   }
 
-  claim @seed == old @seed and @now == old @now and (moves_on or @watched == old @watched)
+  claim @seed == old @seed and @weather == old @weather
+  claim @now == old @now and (moves_on or @watched == old @watched)
 
   match @phase {
     :briefing => if action is :proceed { @phase = :watching }
@@ -253,5 +256,6 @@ fn Game.proceed(edit self) {
   }
 
   past_scores = @past_scores + [@night.score()]
-  self = Game { seed: @seed, level, night: level.night(@seed), past_scores, now: @now }
+  tonight = level.night(@seed, @weather)
+  self = Game { seed: @seed, weather: @weather, level, night: tonight, past_scores, now: @now }
 }

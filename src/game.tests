@@ -1,4 +1,4 @@
-import ./helpers { act, reset_source, wait, waste_resets, watch_for_fault }
+import ./helpers { act, mend_all, reset_source, wait, waste_resets, watch_for_fault }
 
 test "the selection crosses the road, and wraps around at the ends" {
   var game = Game.new(1)
@@ -53,8 +53,20 @@ test "a perfect season scores 6,100" (seed: Seed) {
   expect game.phase == :season_over and game.total() == 6100
 }
 
+test "a storm season scores 6,100 too, if each fault is mended within its warning" (seed: Seed) {
+  var game = Game.new(seed, :storm)
+  delay = each(0s, 1s, 3999ms)
+  for _ in Level.all {
+    act(edit game, [:proceed])
+    mend_all(edit game, delay)
+    act(edit game, [:proceed])
+  }
+
+  expect game.phase == :season_over and game.total() == 6100
+}
+
 test "resetting every house ten times a second wins nothing" {
-  var game = Game.new(5)
+  var game = Game.new(5, each(Weather.all))
   while game.phase is not :season_over {
     wait(edit game, 100ms)
     for _ in 0..10 { act(edit game, [:up, :reset, :down, :reset, :right]) }
@@ -70,8 +82,8 @@ type FrameMillis = Int where 1 <= it <= 700
 // `aims` moves to the source first, since random keys would seldom win a night.
 data Press { after: Millis, action: Action, aims: Bool }
 
-fn played(seed: Seed, presses: [Press], frame: Duration) -> Game {
-  var game = Game.new(seed)
+fn played(seed: Seed, weather: Weather, presses: [Press], frame: Duration) -> Game {
+  var game = Game.new(seed, weather)
   act(edit game, [:proceed])
   for press in presses {
     at = game.now + Duration.from_ms(press.after)
@@ -88,5 +100,7 @@ test "the same seed and timed keys give the same game, at any frame rate" (
   presses: List<Press>,
   frame: FrameMillis,
 ) {
-  expect played(seed, presses, Duration.from_ms(frame)) == played(seed, presses, 1h)
+  weather = each(Weather.all)
+  expect played(seed, weather, presses, Duration.from_ms(frame))
+    == played(seed, weather, presses, 1h)
 }

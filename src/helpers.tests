@@ -3,7 +3,7 @@ import extra/term_ui as ui
 import extra/tui { Style }
 import ./game { Action, Game }
 import ./ink
-import ./season { Level, Seed }
+import ./season { Level, Seed, Weather }
 import ./street { House, door_of, house_count, side_of }
 import ./view
 
@@ -24,9 +24,20 @@ pub fn watch_for_fault(edit game: Game) {
   while game.night.houses_astray() == 0 { wait(edit game, 250ms) }
 }
 
+// Resets the first source that's still unmended, or else the night's first.
 pub fn reset_source(edit game: Game) {
-  select(edit game, game.night.timing.secret.sources[0].house)
+  timing = game.night.timing
+  select(edit game, (timing.unmended.first() else timing.secret.sources[0]).house)
   act(edit game, [:reset])
+}
+
+// Mends each fault that's left, this long after it begins, or at once if that's past.
+pub fn mend_all(edit game: Game, delay: Duration = 0s) {
+  for source in copy game.night.timing.unmended {
+    wait(edit game, max(250ms * (source.onset + 1 - game.night.timing.ticks) + delay, 0s))
+    select(edit game, source.house)
+    act(edit game, [:reset])
+  }
 }
 
 // Resets the first follower that's late and isn't held, if there is one.
@@ -51,11 +62,11 @@ pub fn waste_resets(edit game: Game) {
 }
 
 // Wins each night before this one, and stops at its briefing.
-pub fn reach(seed: Seed, level: Level) -> Game {
-  var game = Game.new(seed)
+pub fn reach(seed: Seed, level: Level, weather: Weather = :ordinary) -> Game {
+  var game = Game.new(seed, weather)
   while game.level != level {
-    watch_for_fault(edit game)
-    reset_source(edit game)
+    act(edit game, [:proceed])
+    mend_all(edit game)
     act(edit game, [:proceed])
   }
 

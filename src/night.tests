@@ -217,3 +217,21 @@ test "with fewer resets than faults, begun or not, a fault can be mended but the
   night.give_up()
   expect night.outcome() == :lost and night.score() == 0
 }
+
+test "a storm night is the ordinary one, with more faults and a reset for each" (seed: u64) {
+  (level, extras) = each(
+    (Level.opening, 1),
+    (Level.carols, 1),
+    (Level.solstice, 1),
+    (Level.news, 2),
+    (Level.finale, 2),
+  )
+  storm = level.night(seed, :storm)
+  secret = storm.timing.secret
+  expect secret.sources.size == 1 + extras
+  expect level.night(seed) == Night.new(
+    Secret { ..secret, sources: [secret.sources[0]] },
+    storm.resets_left - extras,
+    storm.patience,
+  )
+}

@@ -6,10 +6,10 @@ pub data Turn { frames: List<Duration>, action: Action, at: Duration }
 
 // **The same seed and timed actions give the same game,** and so the same score. However many
 // frames are drawn between the actions, and whenever, it ends as it would have with none.
-pub fn replays_agree(seed: Seed, turns: [Turn]) -> ProofOnly<Bool> {
+pub fn replays_agree(seed: Seed, weather: Weather, turns: [Turn]) -> ProofOnly<Bool> {
   claim result
 
-  var drawn = Game.new(seed), skipped = Game.new(seed)
+  var drawn = Game.new(seed, weather), skipped = Game.new(seed, weather)
   for turn in turns {
     invariant identical(drawn, skipped)
 

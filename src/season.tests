@@ -104,4 +104,51 @@ test "seed 3 deals the same five nights from one build to the next" {
   ]
 }
 
+// A storm night's sources, each with its kind and when it begins.
+fn storm_deal(level: Level, seed: Seed) -> Text {
+  night = level.night(seed, :storm)
+  faults = night.timing.secret.sources.map(
+    source => "{source.house + 1} {source.fault.name} {250ms * (source.onset + 1)}"
+  )
+  "{night.resets_left} resets: {faults.join(", ")}"
+}
+
+test "seed 3 deals the same storm from one build to the next" {
+  expect Level.all.map(level => storm_deal(level, 3)) == [
+    "5 resets: 16 wobble 5s, 13 creep 9.75s",
+    "5 resets: 8 creep 6.25s, 5 stumble 11.75s",
+    "4 resets: 14 wobble 7s, 11 creep 11.25s",
+    "5 resets: 18 stumble 7.75s, 7 wobble 12.25s, 19 creep 16.75s",
+    "4 resets: 18 stumble 4s, 14 wobble 8.25s, 10 creep 14.25s",
+  ]
+}
+
+test "later faults begin at any gap from 3 to 8 seconds, above, below or apart from the first" {
+  var gaps = Set<Duration>(), relations = Set<(Bool, Bool)>()
+  for seed in 0..200 {
+    secret = Level.carols.night(Seed(seed), :storm).timing.secret
+    (first, second, street) = (secret.sources[0], secret.sources[1], secret.street)
+    gaps.add(250ms * (second.onset - first.onset))
+    relations.add(
+      (street.follows(first.house, second.house), street.follows(second.house, first.house))
+    )
+  }
+
+  expect gaps.keys().sorted() == List.filled_by(21, step => 3s + 250ms * step)
+  expect relations.keys().sorted() == [(false, false), (false, true), (true, false)]
+}
+
+// Few streets run short by themselves, so this takes all the busy houses first.
+test "when no house that's left has three followers, a later source has the most" (seed: Seed) {
+  var secret = Level.finale.ordinary_secret(seed), rng = random.new(seed)
+  street = copy secret.street
+  houses = List.filled_by(house_count, house => House(house))
+  busy = houses.filter(house => street.follower_count(house) >= 3)
+  quiet = houses.filter(house => not busy.has(house))
+  secret.sources = busy.map(house => Source { house, fault: :creep, onset: 20 })
+  next = later_source(edit rng, secret)
+  expect quiet.has(next.house)
+  expect street.follower_count(next.house) == quiet.map(house => street.follower_count(house)).max()
+}
+
 expect Level.all.map(level => level.next()) == [:carols, :solstice, :news, :finale, none]

@@ -85,7 +85,7 @@ fn picture(game: Game) -> Frame {
 
 fn draw_header(edit frame: Frame, game: Game) {
   tonight = game.night
-  spent = game.level.resets - tonight.resets_left
+  spent = game.level.resets_in(game.weather) - tonight.resets_left
   frame.put(1, 0, "Night {game.level.number()}: {game.level.title}", ink.heading)
   crowd_style = if tonight.is_losing_crowd() { ink.bad } else { ink.plain }
   frame.put(32, 0, "Spectators {tonight.crowd()}", crowd_style)
