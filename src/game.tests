@@ -1,4 +1,8 @@
-import ./helpers { act, mend_all, reset_source, wait, waste_resets, watch_for_fault }
+import ./fault { Fault }
+import ./timing { Secret, Source }
+import ./helpers {
+  act, cells_of, mend_all, reset_source, select, text_of, wait, waste_resets, watch_for_fault,
+}
 
 test "the selection crosses the road, and wraps around at the ends" {
   var game = Game.new(1)
@@ -103,4 +107,67 @@ test "the same seed and timed keys give the same game, at any frame rate" (
   weather = each(Weather.all)
   expect played(seed, weather, presses, Duration.from_ms(frame))
     == played(seed, weather, presses, 1h)
+}
+
+// Seed 3's first storm night, just started, with this second fault in place of the one that's
+// dealt. House 16 wobbles from 5 s.
+fn storm_with(number: Int, fault: Fault, start: Duration) -> Game {
+  secret = Level.opening.night(3).timing.secret
+  second = Source { house: number - 1, fault, onset: start.ms() / 250 - 1 }
+  tonight = Night.new(Secret { ..secret, sources: secret.sources + [second] }, 5, patience: 42)
+  Game { seed: 3, weather: :storm, level: :opening, night: tonight, phase: :watching }
+}
+
+fn Game.line(self, row: Int) -> Text { text_of(cells_of(self)[row]).trim() }
+
+// Presses r on the house that has this number on its door, and returns the message.
+fn Game.reset_at(edit self, time: Duration, number: Int) -> Text {
+  @advance_to(time)
+  select(edit self, number - 1)
+  act(edit self, [:reset])
+  @line(22)
+}
+
+test "a storm says what's mended, and names both houses when the night is saved" {
+  var game = storm_with(8, :stumble, 10s)
+  expect game.reset_at(6100ms, 16) == "House 16 is mended, with 1 more to find."
+  expect game.line(13).contains("Mended 1 of 2") and game.line(0).contains("Resets ◆◆◆◆◇ ")
+  (time, score) = each((13900ms, "1,300"), (30100ms, "1,125"))
+  expect game.reset_at(time, 8) == "Found them! Houses 16 and 8 were at fault. You score {score}."
+}
+
+test "a storm that's left alone names both houses when the last spectator leaves" {
+  var game = storm_with(8, :stumble, 10s)
+  game.advance_to(49249ms)
+  expect game.line(22).starts_with("People are leaving!")
+  game.advance_to(49250ms)
+  expect game.line(22) == "Everyone went home. Houses 16 and 8 were at fault."
+}
+
+test "a source is reported as a follower before its fault, and after it's mended" {
+  var game = storm_with(17, :creep, 10s)
+  follower = "House 17 is only a follower. It will soon copy the error again."
+  expect game.reset_at(8100ms, 17) == follower
+  expect game.reset_at(10100ms, 17) == "House 17 is mended, with 1 more to find."
+  expect game.reset_at(10200ms, 17) == "House 17 was just reset, so you keep that reset."
+  expect game.reset_at(14100ms, 17) == follower
+  expect game.reset_at(20100ms, 16)
+    == "Found them! Houses 16 and 17 were at fault. You score 1,025."
+}
+
+test "with too few resets the message stays, r still works, and Enter ends the night" {
+  var game = storm_with(8, :stumble, 10s)
+  too_few = "Too few resets are left to save tonight."
+  for number in [1, 3, 5] { expect game.reset_at(1100ms, number) != too_few }
+  act(edit game, [:proceed])
+  expect game.reset_at(1100ms, 7) == too_few and game.night.resets_left == 1
+  expect game.line(23) == "r reset   Enter end the night   q quit"
+
+  expect game.reset_at(6100ms, 16) == too_few and game.line(13).contains("Mended 1 of 2")
+  game.advance_to(each(6100ms, 20s))
+  expect game.line(22) == too_few and game.line(23) == "Enter end the night   q quit"
+
+  act(edit game, [:proceed])
+  expect game.line(22) == "Everyone went home. Houses 16 and 8 were at fault." and game.total() == 0
+  expect game.line(12).contains("*16←13*") and game.line(12).contains("*8←")
 }

@@ -75,6 +75,7 @@ fn picture(game: Game) -> Frame {
     :season_over => words.draw_results(edit frame, game)
     :watching => {
       traces.draw(edit frame, game)
+      if game.weather is :storm { words.draw_mended_count(edit frame, game) }
       words.draw_message(edit frame, game)
     }
   }

@@ -2,38 +2,61 @@
 import extra/tui { Frame, Style }
 import ./game { Game, Phase, ResetReport }
 import ./ink
-import ./season { Level }
+import ./season { Level, Weather }
 import ./street { number_of }
+import ./timing { Source }
 
 const card_row = 13
+const count_column = 9
 const message_row = 22
 const keys_row = 23
 const report_time = 4s
 
-const rules = [
-  "Each house secretly copies the beat of another, up to two doors away.",
-  "One will drift, and its followers will repeat the error a little later.",
-  "Compare their traces, and reset the house that slipped first.",
-  "A follower that's reset only holds the beat for three seconds.",
-  "A wrong guess costs a reset, even if the house is on the beat.",
-]
+fn rules(game: Game) -> List<Text> {
+  faults = game.night.timing.secret.sources.size
+  (problem, task) = match game.weather {
+    :ordinary => (
+      "One will drift, and its followers will repeat the error a little later.",
+      "Compare their traces, and reset the house that slipped first.",
+    )
+    :storm => (
+      "Tonight has {faults} faults. A faulty house stops copying its leader.",
+      "Its followers repeat its error. Compare traces, and reset each faulty house.",
+    )
+  }
 
-table forecast(level: Level) -> Str {
-  :opening  => "Tonight the error spreads slowly, and not far."
-  :carols   => "Some houses overdo what they copy: the tallest trace may be a follower's."
-  :solstice => "The error spreads faster. Pin a suspect, and look for an earlier trace."
-  :news     => "The cameras are here, and the crowd won't wait long."
-  :finale   => "The whole street will go astray, each house one step behind its leader."
+  [
+    "Each house secretly copies the beat of another, up to two doors away.",
+    problem,
+    task,
+    "A follower that's reset only holds the beat for three seconds.",
+    "A wrong guess costs a reset, even if the house is on the beat.",
+  ]
+}
+
+table forecast(level: Level, weather: Weather) -> Str {
+  :opening  | :ordinary => "Tonight the error spreads slowly, and not far."
+  :opening  | :storm    => "Tonight the errors spread slowly, but one can hide behind another."
+  :carols   | _         => "Some houses overdo what they copy: the tallest trace may be a follower's."
+  :solstice | _         => "The error spreads faster. Pin a suspect, and look for an earlier trace."
+  :news     | _         => "The cameras are here, and the crowd won't wait long."
+  :finale   | _         => "The whole street will go astray, each house one step behind its leader."
 }
 
 // The rules take the place of the traces, so a pause can't be used to study them.
 pub fn draw_rules(edit frame: Frame, game: Game) {
   draw_title(edit frame, if game.phase is :paused { "Paused" } else { "Keep the Street Together" })
-  for row, line in rules {
+  lines = rules(game)
+  for row, line in lines {
     ink.centered(edit frame, card_row + 2 + row, line, ink.plain)
   }
 
-  ink.centered(edit frame, card_row + 3 + rules.size, forecast(game.level), ink.selected)
+  ink.centered(
+    edit frame,
+    card_row + 3 + lines.size,
+    forecast(game.level, game.weather),
+    ink.selected,
+  )
 }
 
 pub fn draw_results(edit frame: Frame, game: Game) {
@@ -55,6 +78,18 @@ fn draw_title(edit frame: Frame, title: Str) {
   ink.centered(edit frame, card_row, " {title} ", ink.heading)
 }
 
+// It goes on the line above the traces.
+pub fn draw_mended_count(edit frame: Frame, game: Game) {
+  timing = game.night.timing
+  faults = timing.secret.sources.size
+  frame.put(
+    count_column,
+    card_row,
+    " Mended {faults - timing.unmended.size} of {faults} ",
+    ink.heading,
+  )
+}
+
 pub fn draw_message(edit frame: Frame, game: Game) {
   (text, style) = message(game)
   ink.centered(edit frame, message_row, text, style)
@@ -63,22 +98,38 @@ pub fn draw_message(edit frame: Frame, game: Game) {
 fn message(game: Game) -> (Text, Style) {
   tonight = game.night
   if tonight.outcome() is some(outcome) {
-    source = tonight.timing.secret.sources[0]
-    culprit = "House {number_of(source.house)} had {source.fault.description}."
+    culprits = culprits_text(tonight.timing.secret.sources)
+    found = if game.weather is :storm { "Found them!" } else { "Found it!" }
     return match outcome {
-      :saved => ("Found it! {culprit} You score {tonight.score().with_commas()}.", ink.good)
-      :lost => ("Everyone went home. {culprit}", ink.bad)
+      :saved => ("{found} {culprits} You score {tonight.score().with_commas()}.", ink.good)
+      :lost => ("Everyone went home. {culprits}", ink.bad)
     }
+  }
+
+  if game.weather is :storm and tonight.is_hopeless() {
+    return ("Too few resets are left to save tonight.", ink.bad)
   }
 
   if game.last_reset is some(report) {
     if tonight.is_hopeless() { return (hopeless_text(report), ink.bad) }
-    if game.now - report.at < report_time { return (report_text(report), ink.selected) }
+    if game.now - report.at < report_time {
+      return (report_text(report, tonight.timing.unmended.size), ink.selected)
+    }
   }
 
   stake = "Tonight is worth {tonight.points_at_stake().with_commas()}."
   if tonight.is_losing_crowd() { return ("People are leaving! {stake}", ink.bad) }
   ("Whose trace leaves the beat first? {stake}", ink.plain)
+}
+
+fn culprits_text(sources: [Source]) -> Text {
+  if sources is [only] {
+    return "House {number_of(only.house)} had {only.fault.description}."
+  }
+
+  numbers = sources.map(source => "{number_of(source.house)}")
+  last = numbers.size - 1
+  "Houses {numbers[..last].join(", ")} and {numbers[last]} were at fault."
 }
 
 fn hopeless_text(report: ResetReport) -> Text {
@@ -87,8 +138,9 @@ fn hopeless_text(report: ResetReport) -> Text {
 }
 
 // Any other result ends the night or its hopes, which has a message of its own.
-fn report_text(report: ResetReport) -> Text {
+fn report_text(report: ResetReport, faults_left: Size) -> Text {
   name = "House {number_of(report.house)}"
+  if report.result is :found_source { return "{name} is mended, with {faults_left} more to find." }
   if report.result is :on_beat { return "{name} was on the beat, and that reset is gone." }
   if report.result is :just_reset { return "{name} was just reset, so you keep that reset." }
   "{name} is only a follower. It will soon copy the error again."
@@ -101,6 +153,8 @@ pub fn draw_keys(edit frame: Frame, game: Game) {
     :season_over => "q quit"
     :watching if game.night.outcome() is not none =>
       "4←7 means that 4 followed 7   Enter go on   q quit"
+    :watching if game.night.is_hopeless() and game.night.resets_left > 0 =>
+      "r reset   Enter end the night   q quit"
     :watching if game.night.is_hopeless() => "Enter end the night   q quit"
     :watching => "arrows choose   Space pin   r reset   p pause   q quit"
   }

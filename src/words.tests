@@ -1,5 +1,6 @@
 import ./helpers {
-  act, cells_of, reach, reset_follower, reset_source, text_of, wait, waste_resets, watch_for_fault,
+  act, cells_of, mend_all, reach, reset_follower, reset_source, text_of, wait, waste_resets,
+  watch_for_fault,
 }
 
 fn message_seen(game: Game) -> Text { text_of(cells_of(game)[22]).trim() }
@@ -35,9 +36,10 @@ test "a last reset that went on a follower is still reported after another r" {
 
 test "the rules before a night say that a wrong guess costs a reset" {
   level = each(Level.all)
-  lines = cells_of(reach(3, level)).map(row => text_of(row))
+  weather = each(Weather.all)
+  lines = cells_of(reach(3, level, weather)).map(row => text_of(row))
   expect lines[19].trim() == "A wrong guess costs a reset, even if the house is on the beat."
-  expect lines[21].trim() == forecast(level)
+  expect lines[21].trim() == forecast(level, weather)
 }
 
 test "a decided night names its source and its fault, and a saved one gives its own score" {
@@ -54,4 +56,44 @@ test "a decided night names its source and its fault, and a saved one gives its 
   expect message_seen(saved) == "Found it! {culprit} You score {score}."
   wait(edit lost, 2m)
   expect message_seen(lost) == "Everyone went home. {culprit}"
+}
+
+fn screen_of(game: Game) -> Text { cells_of(game).map(row => text_of(row)).join("\n") }
+
+test "only a storm's rules give the number of faults, and only its show counts those mended" {
+  (level, faults) =
+    each((Level.opening, 2), (Level.solstice, 2), (Level.news, 3), (Level.finale, 3))
+  var storm = reach(3, level, :storm), ordinary = reach(3, level)
+  expect screen_of(storm)
+    .contains("Tonight has {faults} faults. A faulty house stops copying its leader.")
+  expect not screen_of(ordinary).contains("fault")
+
+  act(edit storm, [:proceed])
+  act(edit ordinary, [:proceed])
+  expect screen_of(storm).contains("Mended 0 of {faults}")
+    and not screen_of(ordinary).contains("Mended")
+}
+
+// With seed 3, the fourth storm night's faults are at houses 18, 7 and 19, and have begun by 17 s.
+test "three faults are counted down as they're mended, and named in the order of their starts" {
+  var game = reach(3, :news, :storm)
+  act(edit game, [:proceed])
+  var perfect = copy game
+  mend_all(edit perfect)
+  expect message_seen(perfect) == "Found them! Houses 18, 7 and 19 were at fault. You score 1,200."
+  expect screen_of(perfect).contains("Mended 3 of 3")
+
+  wait(edit game, 17s)
+  for (number, left) in [(19, 2), (18, 1)] {
+    helpers.select(edit game, number - 1)
+    act(edit game, [:reset])
+    expect message_seen(game) == "House {number} is mended, with {left} more to find."
+    expect screen_of(game).contains("Mended {3 - left} of 3")
+  }
+
+  wait(edit game, 4s)
+  expect message_seen(game).starts_with("People are leaving!")
+  wait(edit game, 15m)
+  expect message_seen(game) == "Everyone went home. Houses 18, 7 and 19 were at fault."
+  expect game.night.score() == 0
 }
