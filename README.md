@@ -7,6 +7,7 @@ house and reset it before the spectators go home.
     stet build
     tmp/main            # five new nights
     tmp/main --seed 3   # the same five nights every time
+    tmp/main --storm    # several faults a night, with or without --seed
 
 It needs a UTF-8 terminal of at least 80 by 24. When you quit, it prints the seed and your score.
 
@@ -29,12 +30,26 @@ further to the right, so here house 10 can't be the source:
 
 Resetting the source while it's late saves the night, and scores 25 for each spectator who's still
 there and 100 for each reset that you didn't use. If everyone leaves, the night scores nothing.
-Either way, you then see who followed whom. The five nights get harder, and a perfect season is 6,100.
+Either way, you then see who followed whom, and the traces stand still so that you can study them. The
+five nights get harder, and a perfect season is 6,100.
 
 A wrong guess costs a reset, whether or not the house is late, and holds it for three seconds. While
 it's held, r on it is refused and free, so a double tap costs one reset. Resetting the source before
 it's late is a wrong guess too, and neither prevents nor delays its fault. Once it's late, another
 reset saves the night, even if it's still held.
+
+## The storm season
+With `--storm`, each night is the seed's ordinary one with more faults: two in all on nights 1 to 3,
+and three on nights 4 and 5. Each begins 3 to 8 seconds after the one before, at another house and
+with another shape. Each extra fault brings an extra reset, so a perfect season is still 6,100.
+
+A faulty house stops copying its leader, and shows just its own fault. So a source can hide among the
+followers of another: look for a trace that stops repeating its leader's. Before its fault and after
+it's mended, it's an ordinary house, and resetting it is a wrong guess.
+
+A reset mends one fault, and you save the night by mending them all. A lost night scores nothing,
+however many you mended. Each fault has its own four seconds before the crowd minds it. Once you have
+fewer resets than faults to mend, the game says so, and Enter ends the night.
 
 ## Limits
 - The night goes on where its traces can't be seen: in a window under 33 by 4, on a terminal that's

@@ -1,4 +1,4 @@
-// street [--seed N]
+// street [--storm] [--seed N]
 //
 // Plays Keep the Street Together on the terminal, and then prints the seed and the score.
 import cli
@@ -13,6 +13,7 @@ import ./view { App }
 
 // Keep the Street Together: find the house that's leading the light show astray.
 data Options {
+  storm: Bool,  // play a storm season, with two or three overlapping faults a night
   seed: Seed?,  // play the same five nights again
 }
 
@@ -54,12 +55,15 @@ fn run_on_screen(edit app: App) -> ui.Ending {
 
 fn main() -> u8 {
   options = cli.read<Options>("street") catch e { return cli.report(e) }
-  var app = App.new(Game.new(options.seed else Seed(Random.below(fresh_seeds))))
+  seed = options.seed else Seed(Random.below(fresh_seeds))
+  var app = App.new(Game.new(seed, if options.storm { :storm } else { :ordinary }))
   ending = run_on_screen(edit app) catch e {
     return io.report(1, "street: can't use the terminal: {e}")
   }
 
-  Console.print("Seed {app.game.seed}: {app.game.total()} points")
+  Console.print(
+    "Seed {seed}{if options.storm { ", storm" } else { "" }}: {app.game.total()} points"
+  )
   match ending {
     :quit => 0
     :interrupted => 130  // as a shell reports Ctrl-C

@@ -232,3 +232,33 @@ test "without --seed, the game picks one and says which" {
   Stdin.after(1s, "q")
   expect main() == 0 and Stdout.out.ends_with(": 0 points\n")
 }
+
+test "mending each of seed 3's storm faults a second after it begins prints a perfect score" {
+  set_time_limit(120s)
+  run_as_written()
+  Env.arguments = ["--storm", "--seed", "3"]
+  var start = 1s
+  for level in season.Level.all {
+    Stdin.after(start, "\r")
+    var door = 0
+    for source in level.night(3, :storm).timing.secret.sources {
+      across = if source.house % 2 == 0 { "k" } else { "j" }
+      along = "l".repeat((source.house / 2 - door).floor_mod(10))
+      Stdin.after(start + 250ms * (source.onset + 1) + 1s, "{along}{across}r")
+      door = source.house / 2
+    }
+
+    Stdin.after(start + 19s, "\r")
+    start += 20s
+  }
+
+  Stdin.after(start, "q")
+  expect main() == 0 and Stdout.out.ends_with("Seed 3, storm: 6100 points\n")
+}
+
+test "--storm works without --seed" {
+  run_as_written()
+  Env.arguments = ["--storm"]
+  Stdin.after(1s, "q")
+  expect main() == 0 and Stdout.out.ends_with(", storm: 0 points\n")
+}

@@ -70,7 +70,11 @@ pub fn draw_results(edit frame: Frame, game: Game) {
 
   total = "Total".pad_end(20) + game.total().with_commas().pad_start(6)
   ink.centered(edit frame, card_row + 7, total, ink.good)
-  ink.centered(edit frame, message_row, "--seed {game.seed} plays these nights again.", ink.quiet)
+  flags = if game.weather is :storm { "--storm --seed" } else { "--seed" }
+  ink.centered(edit frame, message_row, "{flags} {game.seed} plays these nights again.", ink.quiet)
+  if game.weather is :ordinary {
+    ink.centered(edit frame, message_row - 1, "Try --storm, for several faults a night.", ink.quiet)
+  }
 }
 
 fn draw_title(edit frame: Frame, title: Str) {

@@ -97,3 +97,13 @@ test "three faults are counted down as they're mended, and named in the order of
   expect message_seen(game) == "Everyone went home. Houses 18, 7 and 19 were at fault."
   expect game.night.score() == 0
 }
+
+test "the last screen says how to play the same nights again, and an ordinary one offers a storm" {
+  (weather, flags) = each((Weather.ordinary, "--seed 3"), (Weather.storm, "--storm --seed 3"))
+  var game = reach(3, :finale, weather)
+  act(edit game, [:proceed])
+  mend_all(edit game)
+  act(edit game, [:proceed])
+  expect message_seen(game) == "{flags} plays these nights again."
+  expect screen_of(game).count("--storm") == 1
+}

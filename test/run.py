@@ -23,9 +23,9 @@ def wait_for(text):
 
 
 @contextlib.contextmanager
-def source_chosen():
+def source_chosen(*flags):
     """With this seed the source is house 16, and it first slips five seconds in."""
-    program = subprocess.Popen([os.environ["PROGRAM"], "--seed", "3"], stdin=terminal, stdout=terminal)
+    program = subprocess.Popen([os.environ["PROGRAM"], "--seed", "3", *flags], stdin=terminal, stdout=terminal)
     try:
         wait_for("Opening Night")
         os.write(keyboard, b"\rhhhj")
@@ -35,13 +35,27 @@ def source_chosen():
         program.kill()
 
 
+usage = subprocess.run([os.environ["PROGRAM"], "--help"], capture_output=True, text=True, check=True).stdout
+assert "--storm" in usage and "faults a night" in usage
+
 # A reset at the first bar in the source's trace wins the night.
 with source_chosen():
     wait_for("▁")
     os.write(keyboard, b"rq")
     wait_for("Seed 3: 1300 points")
 
-# One that's too early is wasted, even if the terminal takes no output until the fault has begun.
+# In a storm, house 13 goes wrong too, after 9.75 seconds. Until then it's on the beat.
+with source_chosen("--storm"):
+    wait_for("▁")
+    os.write(keyboard, b"r")
+    wait_for("is mended")
+    os.write(keyboard, b"hk")
+    wait_for("House 13")
+    wait_for("▁")
+    os.write(keyboard, b"rq")
+    wait_for("Seed 3, storm: 1300 points")
+
+# A reset that's too early is wasted, even if the terminal takes no output until the fault has begun.
 with source_chosen():
     wait_for("House 16")
     termios.tcflow(terminal, termios.TCOOFF)
