@@ -114,13 +114,13 @@ pub fn Game.press(edit self, action: Action, now: Duration) uses nothing {
       and @points() == old @points() + @night.points_at_stake())
 
   // Only the reset key spends a reset, and a spectator leaves without warning only if the player
-  // gives up.
+  // gives up. This very press may have mended the fault that gave the warning.
   claim if @level == old @level and action is not :reset {
     @night.resets_left == (old @night).resets_left
   }
 
   claim if @level == old @level and @night.crowd() != old @night.crowd() {
-    @night.has_warned()
+    (any source in (old @night).timing.unmended { @night.timing.has_shown_fault(source.house) })
       or (action is :proceed and (old @night).resets_left < (old @night).timing.unmended.size)
   }
 
@@ -162,6 +162,11 @@ fn Game.respond(edit self, action: Action) {
       } else {
         before.timing.unmended
       }
+
+  // No key changes what the traces have shown.
+  claim moves_on
+    or (@night.timing.traces == before.timing.traces
+      and @night.timing.origins == before.timing.origins)
 
   // Only Enter leaves a night, once it's decided, and the next one starts afresh.
   claim Int(@level) == Int(old @level) + if moves_on { 1 } else { 0 }

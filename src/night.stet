@@ -77,21 +77,19 @@ pub fn Night.score(self) -> Int {
   if @outcome() == :saved { @points_at_stake() } else { 0 }
 }
 
-// Whether this house is unmended, and its trace shows its own fault now and at every tick of the
-// last four seconds.
-spec fn Night.has_warned_of(self, house: House) -> Bool {
-  (any source in @timing.unmended { source.house == house })
-    and every ago in 0..=16 { @timing.shows_own_error(house, ago) }
+// Whether this house is unmended, and has shown its fault for four seconds.
+spec fn has_warned_of(timing: Timing, house: House) -> Bool {
+  timing.has_shown_fault(house) and any source in timing.unmended { source.house == house }
 }
 
 pub spec fn Night.has_warned(self) -> Bool {
-  any source in @timing.unmended { @has_warned_of(source.house) }
+  any house in 0..house_count { has_warned_of(@timing, house) }
 }
 
 // How many houses are late with the error of such a fault.
-spec fn Night.count_wearing(self) -> Int {
+spec fn count_wearing(timing: Timing) -> Int {
   range_list(0, house_count)
-    .count(house => @timing.traces[house][0] > 0 and @has_warned_of(@timing.origins[house][0]))
+    .count(house => timing.traces[house][0] > 0 and has_warned_of(timing, timing.origins[house][0]))
 }
 
 // The lights go on after the night is decided, but the traces, crowd and score stay as they were.
@@ -123,10 +121,11 @@ pub fn Night.tick(edit self) {
   // **Each fault has its own warning,** whatever the others are doing: only the houses with the
   // error of one that's had it cost anything. Each spectator lasts as long as the last.
   claim @patience == old @patience
-  claim @goodwill == max(old @goodwill - @count_wearing(), 0)
+  claim @goodwill == max(old @goodwill - count_wearing(@timing), 0)
 
+  is_decided = @outcome() is not none
   @timing.tick()
-  if @outcome() is not none { return }
+  if is_decided { return }
   @traces = @timing.traces
   @goodwill = max(@goodwill - houses_wearing(@timing), 0)
 }
@@ -179,15 +178,27 @@ pub proof fn ticks_add_up(night: Night, first: Int, second: Int) {
 }
 
 pub fn Night.is_losing_crowd(self) -> Bool {
-  claim result == (@outcome() is none and @count_wearing() > 0)
+  claim result == (@outcome() is none and count_wearing(@timing) > 0)
 
   @outcome() is none and houses_wearing(@timing) > 0
 }
 
 // A late house wears on the crowd only with the error of an unmended fault that's had its warning.
 fn houses_wearing(timing: Timing) -> Size {
+  claim result == count_wearing(timing)
+  claim if result > 0 {
+    any house in 0..house_count { has_warned_of(timing, house) }
+  }
+
+  // Some house wears whenever there's such a fault, since its own does.
+  claim (result > 0) == any source in timing.unmended { timing.ticks > source.onset + 16 }
+
   var count: Size = 0
   for house in 0..house_count {
+    invariant every source in timing.unmended {
+      if source.house < house and timing.ticks > source.onset + 16 { count > 0 }
+    }
+
     if timing.is_late(house) and is_noticed(timing, timing.origins[house][0]) { count += 1 }
   }
 
@@ -195,6 +206,8 @@ fn houses_wearing(timing: Timing) -> Size {
 }
 
 fn is_noticed(timing: Timing, origin: House) -> Bool {
+  claim result == has_warned_of(timing, origin)
+
   timing.unmended.any(
     source => source.house == origin and timing.ticks - source.onset > warning_ticks
   )
@@ -245,7 +258,8 @@ pub fn Night.reset(edit self, house: House) -> ResetResult {
     other == house or @timing.holds[other] == (old @timing).holds[other]
   }
 
-  claim @timing.traces == (old @timing).traces and @timing.ticks == (old @timing).ticks
+  claim @timing.traces == (old @timing).traces and @timing.origins == (old @timing).origins
+  claim @timing.ticks == (old @timing).ticks
 
   // That hold is all the help that it gives: the crowd is no more patient for it.
   claim identical(self, Night { ..old self, timing: @timing, resets_left: @resets_left })

@@ -97,6 +97,11 @@ pub spec fn Timing.shows_own_error(self, house: House, ago: Int) -> Bool {
   0 <= ago < trace_length and @traces[house][ago] > 0 and @origins[house][ago] == house
 }
 
+// Whether this house's trace shows its own fault now, and at every tick of the last four seconds.
+pub spec fn Timing.has_shown_fault(self, house: House) -> Bool {
+  every ago in 0..=16 { @shows_own_error(house, ago) }
+}
+
 pub fn Timing.reset(edit self, house: House) {
   // A reset of a faulty house mends that fault alone. Any other lasts for three seconds.
   claim @unmended
