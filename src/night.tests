@@ -1,6 +1,6 @@
 import random
 import ./fault { Fault }
-import ./season { Level }
+import ./season { Level, Weather }
 import ./street { Street, house_count }
 import ./timing { Source, Sources }
 
@@ -234,4 +234,95 @@ test "a storm night is the ordinary one, with more faults and a reset for each" 
     storm.resets_left - extras,
     storm.patience,
   )
+}
+
+// A slow model of a night, from the rules' own words. It keeps no traces: it works out each house's
+// error afresh, from the ticks at which houses were reset and mended.
+type Model {
+  secret: Secret,
+  resets_left: Int,
+  resets: List<(House, Int)> = [],
+  mended_at: Map<House, Int> = Map(),
+  wear: Int = 0,
+}
+
+// The source whose error this house shows at this tick, and its size.
+fn Model.error(self, house: House, tick: Int) -> (Source, Int)? {
+  if tick <= 0 { return none }
+  for source in @secret.sources {
+    is_mended = @mended_at.get(house) is some(then) and then < tick
+    if source.house == house and source.onset < tick and not is_mended {
+      return (source, source.fault.slip_at(tick - source.onset - 1))
+    }
+  }
+
+  if @resets.any(((held, then)) => held == house and then < tick <= then + 12) { return none }
+  (source, slip) = try @error(try @secret.street.leaders[house], tick - @secret.lag)
+  (source, min(max(slip + @secret.quirks[house], 1), 16))
+}
+
+fn Model.count_wearing(self, tick: Int) -> Int {
+  List.filled_by(20, house => House(house)).count(house => {
+    (source, _) = @error(house, tick) else return false
+    250ms * (tick - source.onset - 1) >= 4s and not @mended_at.has(source.house)
+  })
+}
+
+fn Model.reset(edit self, house: House, tick: Int) {
+  mends = not @mended_at.has(house)
+    and @secret.sources.any(source => source.house == house and source.onset < tick)
+  is_held = @resets.any(((held, then)) => held == house and tick < then + 12)
+  if @resets_left == 0 or (is_held and not mends) { return }
+
+  @resets_left -= 1
+  @resets.push((house, tick))
+  if mends { @mended_at[house] = tick }
+}
+
+type Delay = Int where 0 <= it <= 60
+
+// Random houses would seldom be sources, so a guess can aim at one.
+type Target = house(House) | source(u8)
+
+type Guesses = List<(Delay, Target)> where it.size <= 10
+
+test "a night's slips, crowd and score agree with the model" (
+  seed: u64,
+  level: Level,
+  weather: Weather,
+  guesses: Guesses,
+) {
+  var night = level.night(seed, weather), tick = 0
+  sources = copy night.timing.secret.sources
+  var model = Model { secret: night.timing.secret, resets_left: night.resets_left }
+  patience = [42, 54, 60, 60, 80][Int(level)]
+
+  for (delay, target) in guesses + [(Delay(60), Target.source(0))] {
+    for _ in 0..delay {
+      night.tick()
+      tick += 1
+      for house in 0..house_count {
+        expect night.traces[house][0] == (model.error(house, tick).map(error => error.1) else 0)
+      }
+
+      model.wear += model.count_wearing(tick)
+      expect night.crowd() == max(40 - model.wear / patience, 0)
+      if night.crowd() == 0 { return }
+      expect night.is_losing_crowd() == (model.count_wearing(tick) > 0)
+    }
+
+    house = match target {
+      :house(any_house) => any_house
+      :source(nth) => sources[nth % sources.size].house
+    }
+
+    _ = night.reset(house)
+    model.reset(house, tick)
+    faults_left = sources.size - model.mended_at.size
+    expect night.resets_left == model.resets_left
+    expect night.is_hopeless() == (model.resets_left < faults_left)
+    expect night.score()
+      == if faults_left == 0 { 25 * night.crowd() + 100 * model.resets_left } else { 0 }
+    if faults_left == 0 { return }
+  }
 }
