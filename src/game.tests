@@ -155,6 +155,14 @@ test "a source is reported as a follower before its fault, and after it's mended
     == "Found them! Houses 16 and 17 were at fault. You score 1,025."
 }
 
+test "a reset of a source that's only copying looks just as it would if the fault were elsewhere" {
+  var source = storm_with(17, :creep, 10s), follower = storm_with(8, :stumble, 12s)
+  for time in [8100ms, 9900ms] {
+    _ = (source.reset_at(time, 17), follower.reset_at(time, 17))
+    expect cells_of(source) == cells_of(follower)
+  }
+}
+
 test "with too few resets the message stays, r still works, and Enter ends the night" {
   var game = storm_with(8, :stumble, 10s)
   too_few = "Too few resets are left to save tonight."

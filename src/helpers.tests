@@ -40,13 +40,11 @@ pub fn mend_all(edit game: Game, delay: Duration = 0s) {
   }
 }
 
-// Resets the first follower that's late and isn't held, if there is one.
+// Resets the first follower that's late by copying and isn't held, if there is one.
 pub fn reset_follower(edit game: Game) {
   timing = game.night.timing
   for house in 0..house_count {
-    if house != timing.secret.sources[0].house
-        and timing.is_late(house)
-        and not timing.is_held(house) {
+    if not timing.is_faulty(house) and timing.is_late(house) and not timing.is_held(house) {
       select(edit game, house)
       return act(edit game, [:reset])
     }
@@ -80,9 +78,9 @@ pub data Move { after: Millis, house: House, resets: Bool }
 
 pub type Moves = List<Move> where it.size <= 8
 
-// The game after each move, on a night whose fault has had three seconds to spread.
-pub fn moments(seed: Seed, level: Level, moves: [Move]) -> List<Game> {
-  var game = reach(seed, level)
+// The game after each move, on a night whose first fault has had three seconds to spread.
+pub fn moments(seed: Seed, level: Level, weather: Weather, moves: [Move]) -> List<Game> {
+  var game = reach(seed, level, weather)
   watch_for_fault(edit game)
   wait(edit game, 3s)
   var games: List<Game> = [game]

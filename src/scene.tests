@@ -1,5 +1,7 @@
-import ./helpers { Cell, Moves, act, cells_of, moments, reach, reset_source, select, text_of, wait }
-import ./season { Level, Seed }
+import ./helpers {
+  Cell, Moves, act, cells_of, mend_all, moments, reach, reset_source, select, text_of, wait,
+}
+import ./season { Level, Seed, Weather }
 
 // Each bulb of a house, as its distance from the house's left side and its height above the eaves.
 const bulbs = [(0, 0), (1, 0), (2, 0), (3, 0), (4, 0), (5, 0), (6, 0), (1, 1), (5, 1), (3, 2)]
@@ -33,9 +35,10 @@ fn expect_own_lights(game: Game) {
 test "each house's lights are as late as its own trace says" (
   seed: Seed,
   level: Level,
+  weather: Weather,
   moves: Moves,
 ) {
-  for game in moments(seed, level, moves) { expect_own_lights(game) }
+  for game in moments(seed, level, weather, moves) { expect_own_lights(game) }
 }
 
 test "through the whole show, the houses that look wrong are the source and its followers" {
@@ -83,9 +86,10 @@ fn pinned_trace_style(cells: [List<Cell>], house: House) -> Style? {
 test "until the night is decided, a label shows only the number, the pin and the choice" (
   seed: Seed,
   level: Level,
+  weather: Weather,
   moves: Moves,
 ) {
-  for game in moments(seed, level, moves) {
+  for game in moments(seed, level, weather, moves) {
     if game.night.outcome() is not none { return }
 
     cells = cells_of(game)
@@ -108,7 +112,7 @@ test "until the night is decided, a label shows only the number, the pin and the
 }
 
 test "a pinned house's number has its trace's color, as pins come and go, and in the reveal" {
-  var game = copy moments(3, :opening, [])[0]
+  var game = copy moments(3, :opening, :ordinary, [])[0]
   if each(false, true) { reset_source(edit game) }
 
   for house in [House(15), 16, 0, 7, 0] {
@@ -123,31 +127,30 @@ test "a pinned house's number has its trace's color, as pins come and go, and in
 }
 
 test "in the reveal, the rest of a pinned label still marks the source" {
-  var game = copy moments(3, :opening, [])[0]
+  var game = copy moments(3, :opening, :ordinary, [])[0]
   reset_source(edit game)
   act(edit game, [:pin, :right])
   expect text_of(label_seen(cells_of(game), 15).filter(cell => cell.style == ink.bad)) == "*←13*"
 }
 
-test "once it's decided, the labels say who followed whom, and mark the source and those it misled" (
+test "once it's decided, the labels say who followed whom, and mark the sources and their followers" (
   seed: Seed,
   level: Level,
+  weather: Weather,
   is_saved: Bool,
 ) {
-  var game = copy moments(seed, level, [])[0]
-  if is_saved { reset_source(edit game) } else { wait(edit game, 2m) }
+  var game = copy moments(seed, level, weather, [])[0]
+  if is_saved { mend_all(edit game) } else { wait(edit game, 2m) }
 
   cells = cells_of(game)
   secret = game.night.timing.secret
   for house, leader in secret.street.leaders {
     name = "{house + 1}" + (leader.map(other => "←{other + 1}") else "")
-    (text, style) = if house == secret.sources[0].house {
+    (text, style) = if secret.sources.any(source => source.house == house) {
       ("*{name}*", ink.bad)
     } else {
-      (
-        name,
-        if secret.street.follows(house, secret.sources[0].house) { ink.misled } else { ink.quiet },
-      )
+      is_misled = secret.sources.any(source => secret.street.follows(house, source.house))
+      (name, if is_misled { ink.misled } else { ink.quiet })
     }
 
     seen = label_seen(cells, house)
@@ -159,9 +162,10 @@ test "once it's decided, the labels say who followed whom, and mark the source a
 test "the road has each spectator who's left, and some look puzzled once they've noticed" (
   seed: Seed,
   level: Level,
+  weather: Weather,
   moves: Moves,
 ) {
-  for game in moments(seed, level, moves) {
+  for game in moments(seed, level, weather, moves) {
     (cells, crowd) = (cells_of(game), game.night.crowd())
     expect cells[7].count(cell => cell.glyph is '▲' | 'Y') == crowd
     expect cells[6].count(cell => cell.glyph == '?')

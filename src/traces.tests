@@ -3,7 +3,7 @@ import ./helpers {
   Moves, act, cells_of, moments, reach, reset_source, select, text_of, wait, waste_resets,
   watch_for_fault,
 }
-import ./season { Level, Seed }
+import ./season { Level, Seed, Weather }
 
 // Reads a column back as a player would, by the height of its bar.
 fn height_at(frame: Frame, column: Size) -> Int {
@@ -55,9 +55,10 @@ test "four houses whose traces all differ each get their own, under their own na
 test "whatever is chosen, pinned or reset, each row shows the trace of the house that it names" (
   seed: Seed,
   level: Level,
+  weather: Weather,
   moves: Moves,
 ) {
-  for game in moments(seed, level, moves) { expect_own_traces(game) }
+  for game in moments(seed, level, weather, moves) { expect_own_traces(game) }
 }
 
 // With seed 3, house 16 is first late at 5 s, and house 17 would copy it at 6.25 s.
@@ -140,6 +141,7 @@ type Rows = Int where 4 <= it <= 30
 test "a small window shows the newest part of each trace that fits, and nothing else of the night" (
   seed: Seed,
   level: Level,
+  weather: Weather,
   moves: Moves,
   columns: Columns,
   rows: Rows,
@@ -148,7 +150,7 @@ test "a small window shows the newest part of each trace that fits, and nothing 
 
   width = min(columns, 80)
   left = (columns - width) / 2
-  for game in moments(seed, level, moves) {
+  for game in moments(seed, level, weather, moves) {
     (full, small) = (cells_of(game), cells_of(game, (columns, rows)))
     traces_shown = min(1 + game.pins.size, (rows - 2) / 2)
     for row, line in small[2..] {

@@ -1,12 +1,12 @@
 // A Session runs the view with no terminal.
 import ./helpers { Cell, Moves, act, cells_of, moments, text_of }
-import ./season { Level, Seed }
+import ./season { Level, Seed, Weather }
 import ./street { House, door_of, side_of }
 
 type Player { app: App, session: ui.Session }
 
-fn Player.new(seed: u64, size: (Int, Int) = (80, 24)) -> Player {
-  var player = Player { app: App.new(Game.new(seed)), session: ui.Session.new(size) }
+fn Player.new(seed: u64, size: (Int, Int) = (80, 24), weather: Weather = :ordinary) -> Player {
+  var player = Player { app: App.new(Game.new(seed, weather)), session: ui.Session.new(size) }
   _ = player.screen()
   player
 }
@@ -172,19 +172,26 @@ test "spectators leave the road until the source is reset" {
 test "the header has the night, the crowd, the resets and the season's total" (
   seed: Seed,
   level: Level,
+  weather: Weather,
   moves: Moves,
 ) {
-  for game in moments(seed, level, moves) {
+  for game in moments(seed, level, weather, moves) {
     (header, tonight) = (cells_of(game)[0], game.night)
-    resets = "◆".repeat(tonight.resets_left) + "◇".repeat(level.resets - tonight.resets_left)
+    resets =
+      "◆".repeat(tonight.resets_left) + "◇".repeat(level.resets_in(weather) - tonight.resets_left)
     expect text_of(header).words().list().join(" ")
       == "Night {Int(level) + 1}: {level.title} Spectators {tonight.crowd()} Resets {resets} Score {game.total().with_commas()}"
     expect (header[32].style == ink.bad) == tonight.is_losing_crowd()
   }
 }
 
-test "nothing is drawn in the color of its background" (seed: Seed, level: Level, moves: Moves) {
-  for game in moments(seed, level, moves) {
+test "nothing is drawn in the color of its background" (
+  seed: Seed,
+  level: Level,
+  weather: Weather,
+  moves: Moves,
+) {
+  for game in moments(seed, level, weather, moves) {
     expect cells_of(game)
       .all(row => row.all(cell => cell.glyph == ' ' or cell.style.color != cell.style.background))
   }
@@ -233,8 +240,13 @@ test "a pause hides the traces and the lights" {
   expect screen.contains("Paused") and not screen.contains("House 1") and not screen.contains("●")
 }
 
-test "a pause shows nothing of any house's timing" (seed: Seed, level: Level, moves: Moves) {
-  for game in moments(seed, level, moves) {
+test "a pause shows nothing of any house's timing" (
+  seed: Seed,
+  level: Level,
+  weather: Weather,
+  moves: Moves,
+) {
+  for game in moments(seed, level, weather, moves) {
     var paused = copy game
     act(edit paused, [:pause])
     cells = cells_of(paused)
@@ -379,13 +391,15 @@ fn search_in_vain(edit game: Game, second: Int) {
 
 test "until a night is decided, only the lights and the traces tell one seed from another" {
   level = each(Level.all)
-  var games = List.filled_by(12, seed => helpers.reach(u64(seed), level))
-  for edit game in games { game.advance_to(1m) }
+  weather = each(Weather.all)
+  var games = List.filled_by(12, seed => helpers.reach(u64(seed), level, weather))
+  for edit game in games { game.advance_to(2m) }
 
   var compared = List<(Int, Bool, Int, House?)>()
   for second in 0..45 {
     for edit game in games { search_in_vain(edit game, second) }
-    for facts, alike in games.group_by(open_facts) {
+    undecided = games.filter(game => game.night.outcome() is none)
+    for facts, alike in undecided.group_by(open_facts) {
       if alike.size < 2 { continue }
       screens = alike.map(game => cells_of(game))
       for screen in screens[1..] { expect_alike(screens[0], screen) }
@@ -429,10 +443,11 @@ type Pause = Int where 0 <= it <= 20_000
 
 test "whatever keys are pressed, the screen is drawn and the score never falls" (
   seed: u64,
+  weather: Weather,
   presses: List<(u8, Pause)>,
 ) {
   keys = ["h", "j", "k", "l", " ", "r", "r", "\r", "\r", "p", "x", "\x1b[C"]
-  var player = Player.new(seed), best = 0
+  var player = Player.new(seed, weather: weather), best = 0
   for (choice, pause) in presses {
     _ = player.wait(Duration.from_ms(pause))
     expect player.press(keys[choice % keys.size]).contains("q quit")
@@ -448,11 +463,12 @@ fn after_action(take game: Game, action: Action) -> Game {
 
 test "in any window, p and Enter do what the screen says that they will" (
   seed: Seed,
+  weather: Weather,
   is_small: Bool,
   presses: List<(u8, Pause)>,
 ) {
   keys = ["j", "l", "r", "r", "\r", "\r", "p"]
-  var player = Player.new(seed, if is_small { (33, 4) } else { (80, 24) })
+  var player = Player.new(seed, if is_small { (33, 4) } else { (80, 24) }, weather)
   for (choice, pause) in presses {
     _ = player.wait(Duration.from_ms(pause))
     screen = player.press(keys[choice % keys.size])
