@@ -154,9 +154,12 @@ pub fn Timing.tick(edit self) {
     }
   }
 
-  // What a trace has shown is never rewritten.
+  // What a trace has shown is never rewritten, and nor is whose error it was.
   claim every house in 0..house_count {
-    every ago in 1..trace_length { @traces[house][ago] == (old @traces)[house][ago - 1] }
+    every ago in 1..trace_length {
+      @traces[house][ago] == (old @traces)[house][ago - 1]
+        and @origins[house][ago] == (old @origins)[house][ago - 1]
+    }
   }
 
   var traces = @traces, origins = @origins
