@@ -1,7 +1,9 @@
 # Notes
 
 ## Open questions about the spec
-None.
+- Should "Tonight is worth" leave out the resets that mending will take? It has always counted every
+  reset that's left, so it's 100 more than an ordinary night can score. The ticket doesn't name it, so
+  a storm counts the same way, and is 100 over for each unmended fault.
 
 ## Rules that must always hold
 1. Following never forms a circle, and a house only follows one that's nearby. Exactly one house

@@ -58,26 +58,32 @@ fewer resets than faults to mend, the game says so, and Enter ends the night.
   each time.
 
 ## What's proved
-These are about the game's state, and not the screen. They hold for every seed and any actions. Time
-is counted in ticks, one for each quarter of a second spent watching.
+These are about the game's state, and not the screen. They hold in both seasons, for every seed and
+any actions. Time is counted in ticks, one for each quarter of a second spent watching.
 - Following never forms a circle. One house keeps its own beat, and every other follows a house at
   most two doors away.
-- Only the source and its followers are ever off the beat, and no trace leaves the beat as early as
-  the source's. A follower repeats its leader's slip, plus its own quirk, up to the tallest bar, and
-  a quirk never makes an error or hides one. What a trace has shown is never rewritten.
-- Waiting costs no spectator and no point at stake until the source's trace has held the fault for
-  4 seconds. From then on, the crowd loses patience at every tick, by the number of late houses.
-  Before that, you can only lose points by your own act: spending a reset, or ending the night when
-  none is left.
-- The season's total changes only when you reset the source while it's late, the night is undecided
-  and a reset is left. That always saves the night, and scores 25 for each spectator and 100 for each
-  spare reset. An earlier reset neither prevents nor delays the fault. A follower that's reset is
-  held for 12 ticks, and then copies its leader again. That's all the help that it gives.
+- A house is only ever late with an error of its own, or of a house that it follows, and no copy of
+  an error shows as early as its fault. From its start until it's mended, a source shows just its own
+  fault, held or not. Any other house repeats its leader's slip, plus its own quirk, up to the tallest
+  bar, and a quirk never makes an error or hides one.
+- What a trace has shown is never rewritten, and the traces stand still once the night is decided.
+- Waiting costs no spectator and no point at stake until a source's trace has held its own fault for
+  4 seconds. At every tick of an undecided night, the crowd loses patience by the number of houses
+  that are late with the error of such a fault, if it's still unmended. Otherwise you can only lose
+  points by your own act: spending a reset, or ending the night when you have fewer resets than
+  unmended faults. Such a night could never have been saved.
+- A fault is mended only when you reset its source after it has begun, the night is undecided and a
+  reset is left. That always mends it, and no other. An earlier reset neither prevents nor delays it.
+  A follower that's reset is held for 12 ticks, and then copies its leader again. That's all the help
+  that it gives.
+- A night is saved exactly when every fault is mended while someone is still watching. It scores 25
+  for each spectator and 100 for each spare reset, and nothing else changes the season's total.
 - A reset is spent exactly when you ask for one during the show, the night is undecided, one is
-  left, and the house either isn't held or is the late source. A refused reset leaves the night as
+  left, and the house either isn't held or has a fault to mend. A refused reset leaves the night as
   it was, and time never brings one back. You can't try more houses in a night than it has resets.
 - The five nights come in order, each as the seed deals it, with 40 spectators and the followers,
-  lag, resets and start of the fault that NOTES.md gives. The first night has no quirks.
+  lag, resets, number of faults and their starts that NOTES.md gives. A later fault has its own kind
+  and its own house, with three followers or else the most of any left. The first night has no quirks.
 - The night stands still in a briefing or a pause, where an action can only start or resume it.
   During the show, pausing always works, and nothing else stops an undecided night.
 - Each night starts at house 1, and the choice then moves only as you direct it. Only the chosen
@@ -89,7 +95,7 @@ is counted in ticks, one for each quarter of a second spent watching.
 - They begin at an action and its time. Turning keys into those, and drawing, are only tested.
 - Letting time pass is proved never to panic, and a run of ticks to end. Otherwise a proof covers
   the calls that return. In particular, dealing a night draws streets until one fits, and that it
-  ends is only tested.
+  ends, and finds a house and a kind for each later fault, is only tested.
 - They rely on the claims of Stet's own libraries.
 
 ## What's only tested
@@ -101,19 +107,21 @@ is counted in ticks, one for each quarter of a second spent watching.
   50 ms, in any window of at least 33 by 4. On one that's behind or smaller than that, you may see
   less than the 4 seconds of warning.
 - That keys and resizes don't put a slow terminal further and further behind.
-- That nothing but the lights and the traces gives away the source, or who follows whom, until the
-  night is decided. The test compares every cell and its style between seeds. A pause shows no
-  timing at all.
-- That an early reset of the source looks like one of any other house that's on the beat.
-- The header, the crowd, the messages, the key hints, the reveal, and the score that's printed at
-  the end.
+- That nothing but the lights and the traces gives away an unmended source, or who follows whom,
+  until the night is decided. The test compares every cell and its style between seeds. A pause shows
+  no timing at all.
+- That an early reset of a source looks like one of any other house.
+- That a storm night has the street, quirks, lag, crowd and first fault of the ordinary one.
+- The header, the crowd, the messages, the count of mended faults, the key hints, the labels, the
+  reveal, and the score that's printed at the end.
 - That a fault doesn't repeat itself on the screen: any two eight-second stretches that begin 4 to
   16 seconds apart differ by at least 150 ms at 8 or more of their 32 ticks. The test tries every
   such pair.
-- The shapes of the faults, that later nights do have quirks, how long the crowd stays, that a night
-  can be won from its traces while they still show where the fault began, and that a perfect season
-  is 6,100.
+- The shapes of the faults, that later nights do have quirks, how long the crowd stays, that an
+  ordinary night can be won from its traces while they still show where the fault began, and that a
+  perfect season of either kind is 6,100.
 - That Ctrl-Z stops the clock.
 
 ## What's checked at run time
-That the clock never goes backward, and any index or arithmetic that the compiler can't prove safe.
+That the clock never goes backward, that no two of a night's faults share a house, and any
+index or arithmetic that the compiler can't prove safe.
