@@ -1,9 +1,10 @@
 # Notes
 
 ## Open questions about the spec
-- Should "Tonight is worth" leave out the resets that mending will take? It has always counted every
-  reset that's left, so it's 100 more than an ordinary night can score. The ticket doesn't name it, so
-  a storm counts the same way, and is 100 over for each unmended fault.
+- Should skipped seconds count toward a fault's four seconds of warning? The ticket has the crowd
+  change "as if I had waited", but then two quick presses of f could cost points for a fault that was
+  never on the screen. That breaks rule 3, which the ticket doesn't name, so they don't count. The
+  price is that skipping through a warning can leave more spectators than waiting would have.
 
 ## Rules that must always hold
 1. Following never forms a circle, and a house only follows one that's nearby. Exactly one house
@@ -11,17 +12,22 @@
 2. A house is only ever late with an error of its own, or of a house that it follows, directly or
    not.
 3. Every fault shows in the timing traces for four seconds before it costs me a point, whatever the
-   other faults are doing. But the night goes on where I can't see them: in a window under 33 by 4,
-   on a terminal that's behind, or when another program stops the game.
+   other faults are doing. Seconds that I skip aren't among the four. But the night goes on where I
+   can't see them: in a window under 33 by 4, on a terminal that's behind, or when another program
+   stops the game.
 4. A night is saved exactly when I've mended every fault while someone is still watching. Resetting
    a source whose fault has begun mends that fault whenever the night is undecided and I have a reset
    left, and nothing else mends it. Resetting a follower helps only briefly.
 5. I never get more resets than the night allows. Trying a house always costs me one, so I can't try
    more houses in a night than it has resets.
-6. The same seed and timed key presses give the same score, however fast my terminal draws. Ctrl-Z
-   stops the clock until the game is brought back, and is outside this promise.
+6. The same seed and timed key presses, f among them, give the same score, however fast my terminal
+   draws. Ctrl-Z stops the clock until the game is brought back, and is outside this promise.
 7. A fault doesn't repeat itself on the screen, however long I take.
-8. The seed alone decides a night's faults. Nothing that I do prevents or moves one.
+8. The seed alone decides a night's faults. Nothing that I do prevents or moves one on the night's
+   clock.
+9. Skipping never spends a reset, gives one back or mends a fault.
+10. If nobody else leaves and I make no more wrong guesses, saving the night scores just what it was
+    said to be worth.
 
 ## Other rules
 - A night's first fault begins 4 to 8 seconds in, and an ordinary night has no other. A fault only
@@ -51,8 +57,16 @@
 - Mending a fault spends a reset and holds the house. A lost night scores nothing, however many of
   its faults were mended.
 - A reset that only rules a house out is spent, even if no trace changes.
-- A reset's message stays for four seconds. On an ordinary night, that of the last one stays until
-  the night is decided.
+- A reset's message stays for four seconds, so a skip ends it. On an ordinary night, that of the last
+  one stays until the night is decided.
+- Tonight is worth 25 for each spectator, and 100 for each reset that's left beyond one for each
+  unmended fault, begun or not.
+- During the show, f or F moves an undecided night five seconds ahead, even if it can't be saved, and
+  keeps my choice and my pins. At any other time it does nothing. If the last spectator leaves on the
+  way, the night is lost at that moment.
+- A skip changes the traces, the holds and the faults just as waiting would, and the crowd too, except
+  that a fault wears on nobody until I've watched it for four seconds. If it began during a skip, they
+  count from the next quarter of a second. The lights' pattern and the snow don't jump.
 - With fewer resets than unmended faults, begun or not, Enter ends the night at once, as lost, and r
   still works. In a storm, "Too few resets are left to save tonight." then replaces every other
   message until the night is decided. A lost night doesn't end the season.
