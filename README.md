@@ -31,7 +31,8 @@ further to the right, so here house 10 can't be the source:
 Resetting the source while it's late saves the night, and scores 25 for each spectator who's still
 there and 100 for each reset that you didn't use. If everyone leaves, the night scores nothing.
 Either way, you then see who followed whom, and the traces stand still so that you can study them. The
-five nights get harder, and a perfect season is 6,100.
+five nights get harder, and a perfect season is 6,100. "Tonight is worth" is what you'll score if
+nobody else leaves and you make no more wrong guesses.
 
 A wrong guess costs a reset, whether or not the house is late, and holds it for three seconds. While
 it's held, r on it is refused and free, so a double tap costs one reset. Resetting the source before

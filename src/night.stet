@@ -62,11 +62,13 @@ pub fn Night.outcome(self) -> Outcome? {
   if @goodwill == 0 { :lost } else if @timing.unmended.is_empty() { :saved } else { none }
 }
 
-// The score that the night would get if its faults were mended as things stand.
+// The score that the night would get if its faults were mended as things stand. Each would take a
+// reset, so only those beyond that are spare.
 pub fn Night.points_at_stake(self) -> Int {
-  claim result == 25 * @crowd() + 100 * @resets_left
+  claim result == 25 * @crowd() + 100 * max(@resets_left - @timing.unmended.size, 0)
 
-  @crowd() * points_per_spectator + @resets_left * points_per_spare_reset
+  spare_resets = max(@resets_left - @timing.unmended.size, 0)
+  @crowd() * points_per_spectator + spare_resets * points_per_spare_reset
 }
 
 pub fn Night.score(self) -> Int {

@@ -261,7 +261,7 @@ test "a pause shows nothing of any house's timing" (
 test "a reset says what it did, for a few seconds" {
   var player = Player.new(1)
   expect player.press("\rr").contains("House 1 was on the beat, and that reset is gone.")
-  expect player.wait(4s).contains("Tonight is worth 1,300.")
+  expect player.wait(4s).contains("Tonight is worth 1,200.")
 
   _ = player.wait(20s)
   secret = player.app.game.night.timing.secret

@@ -9,20 +9,50 @@ test "the message says what tonight is worth, as spectators and resets go" {
   var game = reach(3, :carols)
   watch_for_fault(edit game)
   wait(edit game, 3750ms)
-  expect message_seen(game) == "Whose trace leaves the beat first? Tonight is worth 1,400."
+  expect message_seen(game) == "Whose trace leaves the beat first? Tonight is worth 1,300."
   wait(edit game, 250ms)
-  expect message_seen(game) == "People are leaving! Tonight is worth 1,400."
+  expect message_seen(game) == "People are leaving! Tonight is worth 1,300."
 
   while game.night.crowd() > 30 { wait(edit game, 250ms) }
-  expect message_seen(game) == "People are leaving! Tonight is worth 1,150."
+  expect message_seen(game) == "People are leaving! Tonight is worth 1,050."
 
   reset_follower(edit game)
   wait(edit game, 3999ms)
   expect message_seen(game)
     == "House {game.selected + 1} is only a follower. It will soon copy the error again."
   wait(edit game, 1ms)
-  worth = game.night.crowd() * 25 + 300
+  worth = game.night.crowd() * 25 + 200
   expect message_seen(game) == "People are leaving! Tonight is worth {worth.with_commas()}."
+}
+
+test "a first night opens worth 1,300 in either season, since each fault will take a reset" {
+  var game = Game.new(3, each(Weather.all))
+  act(edit game, [:proceed])
+  expect message_seen(game) == "Whose trace leaves the beat first? Tonight is worth 1,300."
+}
+
+test "mending both of a storm's faults at once scores what the night was said to be worth" {
+  var game = Game.new(3, :storm)
+  act(edit game, [:proceed])
+  wait(edit game, 20100ms)
+  expect message_seen(game) == "People are leaving! Tonight is worth 1,125."
+  mend_all(edit game)
+  expect message_seen(game) == "Found them! Houses 16 and 13 were at fault. You score 1,125."
+}
+
+test "whatever came before, saving a night scores its stated worth, less 25 for each who leaves" (
+  seed: season.Seed,
+  level: Level,
+  weather: Weather,
+  moves: helpers.Moves,
+) {
+  for moment in helpers.moments(seed, level, weather, moves) {
+    (_, some(worth)) = message(moment).0.cut_text("Tonight is worth ") else continue
+    var game = copy moment
+    mend_all(edit game)
+    leavers = moment.night.crowd() - game.night.crowd()
+    expect worth == "{(game.night.score() + 25 * leavers).with_commas()}."
+  }
 }
 
 test "a last reset that went on a follower is still reported after another r" {
