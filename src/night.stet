@@ -1,6 +1,6 @@
 // One night of the show: the spectators, the resets and the score.
 import ./street { House, house_count }
-import ./timing { Secret, Timing, Trace }
+import ./timing { Secret, Source, Timing, Trace }
 
 pub const full_crowd = 40
 pub const points_per_spectator = 25
@@ -25,11 +25,13 @@ pub type Night {
   patience: Patience,
   // What's left of the whole crowd's patience.
   goodwill: Size,
+  // How many ticks of each house's own fault were skipped. They're no part of its warning.
+  skipped: [Size; house_count] = [0; house_count],
 }
   claim @goodwill <= full_crowd * @patience
   claim if @goodwill > 0 and not @timing.unmended.is_empty() { @traces == @timing.traces }
-  // Everyone stays until some fault is four seconds old, unless the player gives up.
-  claim if every source in @timing.secret.sources { @timing.ticks <= source.onset + 16 } {
+  // Everyone stays until some fault has been watched for four seconds, unless the player gives up.
+  claim if every source in @timing.secret.sources { @ticks_watched(source) <= 16 } {
     @goodwill == 40 * @patience or (@goodwill == 0 and @resets_left < @timing.unmended.size)
   }
 
@@ -79,23 +81,29 @@ pub fn Night.score(self) -> Int {
   if @outcome() == :saved { @points_at_stake() } else { 0 }
 }
 
-// Whether this house is unmended, and has shown its fault for four seconds.
-spec fn has_warned_of(timing: Timing, house: House) -> Bool {
-  timing.has_shown_fault(house) and any source in timing.unmended { source.house == house }
+// How many ticks have passed since this fault was due, apart from those that were skipped.
+spec fn Night.ticks_watched(self, source: Source) -> Int {
+  @timing.ticks - source.onset - @skipped[source.house]
+}
+
+// Whether this house is unmended, and has shown its fault for four seconds that weren't skipped.
+spec fn Night.has_warned_of(self, house: House) -> Bool {
+  @timing.has_shown_fault(house)
+    and any source in @timing.unmended { source.house == house and @ticks_watched(source) > 16 }
 }
 
 pub spec fn Night.has_warned(self) -> Bool {
-  any house in 0..house_count { has_warned_of(@timing, house) }
+  any house in 0..house_count { @has_warned_of(house) }
 }
 
 // How many houses are late with the error of such a fault.
-spec fn count_wearing(timing: Timing) -> Int {
+spec fn Night.count_wearing(self) -> Int {
   range_list(0, house_count)
-    .count(house => timing.traces[house][0] > 0 and has_warned_of(timing, timing.origins[house][0]))
+    .count(house => @timing.traces[house][0] > 0 and @has_warned_of(@timing.origins[house][0]))
 }
 
 // The lights go on after the night is decided, but the traces, crowd and score stay as they were.
-pub fn Night.tick(edit self) {
+pub fn Night.tick(edit self, is_skipped: Bool = false) {
   // **A fault shows before it costs points.** Nobody leaves, and the night is worth no less, until
   // a source's trace has shown its fault for the last four seconds.
   claim if @crowd() != old @crowd() { @has_warned() }
@@ -117,19 +125,30 @@ pub fn Night.tick(edit self) {
 
   // Once its warning is over, every tick of an unmended fault costs goodwill.
   claim every source in @timing.unmended {
-    if old @outcome() is none and @timing.ticks > source.onset + 16 { @goodwill < old @goodwill }
+    if old @outcome() is none and @ticks_watched(source) > 16 { @goodwill < old @goodwill }
+  }
+
+  // Each tick of a fault counts toward its warning, unless it's skipped.
+  claim every source in @timing.unmended {
+    @ticks_watched(source)
+      == (old self).ticks_watched(source)
+        + if is_skipped and @timing.ticks > source.onset { 0 } else { 1 }
   }
 
   // **Each fault has its own warning,** whatever the others are doing: only the houses with the
   // error of one that's had it cost anything. Each spectator lasts as long as the last.
   claim @patience == old @patience
-  claim @goodwill == max(old @goodwill - count_wearing(@timing), 0)
+  claim @goodwill == max(old @goodwill - @count_wearing(), 0)
 
   is_decided = @outcome() is not none
   @timing.tick()
+  for house in 0..house_count {
+    if is_skipped and @timing.is_faulty(house) { @skipped[house] += 1 }
+  }
+
   if is_decided { return }
   @traces = @timing.traces
-  @goodwill = max(@goodwill - houses_wearing(@timing), 0)
+  @goodwill = max(@goodwill - @houses_wearing(), 0)
 }
 
 // Runs the ticks that it takes for the night to have had this many.
@@ -148,6 +167,13 @@ pub fn Night.run_until(edit self, ticks: Size) {
   claim every house in 0..house_count { @timing.holds[house] <= (old @timing).holds[house] }
 
   while @timing.ticks < ticks { self = ticked(self) }
+}
+
+// The same, for ticks that the player doesn't see go by.
+pub fn Night.skip_until(edit self, ticks: Size) {
+  claim @timing.ticks == max(ticks, (old @timing).ticks)
+
+  while @timing.ticks < ticks { @tick(is_skipped: true) }
 }
 
 fn ticked(take night: Night) -> Night {
@@ -180,38 +206,37 @@ pub proof fn ticks_add_up(night: Night, first: Int, second: Int) {
 }
 
 pub fn Night.is_losing_crowd(self) -> Bool {
-  claim result == (@outcome() is none and count_wearing(@timing) > 0)
+  claim result == (@outcome() is none and @count_wearing() > 0)
 
-  @outcome() is none and houses_wearing(@timing) > 0
+  @outcome() is none and @houses_wearing() > 0
 }
 
 // A late house wears on the crowd only with the error of an unmended fault that's had its warning.
-fn houses_wearing(timing: Timing) -> Size {
-  claim result == count_wearing(timing)
-  claim if result > 0 {
-    any house in 0..house_count { has_warned_of(timing, house) }
-  }
+fn Night.houses_wearing(self) -> Size {
+  claim result == @count_wearing()
+  claim if result > 0 { @has_warned() }
 
   // Some house wears whenever there's such a fault, since its own does.
-  claim (result > 0) == any source in timing.unmended { timing.ticks > source.onset + 16 }
+  claim (result > 0) == any source in @timing.unmended { @ticks_watched(source) > 16 }
 
   var count: Size = 0
   for house in 0..house_count {
-    invariant every source in timing.unmended {
-      if source.house < house and timing.ticks > source.onset + 16 { count > 0 }
+    invariant every source in @timing.unmended {
+      if source.house < house and @ticks_watched(source) > 16 { count > 0 }
     }
 
-    if timing.is_late(house) and is_noticed(timing, timing.origins[house][0]) { count += 1 }
+    if @timing.is_late(house) and @is_noticed(@timing.origins[house][0]) { count += 1 }
   }
 
   count
 }
 
-fn is_noticed(timing: Timing, origin: House) -> Bool {
-  claim result == has_warned_of(timing, origin)
+fn Night.is_noticed(self, origin: House) -> Bool {
+  claim result == @has_warned_of(origin)
 
-  timing.unmended.any(
-    source => source.house == origin and timing.ticks - source.onset > warning_ticks
+  @timing.unmended.any(
+    source => source.house == origin
+      and @timing.ticks - source.onset - @skipped[origin] > warning_ticks
   )
 }
 

@@ -218,6 +218,38 @@ test "with fewer resets than faults, begun or not, a fault can be mended but the
   expect night.outcome() == :lost and night.score() == 0
 }
 
+fn Night.skip_to(edit self, time: Duration) { @skip_until(time.ms() / 250) }
+
+test "a skip that covers no part of a warning is just like waiting" {
+  (from, to) = each((0s, 4750ms), (14s, 19s), (45s, 50s))
+  var skipped = with_second_fault(8, :stumble, 10s)
+  skipped.wait_until(from)
+  var waited = copy skipped
+
+  skipped.skip_to(to)
+  waited.wait_until(to)
+  expect Night { ..skipped, skipped: waited.skipped } == waited
+}
+
+test "the part of a warning that's skipped is still to come" {
+  // Before the skip, the fault has shown at none, 1, 8 or 16 of the 17 ticks that start the wear.
+  (from, ticks_left) = each((4750ms, 17), (5s, 16), (6750ms, 9), (8750ms, 1))
+  var night = Level.opening.night(3)
+  night.wait_until(from)
+  night.skip_to(each(10s, 10m))
+  night.run(ticks_left - 1)
+  expect night.goodwill == 40 * night.patience and not night.is_losing_crowd()
+  night.tick()
+  expect night.goodwill < 40 * night.patience and night.is_losing_crowd()
+}
+
+test "a fault that begins during a skip costs nothing yet, while one that's had its warning does" {
+  var storm = with_second_fault(8, :stumble, 10s), ordinary = Level.opening.night(3)
+  storm.wait_until(9s)
+  storm.skip_to(29s)
+  expect storm.timing.is_late(7) and storm.crowd() == ordinary.crowd_at(29s) and storm.crowd() < 40
+}
+
 test "a storm night is the ordinary one, with more faults and a reset for each" (seed: u64) {
   (level, extras) = each(
     (Level.opening, 1),
@@ -243,6 +275,7 @@ type Model {
   resets_left: Int,
   resets: List<(House, Int)> = [],
   mended_at: Map<House, Int> = Map(),
+  watched_ticks: List<Int> = [],
   wear: Int = 0,
 }
 
@@ -264,7 +297,8 @@ fn Model.error(self, house: House, tick: Int) -> (Source, Int)? {
 fn Model.count_wearing(self, tick: Int) -> Int {
   List.filled_by(20, house => House(house)).count(house => {
     (source, _) = @error(house, tick) else return false
-    250ms * (tick - source.onset - 1) >= 4s and not @mended_at.has(source.house)
+    times_seen = @watched_ticks.count(watched => watched > source.onset)
+    250ms * (times_seen - 1) >= 4s and not @mended_at.has(source.house)
   })
 }
 
@@ -284,7 +318,8 @@ type Delay = Int where 0 <= it <= 60
 // Random houses would seldom be sources, so a guess can aim at one.
 type Target = house(House) | source(u8)
 
-type Guesses = List<(Delay, Target)> where it.size <= 10
+// The Bool says whether the delay before the guess is skipped.
+type Guesses = List<(Delay, Bool, Target)> where it.size <= 10
 
 test "a night's slips, crowd and score agree with the model" (
   seed: u64,
@@ -297,10 +332,11 @@ test "a night's slips, crowd and score agree with the model" (
   var model = Model { secret: night.timing.secret, resets_left: night.resets_left }
   patience = [42, 54, 60, 60, 80][Int(level)]
 
-  for (delay, target) in guesses + [(Delay(60), Target.source(0))] {
+  for (delay, is_skipped, target) in guesses + [(Delay(60), false, Target.source(0))] {
     for _ in 0..delay {
-      night.tick()
+      night.tick(is_skipped)
       tick += 1
+      if not is_skipped { model.watched_ticks.push(tick) }
       for house in 0..house_count {
         expect night.traces[house][0] == (model.error(house, tick).map(error => error.1) else 0)
       }
