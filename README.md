@@ -17,6 +17,7 @@ It needs a UTF-8 terminal of at least 80 by 24. When you quit, it prints the see
 | Arrows, or h j k l | Choose a house, and see its timing trace |
 | Space | Pin or unpin its trace, up to three at once |
 | r | Reset it |
+| f | Skip five seconds ahead |
 | Enter | Start a night, or go on to the next |
 | p or ? | Pause, and read the rules |
 | q | Quit |
@@ -38,6 +39,10 @@ A wrong guess costs a reset, whether or not the house is late, and holds it for 
 it's held, r on it is refused and free, so a double tap costs one reset. Resetting the source before
 it's late is a wrong guess too, and neither prevents nor delays its fault. Once it's late, another
 reset saves the night, even if it's still held.
+
+Skipping is free, and you can do it as often as you like. The traces fill in, holds wear off, faults
+begin and the crowd leaves as if you had waited. The one difference is that the crowd doesn't mind a
+fault until you've watched it for four seconds, and seconds that you skip don't count.
 
 ## The storm season
 With `--storm`, each night is the seed's ordinary one with more faults: two in all on nights 1 to 3,

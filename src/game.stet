@@ -7,11 +7,12 @@ import ./street { House, door_of, doors, house_at, side_of }
 import ./timing { tick_length }
 
 pub const max_pins = 3
+const skip_length = 5s
 
 // The night's clock runs only while the player is watching.
 pub type Phase = briefing | watching | paused | season_over
 
-pub type Action = left | right | up | down | pin | reset | proceed | pause
+pub type Action = left | right | up | down | pin | reset | skip | proceed | pause
 
 pub data ResetReport { house: House, result: ResetResult, at: Duration }
 
@@ -29,10 +30,12 @@ pub type Game {
   pub readonly now: Duration = 0s,
   // How much of that time was spent watching this night.
   watched: Duration = 0s,
+  // How much further this night has been moved ahead.
+  skipped: Duration = 0s,
 }
-  claim 0s <= @watched <= @now
-  // The night has had a tick for each quarter of a second that it was watched.
-  claim @night.timing.ticks == @watched.ms() / 250
+  claim 0s <= @watched <= @now and @skipped >= 0s
+  // The night has had a tick for each quarter of a second that it was watched or skipped.
+  claim @night.timing.ticks == (@watched + @skipped).ms() / 250
   // Each night is played once, in order, and the season is over only when the last is decided.
   claim @past_scores.size == Int(@level)
   claim if @phase is :season_over { @level is :finale and @night.outcome() is not none }
@@ -54,6 +57,7 @@ spec fn Game.is_fresh(self) -> Bool {
   if @level.night(@seed, @weather) returns dealt and not identical(@night, dealt) { return false }
   @phase is :briefing
     and @watched == 0s
+    and @skipped == 0s
     and @selected == 0
     and @pins.is_empty()
     and @last_reset is none
@@ -76,7 +80,7 @@ pub fn Game.advance_to(edit self, now: Duration) uses nothing {
   require now >= @now
 
   claim @watched == old @watched + if @phase is :watching { now - old @now } else { 0s }
-  claim @night.timing.ticks == max(ticks_in(@watched), (old @night).timing.ticks)
+  claim @night.timing.ticks == max(ticks_in(@watched + @skipped), (old @night).timing.ticks)
   claim identical(
     @night,
     night.after_ticks(old @night, @night.timing.ticks - (old @night).timing.ticks),
@@ -94,7 +98,7 @@ pub fn Game.advance_to(edit self, now: Duration) uses nothing {
 
   if @phase is :watching { @watched += now - @now }
   @now = now
-  @night.run_until(ticks_in(@watched))
+  @night.run_until(ticks_in(@watched + @skipped))
 }
 
 fn ticks_in(time: Duration) -> Int { time.ms() / tick_length.ms() }
@@ -236,6 +240,7 @@ fn Game.play(edit self, action: Action) {
         @last_reset = ResetReport { house: @selected, result, at: @now }
       }
     }
+    :skip => @skip()
     :proceed => @proceed()
     :pause => @phase = :paused
   }
@@ -249,6 +254,16 @@ fn Game.toggle_pin(edit self) {
 
   if @pins.size == max_pins { @pins.remove(0) }
   @pins.push(@selected)
+}
+
+fn Game.skip(edit self) {
+  if @night.outcome() is not none { return }
+
+  @skipped += skip_length
+  @night.skip_until(ticks_in(@watched + @skipped))
+
+  // The last reset is now that much longer ago, so its message goes as it would have.
+  if edit @last_reset is some(report) { report.at -= skip_length }
 }
 
 fn Game.proceed(edit self) {

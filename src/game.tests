@@ -80,6 +80,35 @@ test "resetting every house ten times a second wins nothing" {
   expect game.total() == 0
 }
 
+test "f does nothing once a night is saved, or on the last screen" {
+  var game = helpers.reach(3, :finale, each(Weather.all))
+  act(edit game, [:proceed])
+  mend_all(edit game)
+  if each(false, true) { act(edit game, [:proceed]) }
+  before = copy game
+  act(edit game, [:skip])
+  expect game == before
+}
+
+test "f works on a night that can't be saved, and the last reset's message stays" {
+  var game = Game.new(3)
+  watch_for_fault(edit game)
+  waste_resets(edit game)
+  ticks = game.night.timing.ticks
+  act(edit game, [:skip])
+  expect game.night.timing.ticks == ticks + 20
+  expect game.line(22) == "That was a follower, and your last reset."
+}
+
+test "what was skipped on one night doesn't carry over to the next" {
+  var game = Game.new(3)
+  act(edit game, [:proceed, :skip, :skip])
+  mend_all(edit game)
+  act(edit game, [:proceed, :proceed])
+  wait(edit game, 1s)
+  expect game.night.timing.ticks == 4 and game.past_scores == [1300]
+}
+
 type Millis = Int where 0 <= it <= 6000
 type FrameMillis = Int where 1 <= it <= 700
 

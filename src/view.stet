@@ -16,6 +16,7 @@ table action_for(key: Key) -> Action? {
   :down or :char('j')                    => :down
   :char(' ')                             => :pin
   :char('r') or :char('R')               => :reset
+  :char('f') or :char('F')               => :skip
   :enter                                 => :proceed
   :char('p') or :char('P') or :char('?') => :pause
   else                                   => none

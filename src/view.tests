@@ -36,6 +36,11 @@ fn Player.go_to(edit self, house: House) -> Text {
   @press("l".repeat(steps) + if side_of(house) == 0 { "k" } else { "j" })
 }
 
+fn Player.press_at(edit self, time: Duration, keys: Str) -> Text {
+  _ = @wait_until(time)
+  @press(keys)
+}
+
 // Presses r on the house that has this number on its door.
 fn Player.reset_at(edit self, time: Duration, number: Int) -> Text {
   _ = @wait_until(time)
@@ -44,8 +49,8 @@ fn Player.reset_at(edit self, time: Duration, number: Int) -> Text {
 }
 
 // A player who has just started the first night.
-fn watching(seed: Seed) -> Player {
-  var player = Player.new(seed)
+fn watching(seed: Seed, weather: Weather = :ordinary) -> Player {
+  var player = Player.new(seed, weather: weather)
   _ = player.press("\r")
   player
 }
@@ -76,6 +81,8 @@ test "each key does what README.md says, and any other does nothing" {
     (" ", some(Action.pin)),
     ("r", some(Action.reset)),
     ("R", some(Action.reset)),
+    ("f", some(Action.skip)),
+    ("F", some(Action.skip)),
     ("\r", some(Action.proceed)),
     ("p", some(Action.pause)),
     ("P", some(Action.pause)),
@@ -131,7 +138,7 @@ test "the fault is drawn within 50 ms of its first tick, with no key pressed" {
 
 test "a window that's too small doesn't stop the night, or the keys" {
   var small = Player.new(3, (30, 10)), large = Player.new(3)
-  for (keys, time) in [("\rhhhj", 20s), ("p", 5s), ("p", 1s), ("r", 1s)] {
+  for (keys, time) in [("\rhhhj", 20s), ("p", 5s), ("p", 1s), ("f", 1s), ("r", 1s)] {
     _ = (small.press(keys), large.press(keys))
     _ = (small.wait(time), large.wait(time))
   }
@@ -338,6 +345,91 @@ test "a reset of the source before its fault looks like one of any house that's 
   }
 }
 
+test "the keys line of the show offers f" {
+  var player = watching(3, each(Weather.all))
+  expect player.screen().lines()[23].trim()
+    == "arrows choose   Space pin   r reset   f skip   p pause   q quit"
+}
+
+// With seed 12, house 15 stumbles from 8 s.
+test "f brings the fault five seconds nearer, and costs nothing" {
+  var player = watching(12)
+  _ = player.go_to(14)
+  screen = player.press_at(1100ms, each("f", "F"))
+  expect screen.contains("Spectators 40") and screen.count("◆") == 4
+  expect player.app.game.night.traces.all(trace => trace.all(slip => slip == 0))
+  expect not player.wait_until(2950ms).contains("ms late")
+  expect player.wait_until(3s).contains("ms late")
+  expect player.reset_at(3600ms, 15).contains("You score 1,300.")
+}
+
+test "a hold wears off during a skip, and so does its message" {
+  var player = watching(12)
+  _ = player.reset_at(600ms, 1)
+  expect player.press_at(1100ms, "f").contains("Tonight is worth 1,200.")
+  screen = player.reset_at(1600ms, 1)
+  expect screen.contains("House 1 was on the beat, and that reset is gone.")
+  expect screen.count("◆") == 2
+  expect player.reset_at(3600ms, 15).contains("You score 1,100.")
+}
+
+test "the crowd leaves and the traces fill in during a skip, and the pin and the choice stay" {
+  var player = watching(3), waiter = watching(3)
+  _ = (player.press("hhhj lk"), waiter.press("hhhj lk"))
+  expect player.wait_until(20100ms).contains("Spectators 34")
+  expect player.press("f").contains("Spectators 31")
+  screen = player.press("f")
+  expect screen.contains("Spectators 28")
+  expect player.app.game.pins == [15] and player.app.game.selected == 16
+  expect screen.lines()[13..] == waiter.wait_until(30100ms).lines()[13..]
+  expect player.reset_at(20600ms, 16).contains("You score 1,000.")
+}
+
+test "a night that's lost during a skip stands still from that moment, and f then does nothing" {
+  var player = watching(3), waiter = watching(3)
+  expect player.wait_until(75100ms).contains("Spectators 3 ")
+  expect player.press("f").contains("Everyone went home. House 16 had a wobbly timer.")
+  expect not waiter.wait_until(78700ms).contains("went home")
+  expect waiter.wait_until(78750ms).contains("went home")
+  expect player.app.game.night.traces == waiter.app.game.night.traces
+
+  before = copy player.app.game
+  _ = player.press("f")
+  expect player.app.game == before
+}
+
+test "f skips nothing before the show, or in a pause" {
+  var player = Player.new(3)
+  expect player.press("f").contains("Enter start the show")
+  _ = player.press("\rhhhj")
+  for (time, key) in [(1100ms, "p"), (1600ms, "f"), (2100ms, "p")] {
+    _ = player.press_at(time, key)
+  }
+
+  expect not player.wait_until(5950ms).contains("ms late")
+  expect player.wait_until(6s).contains("ms late")
+}
+
+// With seed 5, houses 12 and 14 go wrong at 4.75 s and 11 s.
+test "f brings a storm's next fault nearer" {
+  var player = watching(5, :storm)
+  _ = player.reset_at(5100ms, 12)
+  _ = player.press_at(5600ms, "f")
+  _ = player.go_to(13)
+  expect not player.wait_until(5950ms).contains("ms late")
+  expect player.wait_until(6s).contains("ms late")
+  expect player.reset_at(7100ms, 14)
+    .contains("Found them! Houses 12 and 14 were at fault. You score 1,300.")
+}
+
+test "however far f goes past a fault's start, it's on the screen for four seconds at no cost" {
+  var player = watching(3)
+  _ = player.go_to(15)
+  expect player.press_at(1100ms, "f".repeat(each(1, 3, 50))).contains("ms late")
+  expect player.wait_until(5200ms).contains("beat first? Tonight is worth 1,300.")
+  expect player.wait_until(5250ms).contains("People are leaving!")
+}
+
 test "who followed whom is shown only when the night is decided" {
   var player = Player.new(1)
   _ = player.press("\r")
@@ -446,7 +538,7 @@ test "whatever keys are pressed, the screen is drawn and the score never falls" 
   weather: Weather,
   presses: List<(u8, Pause)>,
 ) {
-  keys = ["h", "j", "k", "l", " ", "r", "r", "\r", "\r", "p", "x", "\x1b[C"]
+  keys = ["h", "j", "k", "l", " ", "r", "r", "\r", "\r", "p", "f", "x", "\x1b[C"]
   var player = Player.new(seed, weather: weather), best = 0
   for (choice, pause) in presses {
     _ = player.wait(Duration.from_ms(pause))
@@ -467,7 +559,7 @@ test "in any window, p and Enter do what the screen says that they will" (
   is_small: Bool,
   presses: List<(u8, Pause)>,
 ) {
-  keys = ["j", "l", "r", "r", "\r", "\r", "p"]
+  keys = ["j", "l", "r", "r", "\r", "\r", "p", "f"]
   var player = Player.new(seed, if is_small { (33, 4) } else { (80, 24) }, weather)
   for (choice, pause) in presses {
     _ = player.wait(Duration.from_ms(pause))

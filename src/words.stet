@@ -160,7 +160,7 @@ pub fn draw_keys(edit frame: Frame, game: Game) {
     :watching if game.night.is_hopeless() and game.night.resets_left > 0 =>
       "r reset   Enter end the night   q quit"
     :watching if game.night.is_hopeless() => "Enter end the night   q quit"
-    :watching => "arrows choose   Space pin   r reset   p pause   q quit"
+    :watching => "arrows choose   Space pin   r reset   f skip   p pause   q quit"
   }
 
   ink.centered(edit frame, keys_row, keys, ink.quiet)
