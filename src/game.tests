@@ -138,6 +138,68 @@ test "the same seed and timed keys give the same game, at any frame rate" (
     == played(seed, weather, presses, 1h)
 }
 
+test "skipping shows what waiting would have, and never leaves a smaller crowd" (
+  seed: Seed,
+  level: Level,
+  weather: Weather,
+  moves: helpers.Moves,
+) {
+  for game in helpers.moments(seed, level, weather, moves) {
+    if game.night.outcome() is not none { return }
+
+    var skipped = copy game, waited = copy game
+    act(edit skipped, [:skip])
+    wait(edit waited, 5s)
+    expect skipped.night.timing == waited.night.timing
+    expect skipped.night.resets_left == game.night.resets_left
+    expect skipped.night.crowd() >= waited.night.crowd()
+
+    // Once every fault has had its warning, there's no difference at all.
+    timing = game.night.timing
+    if timing.unmended.all(source => timing.ticks > source.onset + 16) {
+      expect skipped.night.crowd() == waited.night.crowd()
+      expect skipped.night.traces == waited.night.traces
+    }
+  }
+}
+
+// When each source was first seen with its fault, on the player's own clock.
+type Sightings { first_seen: Map<House, Duration> = Map() }
+
+fn Sightings.expect_fair(edit self, game: Game) {
+  timing = game.night.timing
+  for source in timing.unmended {
+    if timing.is_faulty(source.house) { _ = @first_seen.get_or_insert(source.house, game.now) }
+  }
+
+  if game.night.crowd() < 40 or game.night.is_losing_crowd() {
+    expect @first_seen.any((_, time) => game.now - time >= 4s)
+  }
+}
+
+type Skips = Int where 0 <= it <= 3
+
+test "whenever I skip, nobody minds a fault until four seconds after I could first see it" (
+  seed: Seed,
+  level: Level,
+  weather: Weather,
+  turns: List<(Millis, Skips)>,
+) {
+  var game = helpers.reach(seed, level, weather), sightings = Sightings {}
+  act(edit game, [:proceed])
+  for (millis, skips) in turns {
+    for _ in 0..millis / 10 {
+      wait(edit game, 10ms)
+      sightings.expect_fair(game)
+    }
+
+    for _ in 0..skips {
+      act(edit game, [:skip])
+      sightings.expect_fair(game)
+    }
+  }
+}
+
 // Seed 3's first storm night, just started, with this second fault in place of the one that's
 // dealt. House 16 wobbles from 5 s.
 fn storm_with(number: Int, fault: Fault, start: Duration) -> Game {

@@ -85,6 +85,18 @@ test "the same timed keys print the same score, however slowly the terminal draw
   expect Stdout.out.ends_with("Seed 3: {points} points\n")
 }
 
+test "the same timed keys with f among them print the same score, however slowly it draws" {
+  set_time_limit(120s)
+  run_as_written()
+  sim.set_max_delay(0ms)
+  Env.arguments = ["--seed", "3"]
+  Stdin.after(1s, "\rhhhj")
+  Stdin.after(21100ms, "fF")
+  Stdin.after(21600ms, "rq")
+  with Stdout = SlowStdout { delay: each(0ms, 330ms, 3s) } { expect main() == 0 }
+  expect Stdout.out.ends_with("Seed 3: 1000 points\n")
+}
+
 test "frames don't pile up for a terminal that's behind" {
   run_as_written()
   Stdin.after(1s, "\r")
@@ -133,7 +145,7 @@ type Gap = Int where 10 <= it <= 100
 type Repeats = Int where 1 <= it <= 40
 
 // Everything that can make the game draw, besides its timer.
-type Prod = move | pin | reset | unused_key | ctrl_l | resize
+type Prod = move | pin | reset | skip | unused_key | ctrl_l | resize
 
 data Burst { prod: Prod, repeats: Repeats, gap: Gap }
 
@@ -160,6 +172,7 @@ test "whatever came before, a slow link shows a key or a resize within a second"
         :move => Stdin.after(time, "l")
         :pin => Stdin.after(time, " ")
         :reset => Stdin.after(time, "r")
+        :skip => Stdin.after(time, "f")
         :unused_key => Stdin.after(time, "x")
         :ctrl_l => Stdin.after(time, "\x0c")
         :resize => resize_after(time, 81 - step % 2, 24)

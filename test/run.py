@@ -55,6 +55,11 @@ with source_chosen("--storm"):
     os.write(keyboard, b"rq")
     wait_for("Seed 3, storm: 1300 points")
 
+# Over an hour is skipped at once. The fault is there to mend, and nobody has left unwarned.
+with source_chosen():
+    os.write(keyboard, b"f" * 1000 + b"rq")
+    wait_for("Seed 3: 1300 points")
+
 # A reset that's too early is wasted, even if the terminal takes no output until the fault has begun.
 with source_chosen():
     wait_for("House 16")
