@@ -146,6 +146,7 @@ fn Game.respond(edit self, action: Action) {
   spec mends = tries and before.timing.is_faulty(old @selected)
   spec wins = mends and before.timing.unmended.size == 1
   spec spends = mends or (tries and before.timing.holds[old @selected] == 0)
+  spec skips = action is :skip and is_playing
   spec gives_up =
     action is :proceed and is_playing and before.resets_left < before.timing.unmended.size
   spec moves_on = action is :proceed
@@ -167,8 +168,9 @@ fn Game.respond(edit self, action: Action) {
         before.timing.unmended
       }
 
-  // No key changes what the traces have shown.
+  // Only a skip adds to the traces, and no other key changes them.
   claim moves_on
+    or skips
     or (@night.timing.traces == before.timing.traces
       and @night.timing.origins == before.timing.origins)
 
@@ -180,12 +182,20 @@ fn Game.respond(edit self, action: Action) {
     @night.resets_left == before.resets_left - 1
       and @night.crowd() == before.crowd()
       and @night.timing.holds[old @selected] == 12
+  } else if skips {
+    // **A skip spends no reset and gives none back,** and costs no spectator without warning.
+    @night.resets_left == before.resets_left
+      and (@night.crowd() == before.crowd() or before.has_warned())
   } else if gives_up {
     @night.outcome() == :lost and @night.resets_left == before.resets_left
   } else {
     // Nothing else costs a reset or a spectator.
     identical(@night, before)
   }
+
+  // A skip moves an undecided night five seconds ahead, and does nothing at any other time.
+  claim moves_on or @skipped == old @skipped + if skips { 5s } else { 0s }
+  claim if action is :skip and not is_playing { identical(self, old self) }
 
   // Away from the show, all that a key can do is to start it or resume it.
   spec resumes = (old @phase is :briefing | :paused and action is :proceed)

@@ -29,6 +29,7 @@ pub type Night {
   skipped: [Size; house_count] = [0; house_count],
 }
   claim @goodwill <= full_crowd * @patience
+  claim every house in 0..house_count { @skipped[house] <= @timing.ticks }
   claim if @goodwill > 0 and not @timing.unmended.is_empty() { @traces == @timing.traces }
   // Everyone stays until some fault has been watched for four seconds, unless the player gives up.
   claim if every source in @timing.secret.sources { @ticks_watched(source) <= 16 } {
@@ -93,6 +94,8 @@ spec fn Night.has_warned_of(self, house: House) -> Bool {
 }
 
 pub spec fn Night.has_warned(self) -> Bool {
+  claim result == any source in @timing.unmended { @ticks_watched(source) > 16 }
+
   any house in 0..house_count { @has_warned_of(house) }
 }
 
@@ -107,6 +110,7 @@ pub fn Night.tick(edit self, is_skipped: Bool = false) {
   // **A fault shows before it costs points.** Nobody leaves, and the night is worth no less, until
   // a source's trace has shown its fault for the last four seconds.
   claim if @crowd() != old @crowd() { @has_warned() }
+  claim @goodwill == old @goodwill or @has_warned()
   claim if @points_at_stake() != old @points_at_stake() { @has_warned() }
   claim @score() == old @score()
 
@@ -129,6 +133,7 @@ pub fn Night.tick(edit self, is_skipped: Bool = false) {
   }
 
   // Each tick of a fault counts toward its warning, unless it's skipped.
+  claim @timing.ticks == (old @timing).ticks + 1
   claim every source in @timing.unmended {
     @ticks_watched(source)
       == (old self).ticks_watched(source)
@@ -142,13 +147,20 @@ pub fn Night.tick(edit self, is_skipped: Bool = false) {
 
   is_decided = @outcome() is not none
   @timing.tick()
-  for house in 0..house_count {
-    if is_skipped and @timing.is_faulty(house) { @skipped[house] += 1 }
-  }
-
+  if is_skipped { count_skipped_tick(edit @skipped, @timing) }
   if is_decided { return }
   @traces = @timing.traces
   @goodwill = max(@goodwill - @houses_wearing(), 0)
+}
+
+fn count_skipped_tick(edit skipped: [Size; house_count], timing: Timing) {
+  claim every house in 0..house_count {
+    skipped[house] == (old skipped)[house] + if timing.is_faulty(house) { 1 } else { 0 }
+  }
+
+  for house in 0..house_count {
+    if timing.is_faulty(house) { skipped[house] += 1 }
+  }
 }
 
 // Runs the ticks that it takes for the night to have had this many.
@@ -171,9 +183,41 @@ pub fn Night.run_until(edit self, ticks: Size) {
 
 // The same, for ticks that the player doesn't see go by.
 pub fn Night.skip_until(edit self, ticks: Size) {
+  claim never panics
+  claim terminates
   claim @timing.ticks == max(ticks, (old @timing).ticks)
 
-  while @timing.ticks < ticks { @tick(is_skipped: true) }
+  // **Skipping never spends a reset, gives one back or mends a fault.**
+  claim @score() == old @score() and @resets_left == old @resets_left
+  claim @timing.unmended == old @timing.unmended and @timing.secret == old @timing.secret
+
+  // **A fault shows before it costs points.** A skip costs nothing unless some fault's warning was
+  // over before it, and it uses up none of any other's.
+  claim @goodwill == old @goodwill or (@goodwill < old @goodwill and (old self).has_warned())
+  claim every source in @timing.unmended {
+    max(@ticks_watched(source), 0) == max((old self).ticks_watched(source), 0)
+  }
+
+  claim every house in 0..house_count {
+    @timing.holds[house]
+      == max((old @timing).holds[house] - (@timing.ticks - (old @timing).ticks), 0)
+  }
+
+  while @timing.ticks < ticks {
+    invariant (old @timing).ticks <= @timing.ticks <= max(ticks, (old @timing).ticks)
+    invariant @timing.unmended == old @timing.unmended
+    invariant @goodwill == old @goodwill or (@goodwill < old @goodwill and (old self).has_warned())
+    invariant every source in @timing.unmended {
+      max(@ticks_watched(source), 0) == max((old self).ticks_watched(source), 0)
+    }
+
+    invariant every house in 0..house_count {
+      @timing.holds[house]
+        == max((old @timing).holds[house] - (@timing.ticks - (old @timing).ticks), 0)
+    }
+
+    @tick(is_skipped: true)
+  }
 }
 
 fn ticked(take night: Night) -> Night {
@@ -301,23 +345,29 @@ pub fn Night.reset(edit self, house: House) -> ResetResult {
   if is_faulty { :found_source } else if @timing.is_late(house) { :follower } else { :on_beat }
 }
 
+// The player waits or skips until this tick, or resets a house.
+pub type Move = wait(Size) | skip(Size) | reset(House)
+
 // **Nobody can try more houses in a night than it has resets,** whichever they try and whenever.
-// Each guess is a tick and a house. This never runs: it's only for the prover.
+// This never runs: it's only for the prover.
 pub fn tries_are_limited(
   secret: Secret,
   resets: Size,
   patience: Patience,
-  guesses: [(Size, House)],
+  moves: [Move],
 ) -> ProofOnly<Bool> {
   claim result
 
   var night = Night.new(secret, resets, patience), tried = Set<House>()
-  for (tick, house) in guesses {
+  for move in moves {
     invariant tried.size + night.resets_left <= resets
     invariant every other in 0..house_count { night.timing.holds[other] == 0 or tried.has(other) }
 
-    night.run_until(tick)
-    if night.reset(house) is not :none_left | :night_over { tried.add(house) }
+    match move {
+      :wait(tick) => night.run_until(tick)
+      :skip(tick) => night.skip_until(tick)
+      :reset(house) => if night.reset(house) is not :none_left | :night_over { tried.add(house) }
+    }
   }
 
   proof_only(tried.size <= resets)
@@ -331,19 +381,44 @@ pub fn Night.is_hopeless(self) -> Bool {
 
 // **Giving up never costs a night that could have been saved,** whatever would have been reset and
 // whenever. This never runs: it's only for the prover.
-pub fn hopeless_is_never_saved(start: Night, guesses: [(Size, House)]) -> ProofOnly<Bool> {
+pub fn hopeless_is_never_saved(start: Night, moves: [Move]) -> ProofOnly<Bool> {
   require start.is_hopeless()
   claim result
 
   var night = copy start
-  for (tick, house) in guesses {
+  for move in moves {
     invariant night.resets_left < night.timing.unmended.size
 
-    night.run_until(tick)
-    _ = night.reset(house)
+    match move {
+      :wait(tick) => night.run_until(tick)
+      :skip(tick) => night.skip_until(tick)
+      :reset(house) => _ = night.reset(house)
+    }
   }
 
   proof_only(night.outcome() != :saved)
+}
+
+// **A night that's saved scores just what it was said to be worth,** if nobody else leaves and no
+// more guesses are wrong. This never runs: it's only for the prover.
+pub fn worth_is_scored(start: Night, moves: [Move]) -> ProofOnly<Bool> {
+  claim result
+
+  var night = copy start, has_guessed_wrong = false
+  for move in moves {
+    invariant has_guessed_wrong
+      or night.resets_left - night.timing.unmended.size
+        == start.resets_left - start.timing.unmended.size
+
+    match move {
+      :wait(tick) => night.run_until(tick)
+      :skip(tick) => night.skip_until(tick)
+      :reset(house) => if night.reset(house) is :follower | :on_beat { has_guessed_wrong = true }
+    }
+  }
+
+  is_kept = night.outcome() == :saved and night.crowd() == start.crowd() and not has_guessed_wrong
+  proof_only(not is_kept or night.score() == start.points_at_stake())
 }
 
 pub fn Night.give_up(edit self) {
