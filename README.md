@@ -65,7 +65,7 @@ fewer resets than faults to mend, the game says so, and Enter ends the night.
 
 ## What's proved
 These are about the game's state, and not the screen. They hold in both seasons, for every seed and
-any actions. Time is counted in ticks, one for each quarter of a second spent watching.
+any actions. Time is counted in ticks, one for each quarter of a second spent watching or skipped.
 - Following never forms a circle. One house keeps its own beat, and every other follows a house at
   most two doors away.
 - A house is only ever late with an error of its own, or of a house that it follows, and no copy of
@@ -73,17 +73,21 @@ any actions. Time is counted in ticks, one for each quarter of a second spent wa
   fault, held or not. Any other house repeats its leader's slip, plus its own quirk, up to the tallest
   bar, and a quirk never makes an error or hides one.
 - What a trace has shown is never rewritten, and the traces stand still once the night is decided.
-- Waiting costs no spectator and no point at stake until a source's trace has held its own fault for
-  4 seconds. At every tick of an undecided night, the crowd loses patience by the number of houses
-  that are late with the error of such a fault, if it's still unmended. Otherwise you can only lose
-  points by your own act: spending a reset, or ending the night when you have fewer resets than
-  unmended faults. Such a night could never have been saved.
+- Waiting or skipping costs no spectator and no point at stake until a source's trace has held its
+  own fault for 4 seconds, not counting any that were skipped. At every tick of an undecided night,
+  the crowd loses patience by the number of houses that are late with the error of such a fault, if
+  it's still unmended. Otherwise you can only lose points by your own act: a wrong guess, or ending
+  the night when you have fewer resets than unmended faults. Such a night could never have been saved.
+- A skip moves an undecided night 5 seconds ahead during the show, and changes nothing at any other
+  time. It never spends a reset, gives one back or mends a fault, and it keeps the choice and the pins.
 - A fault is mended only when you reset its source after it has begun, the night is undecided and a
   reset is left. That always mends it, and no other. An earlier reset neither prevents nor delays it.
   A follower that's reset is held for 12 ticks, and then copies its leader again. That's all the help
   that it gives.
 - A night is saved exactly when every fault is mended while someone is still watching. It scores 25
   for each spectator and 100 for each spare reset, and nothing else changes the season's total.
+- If nobody else leaves and no more guesses are wrong, a night that's saved scores just what it was
+  worth. That the message shows this figure is only tested.
 - A reset is spent exactly when you ask for one during the show, the night is undecided, one is
   left, and the house either isn't held or has a fault to mend. A refused reset leaves the night as
   it was, and time never brings one back. You can't try more houses in a night than it has resets.
@@ -94,8 +98,9 @@ any actions. Time is counted in ticks, one for each quarter of a second spent wa
   During the show, pausing always works, and nothing else stops an undecided night.
 - Each night starts at house 1, and the choice then moves only as you direct it. Only the chosen
   house can become pinned.
-- The same seed and timed actions give the same game, and so the same score, whatever frames are
-  drawn between them. The compiler also checks that the rules read no clock or outside randomness.
+- The same seed and timed actions, skips among them, give the same game, and so the same score,
+  whatever frames are drawn between them. The compiler also checks that the rules read no clock or
+  outside randomness.
 
 ### Where the proofs stop
 - They begin at an action and its time. Turning keys into those, and drawing, are only tested.
@@ -116,6 +121,9 @@ any actions. Time is counted in ticks, one for each quarter of a second spent wa
 - That nothing but the lights and the traces gives away an unmended source, or who follows whom,
   until the night is decided. The test compares every cell and its style between seeds. A pause shows
   no timing at all.
+- That a skip leaves the same traces as waiting would, and the same crowd unless it covers part of a
+  warning. That a warning still lasts 4 seconds on your own clock, and that a skip ends a reset's
+  message.
 - That an early reset of a source looks like one of any other house.
 - That a storm night has the street, quirks, lag, crowd and first fault of the ordinary one.
 - The header, the crowd, the messages, the count of mended faults, the key hints, the labels, the
