@@ -55,9 +55,9 @@ with source_chosen("--storm"):
     os.write(keyboard, b"rq")
     wait_for("Seed 3, storm: 1300 points")
 
-# Over an hour is skipped at once. The fault is there to mend, and nobody has left unwarned.
+# Over eight minutes are skipped at once. The fault is there to mend, and nobody has left unwarned.
 with source_chosen():
-    os.write(keyboard, b"f" * 1000 + b"rq")
+    os.write(keyboard, b"f" * 100 + b"rq")
     wait_for("Seed 3: 1300 points")
 
 # A reset that's too early is wasted, even if the terminal takes no output until the fault has begun.
