@@ -64,49 +64,62 @@ fewer resets than faults to mend, the game says so, and Enter ends the night.
   each time.
 
 ## What's proved
-These are about the game's state, and not the screen. They hold in both seasons, for every seed and
-any actions. Time is counted in ticks, one for each quarter of a second spent watching or skipped.
+These hold in both seasons, for every seed and whatever you do. They're about the game's state, and not
+the screen. A tick is a quarter of a second of the night, watched or skipped.
+
+The street and its traces:
 - Following never forms a circle. One house keeps its own beat, and every other follows a house at
   most two doors away.
-- A house is only ever late with an error of its own, or of a house that it follows, and no copy of
-  an error shows as early as its fault. From its start until it's mended, a source shows just its own
-  fault, held or not. Any other house repeats its leader's slip, plus its own quirk, up to the tallest
-  bar, and a quirk never makes an error or hides one.
+- A house is only ever late with an error of its own, or of a house that it follows, directly or not.
+  A copy of an error always shows later than the fault began.
+- From its fault's start until it's mended, a source shows just that fault, even if it's held.
+- Any other house repeats its leader's trace, unless it's held. It may have a quirk, which enlarges or
+  shrinks the error by a set amount, but it never invents an error or hides one.
 - What a trace has shown is never rewritten, and the traces stand still once the night is decided.
-- Waiting or skipping costs no spectator and no point at stake until a source's trace has held its
-  own fault for 4 seconds, not counting any that were skipped. At every tick of an undecided night,
-  the crowd loses patience by the number of houses that are late with the error of such a fault, if
-  it's still unmended. Otherwise you can only lose points by your own act: a wrong guess, or ending
-  the night when you have fewer resets than unmended faults. Such a night could never have been saved.
-- A skip moves an undecided night 5 seconds ahead during the show, and changes nothing at any other
-  time. It never spends a reset, gives one back or mends a fault, and it keeps the choice and the pins.
-- A fault is mended only when you reset its source after it has begun, the night is undecided and a
-  reset is left. That always mends it, and no other. An earlier reset neither prevents nor delays it.
-  A follower that's reset is held for 12 ticks, and then copies its leader again. That's all the help
-  that it gives.
+
+The crowd and the score:
+- Waiting or skipping costs you nothing until some fault has been in its source's trace for 4 seconds.
+  Seconds that you skip don't count. The others do, even if you're looking at another house.
+- From then until that fault is mended, each house that's late with its error wears on the crowd by the
+  same amount at every tick. No other house does. How long the crowd lasts is only tested.
+- The only other ways to lose points are a wrong guess, and ending a night with Enter. You can do that
+  only with fewer resets than unmended faults, when the night can no longer be saved.
 - A night is saved exactly when every fault is mended while someone is still watching. It scores 25
   for each spectator and 100 for each spare reset, and nothing else changes the season's total.
 - If nobody else leaves and no more guesses are wrong, a night that's saved scores just what it was
   worth. That the message shows this figure is only tested.
-- A reset is spent exactly when you ask for one during the show, the night is undecided, one is
-  left, and the house either isn't held or has a fault to mend. A refused reset leaves the night as
-  it was, and time never brings one back. You can't try more houses in a night than it has resets.
-- The five nights come in order, each as the seed deals it, with 40 spectators and the followers,
-  lag, resets, number of faults and their starts that NOTES.md gives. A later fault has its own kind
-  and its own house, with three followers or else the most of any left. The first night has no quirks.
-- The night stands still in a briefing or a pause, where an action can only start or resume it.
-  During the show, pausing always works, and nothing else stops an undecided night.
-- Each night starts at house 1, and the choice then moves only as you direct it. Only the chosen
+
+Resets:
+- You can reset a house only during the show, while the night is undecided and a reset is left. It
+  always costs one, except that a held house with no fault to mend is refused, at no cost.
+- Resetting a source whose fault has begun always mends that fault, and no other. Nothing else mends
+  one, and an earlier reset neither prevents nor delays it.
+- A follower that's reset is held for 12 ticks, and then copies its leader again. The reset does
+  nothing more.
+- Time never brings a reset back, and you can't try more houses in a night than it has resets.
+
+The clock and the season:
+- A skip moves an undecided night 5 seconds ahead during the show, and changes nothing at any other
+  time. It never spends a reset, gives one back or mends a fault, and it keeps the choice and the pins.
+- The night stands still before the show and in a pause, where all that you can do to it is to start
+  or resume it. During the show, pausing always works, and no other action stops an undecided night.
+- The five nights come in order, each as the seed deals it, with 40 spectators. NOTES.md gives each
+  night's followers, speed of spread, resets, number of faults and when they may begin, and those
+  figures are proved. The first night has no quirks.
+- In a storm, each later fault has its own kind and its own house. That house has at least three
+  followers, or else the most of any that's left.
+- Each night starts with house 1 chosen, and the choice moves only as you direct it. Only the chosen
   house can become pinned.
-- The same seed and timed actions, skips among them, give the same game, and so the same score,
-  whatever frames are drawn between them. The compiler also checks that the rules read no clock or
-  outside randomness.
+- The same seed and timed actions, skips among them, give the same game and so the same score, however
+  often the screen is drawn. The game's rules use no other clock or randomness.
 
 ### Where the proofs stop
 - They begin at an action and its time. Turning keys into those, and drawing, are only tested.
-- Letting time pass is proved never to panic, and a run of ticks to end. Otherwise a proof covers
-  the calls that return. In particular, dealing a night draws streets until one fits, and that it
-  ends, and finds a house and a kind for each later fault, is only tested.
+- Two of the rules above are proved for waiting, but only tested within a skip. One is how fast the
+  crowd leaves once some fault has had its 4 seconds, and which houses count. The other is that the
+  traces stop at the moment when the night is lost.
+- Waiting is proved never to crash the game's rules. Otherwise the proofs don't rule out a crash or a
+  hang. In particular, that every seed can deal its five nights is only tested.
 - They rely on the claims of Stet's own libraries.
 
 ## What's only tested
