@@ -1,5 +1,47 @@
 # Reviews
 
+## 2027-01-07, at 532bc78
+A second look at the same code, where the review below didn't go. One small bug, which takes a flood of
+keys and a large window. That review's bug and its two gaps are still open. Times are from the Enter
+that starts the show.
+
+### Bug: after a flood of keys, the window's size changes the score
+- **Input:** `--seed 3`. Press Enter, and `hhhj` at 0.5 s, which chooses house 16. At 4.7 s send 100
+  down arrows at once, which leave the choice where it is. Press r at 4.8 s, and then q. Do it in a
+  window of 80 by 24, and again in one of 320 by 90.
+- **Right answer:** 0 points in both, since house 16 isn't late until 5 s. SPEC.md says that the same
+  seed and timed key presses give the same score. NOTES.md says that each key counts from when it
+  arrived, and README.md allows a wait of only "a few milliseconds in a very large window".
+- **What it did:** it printed "Seed 3: 0 points" at 80 by 24, and "Seed 3: 1300 points" at 320 by 90,
+  in four runs out of four. The r was answered about 300 ms late, and counted as if pressed then.
+- **It can cost points too.** With 300 arrows at 20.1 s and r at 20.15 s, 80 by 24 always scored 1,150.
+  320 by 90 answered about a second late, and scored 1,125 in two runs and 1,150 in two.
+- **Who'd meet it:** a script that replays keys, or perhaps a player who scrolls, since many terminals
+  send a wheel or a trackpad as arrows. I had no real wheel to try. A key held at 30 a second is fine.
+  Each key took about 0.6 ms at 80 by 24 and 4 ms at 320 by 90, so a faster machine needs more arrows.
+
+### For the owner to decide
+1. **A window that's one row short takes resets without a word.** NOTES.md says that it shows only the
+   traces. With `--seed 3` at 80 by 23, `rlrlrlr` spent all four resets, and r on the late source then
+   did nothing. The screen said only "Enlarge to 80x24" and "p pauses, q quits", with most rows empty.
+2. **A three-second hold can be as short as 2.75 seconds,** since it's 12 ticks. With `--seed 3`, r on
+   house 1 at 1.22 s and again at 4.03 s cost two resets, where README.md's three seconds suggest one.
+
+### What I tried
+All but the last line were on the built program, on a pseudo-terminal and in real time.
+- 32 whole seasons of both kinds, with random choices, pins, resets, skips and giving up, beside a
+  separate model that shared only the deals and the faults' shapes. About 1,800 screens agreed with it
+  in the crowd, resets, score, worth, every bar of every trace, and the reveal's numbers and stars.
+- Job control in a real shell: Ctrl-Z and then a resize, `bg` or `kill`, Ctrl-Z twice or on a stalled
+  terminal, SIGTSTP, and starting in the background. With no shell to return to, Ctrl-Z stops the game
+  and its clock for a second.
+- A terminal stalled for two minutes, and q, Ctrl-C and SIGTERM during a stall. If it's still stalled
+  five seconds after SIGTERM, the library stops the game with a stack trace, on the alternate screen.
+- Pipes in and out, a closed standard error, an empty environment, repeated flags, and Alt with keys
+  that begin an escape sequence. Memory stayed under 4 MB for two minutes.
+- In a caller that I didn't commit: every storm night of 20,000 seeds deals without a panic, and a
+  night catches up with a whole day in about three seconds.
+
 ## 2027-01-07, at 7e51a67
 One small bug, in a message. I found no wrong score, lost points or panic. Times are from the Enter
 that starts the show.
