@@ -164,6 +164,45 @@ test "a small window says that p resumes a night that's paused" {
   expect player.press("p").contains("p resumes")
 }
 
+// The screen as one line, so that a message reads the same however it's wrapped.
+fn unwrapped(screen: Str) -> Text { screen.words().list().join(" ") }
+
+test "a window that's one row short says what each reset did, and what Enter does" {
+  var player = Player.new(3, (80, 23))
+  expect player.screen().contains("Enter start the show")
+  _ = player.press("\r")
+  var screen = player.press_at(600ms, "r")
+  expect screen.contains("House 1 was on the beat, and that reset is gone.")
+  expect screen.contains("Resets ◆◆◆◇") and screen.contains("Spectators 40")
+
+  screen = player.press_at(1100ms, "lrlrlr")
+  expect screen.contains("House 7 was on the beat, and that was your last reset.")
+  expect screen.contains("Resets ◇◇◇◇") and screen.contains("Enter end the night")
+}
+
+test "a window of 40 by 16 has four traces, the crowd, the resets, the score and the message" {
+  var player = Player.new(3, (40, 16))
+  _ = player.press("\r l l ")
+  _ = player.go_to(15)
+  var screen = unwrapped(player.wait_until(20100ms))
+  expect [1, 3, 5, 16].all(number => screen.contains("House {number} "))
+  expect screen.contains("Spectators 34 Resets ◆◆◆◆ Score 0")
+  expect screen.contains("People are leaving! Tonight is worth 1,150.")
+
+  screen = unwrapped(player.press("r"))
+  expect screen.contains("Found it! House 16 had a wobbly timer. You score 1,150.")
+  expect screen.contains("Score 1,150") and screen.contains("Enter go on")
+}
+
+test "a window of 33 by 4 has room for the chosen house's trace" {
+  var player = Player.new(3, (33, 4))
+  _ = player.press("\rhhhj")
+  expect player.wait_until(4950ms).contains("on the beat")
+  expect player.wait_until(5s).contains("ms late")
+  _ = player.press_at(6100ms, "r")
+  expect player.app.game.total() == 1300
+}
+
 test "spectators leave the road until the source is reset" {
   var player = Player.new(1)
   _ = player.press("\r")
