@@ -612,3 +612,82 @@ test "in any window, p and Enter do what the screen says that they will" (
     if screen.contains("Enter go on") { expect after_enter.phase is :briefing | :season_over }
   }
 }
+
+// Random keys would seldom mend a fault or run out of resets, so a step can aim to.
+type Step = press(Action) | wait(Pause) | mend | guess_wrong
+
+type Steps = List<Step> where it.size <= 12
+
+// The game at a night's briefing, at the start of its show, and after each step.
+fn games_along(seed: Seed, level: Level, weather: Weather, steps: [Step]) -> List<Game> {
+  var game = helpers.reach(seed, level, weather)
+  var games: List<Game> = [game]
+  for step in [Step.press(:proceed)] + steps {
+    match step {
+      :press(action) => act(edit game, [action])
+      :wait(millis) => helpers.wait(edit game, Duration.from_ms(millis))
+      :mend => if game.phase is :watching { helpers.mend_all(edit game) }
+      :guess_wrong => act(edit game, [:right, :reset, :right, :reset])
+    }
+
+    games.push(game)
+  }
+
+  games
+}
+
+fn words_in(rows: [List<Cell>]) -> Text { unwrapped(rows.map(row => text_of(row)).join(" ")) }
+
+type Columns = Int where 40 <= it <= 100
+type Rows = Int where 16 <= it <= 30
+
+// The smallest such window is the tightest, so it's always tried.
+fn small_windows(columns: Columns, rows: Rows) -> List<(Int, Int)> {
+  [(40, 16), (min(columns, 79), rows), (columns, min(rows, 23))]
+}
+
+test "a window of at least 40 by 16 gives a full one's figures, message and traces" (
+  seed: Seed,
+  level: Level,
+  weather: Weather,
+  steps: Steps,
+  columns: Columns,
+  rows: Rows,
+) {
+  for game in games_along(seed, level, weather, steps) {
+    full = cells_of(game)
+    for size in small_windows(columns, rows) {
+      small = words_in(cells_of(game, size))
+      expect small.contains(words_in([full[0][32..]])) and small.contains(words_in([full[22]]))
+      if game.phase is not :watching { continue }
+      for row in 14..16 + game.pins.size * 2 { expect small.contains(words_in([full[row][..15]])) }
+    }
+  }
+}
+
+test "a small window of at least 40 by 16 names a key just when it works" (
+  seed: Seed,
+  level: Level,
+  weather: Weather,
+  steps: Steps,
+  columns: Columns,
+  rows: Rows,
+) {
+  for game in games_along(seed, level, weather, steps) {
+    // A house that's held is refused, so r is tried on each that isn't.
+    var guessed = copy game
+    for _ in 0..10 { act(edit guessed, [:right, :reset]) }
+
+    for size in small_windows(columns, rows) {
+      screen = words_in(cells_of(game, size))
+      names = screen.words().list()
+      expect names.has("arrows") == (after_action(game, :right) != game)
+      expect names.has("Space") == (after_action(game, :pin) != game)
+      expect names.has("r") == (guessed.night != game.night)
+      expect names.has("f") == (after_action(game, :skip) != game)
+      expect names.has("p") == (after_action(game, :pause) != game)
+      expect names.has("Enter") == (after_action(game, :proceed) != game)
+      expect names.has("q")
+    }
+  }
+}
