@@ -81,8 +81,9 @@
 - No snow falls on the rows of house numbers.
 - A pause stops the night's clock, and hides the lights and the traces.
 - A fourth pin replaces the oldest, and each night starts with none.
-- A window under 80 by 24 shows only the traces, or as much of them as fits. It doesn't pause the
-  game, so its size can't change a score.
+- A window under 80 by 24 has no street, rules card, count of mended faults or table of results. From
+  40 by 16 up, it names a key just when it works. No window pauses the game, so its size can't change
+  a score.
 - A terminal that can't keep up misses frames, but the night goes on and each key counts from when it
   arrived.
 - Nothing is saved. Quitting keeps the points of the nights already won, and Ctrl-C exits with 130.

@@ -9,7 +9,8 @@ house and reset it before the spectators go home.
     tmp/main --seed 3   # the same five nights every time
     tmp/main --storm    # several faults a night, with or without --seed
 
-It needs a UTF-8 terminal of at least 80 by 24. When you quit, it prints the seed and your score.
+It needs a UTF-8 terminal, of at least 80 by 24 to show the street. When you quit, it prints the seed
+and your score.
 
 ## How to play
 | Key | What it does |
@@ -58,6 +59,9 @@ however many you mended. Each fault has its own four seconds before the crowd mi
 fewer resets than faults to mend, the game says so, and Enter ends the night.
 
 ## Limits
+- A smaller window of at least 40 by 16 still has all four traces, the spectators, the resets, the
+  score, the whole message and the keys that work. Under 40 by 16, the traces come first: it shows as
+  much of them as fits, and says nothing of your resets or score, though every key still works.
 - The night goes on where its traces can't be seen: in a window under 33 by 4, on a terminal that's
   behind, or when another program stops the game.
 - Ctrl-Z stops the clock until the game is back, so keys that include it may not give the same score
@@ -137,6 +141,8 @@ The clock and the season:
 - That a skip leaves the same traces as waiting would, and the same crowd unless it covers part of a
   warning. That a warning still lasts 4 seconds on your own clock, and that a skip ends a reset's
   message.
+- That a window of at least 40 by 16 has a full one's figures and message, and that a small one of
+  that size names just the keys that work.
 - That an early reset of a source looks like one of any other house.
 - That a storm night has the street, quirks, lag, crowd and first fault of the ordinary one.
 - The header, the crowd, the messages, the count of mended faults, the key hints, the labels, the

@@ -27,3 +27,17 @@ pub fn sky(size: (Int, Int)) -> Frame {
 pub fn centered(edit frame: Frame, row: Int, text: Str, style: Style) {
   frame.put((frame.columns - text.char_count()) / 2, row, text, style)
 }
+
+// Centers as many of the pieces as fit on each row from `top` down, with `gap` between them.
+pub fn wrapped(edit frame: Frame, top: Int, pieces: [Str], gap: Str, style: Style) {
+  var lines = List<Text>()
+  for piece in pieces {
+    if edit lines.last() is some(line) and "{line}{gap}{piece}".char_count() <= frame.columns {
+      line.add(gap + piece)
+    } else {
+      lines.push(piece)
+    }
+  }
+
+  for row, line in lines { centered(edit frame, top + row, line, style) }
+}

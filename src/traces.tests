@@ -138,7 +138,7 @@ test "however long I take, the source never seems to repeat eight seconds of any
 type Columns = Int where 33 <= it <= 100
 type Rows = Int where 4 <= it <= 30
 
-test "a small window shows the newest part of each trace that fits, and nothing else of the night" (
+test "a small window shows the newest part of each trace that fits, and no more of the street" (
   seed: Seed,
   level: Level,
   weather: Weather,
@@ -150,6 +150,7 @@ test "a small window shows the newest part of each trace that fits, and nothing 
 
   width = min(columns, 80)
   left = (columns - width) / 2
+  has_words = columns >= 40 and rows >= 16  // view.tests reads those, under the traces.
   for game in moments(seed, level, weather, moves) {
     (full, small) = (cells_of(game), cells_of(game, (columns, rows)))
     traces_shown = min(1 + game.pins.size, (rows - 2) / 2)
@@ -157,6 +158,8 @@ test "a small window shows the newest part of each trace that fits, and nothing 
       if row < traces_shown * 2 {
         expect line[left..left + 15] == full[14 + row][..15]
         expect line[left + 15..left + width] == full[14 + row][80 - (width - 15)..]
+      } else if has_words and 9 <= row < 14 {
+        expect line.all(cell => cell.bar_height() == 0)
       } else {
         expect text_of(line).is_blank()
       }

@@ -9,6 +9,10 @@ import ./words
 
 const frame_time = 50ms
 
+// The smallest window that has room for words as well as four traces.
+const compact_columns = 40
+const compact_rows = 16
+
 table action_for(key: Key) -> Action? {
   :left or :char('h')                    => :left
   :right or :char('l')                   => :right
@@ -62,8 +66,15 @@ fn draw_window(edit frame: Frame, game: Game) {
 fn small_picture(game: Game, size: (Int, Int)) -> Frame {
   var frame = ink.sky(size)
   ink.centered(edit frame, 0, "Enlarge to {ink.columns}x{ink.rows}", ink.heading)
-  ink.centered(edit frame, 1, words.short_keys(game.phase), ink.plain)
   if game.phase is :watching { traces.draw_rows(edit frame, 2, game) }
+  if frame.columns < compact_columns or frame.rows < compact_rows {
+    ink.centered(edit frame, 1, words.short_keys(game.phase), ink.plain)
+    return frame
+  }
+
+  left = (frame.columns - compact_columns) / 2
+  draw_figures(edit frame, 1, [left, left + 15, left + 29], game)
+  words.draw_compact(edit frame, game)
   frame
 }
 
@@ -86,11 +97,17 @@ fn picture(game: Game) -> Frame {
 }
 
 fn draw_header(edit frame: Frame, game: Game) {
+  frame.put(1, 0, "Night {game.level.number()}: {game.level.title}", ink.heading)
+  draw_figures(edit frame, 0, [32, 50, 67], game)
+}
+
+// The spectators, the resets and the score each begin at their own column.
+fn draw_figures(edit frame: Frame, row: Int, columns: [Int; 3], game: Game) {
   tonight = game.night
   spent = game.level.resets_in(game.weather) - tonight.resets_left
-  frame.put(1, 0, "Night {game.level.number()}: {game.level.title}", ink.heading)
+  resets = "◆".repeat(tonight.resets_left) + "◇".repeat(spent)
   crowd_style = if tonight.is_losing_crowd() { ink.bad } else { ink.plain }
-  frame.put(32, 0, "Spectators {tonight.crowd()}", crowd_style)
-  frame.put(50, 0, "Resets {"◆".repeat(tonight.resets_left)}{"◇".repeat(spent)}", ink.plain)
-  frame.put(67, 0, "Score {game.total().with_commas()}", ink.plain)
+  frame.put(columns[0], row, "Spectators {tonight.crowd()}", crowd_style)
+  frame.put(columns[1], row, "Resets {resets}", ink.plain)
+  frame.put(columns[2], row, "Score {game.total().with_commas()}", ink.plain)
 }

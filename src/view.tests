@@ -254,7 +254,8 @@ test "a larger window shows the same picture, in its middle" {
 test "a window of any size shows the game, or asks for more room" (columns: u8, rows: u8) {
   var player = Player.new(1, (Int(columns), Int(rows)))
   screen = player.screen()
-  expect screen.contains("Spectators") == (columns >= 80 and rows >= 24)
+  expect screen.contains("▟█▙") == (columns >= 80 and rows >= 24)
+  expect screen.contains("Spectators") == (columns >= 40 and rows >= 16)
   if 20 <= columns < 80 and rows >= 2 { expect screen.contains("Enlarge to 80x24") }
 }
 
@@ -300,7 +301,8 @@ test "a pause shows nothing of any house's timing" (
     expect cells[13..].all(
       row => row.all(cell => cell.bar_height() == 0) and not text_of(row).contains("ms late")
     )
-    expect cells_of(paused, (79, 23))[2..].all(row => text_of(row).is_blank())
+    expect words_in(cells_of(paused, (79, 23))[2..]) == "Paused Enter or p resume q quit"
+    for size in [(39, 23), (79, 15)] { expect words_in(cells_of(paused, size)[2..]) == "" }
   }
 }
 
@@ -595,11 +597,11 @@ fn after_action(take game: Game, action: Action) -> Game {
 test "in any window, p and Enter do what the screen says that they will" (
   seed: Seed,
   weather: Weather,
-  is_small: Bool,
+  window: u8,
   presses: List<(u8, Pause)>,
 ) {
   keys = ["j", "l", "r", "r", "\r", "\r", "p", "f"]
-  var player = Player.new(seed, if is_small { (33, 4) } else { (80, 24) }, weather)
+  var player = Player.new(seed, [(33, 4), (40, 16), (80, 24)][window % 3], weather)
   for (choice, pause) in presses {
     _ = player.wait(Duration.from_ms(pause))
     screen = player.press(keys[choice % keys.size])
@@ -663,6 +665,16 @@ test "a window of at least 40 by 16 gives a full one's figures, message and trac
       for row in 14..16 + game.pins.size * 2 { expect small.contains(words_in([full[row][..15]])) }
     }
   }
+}
+
+test "a small window says that the season is over, with its score and its seed" {
+  var game = helpers.reach(18_446_744_073_709_551_615, :finale, :storm)
+  act(edit game, [:proceed])
+  helpers.mend_all(edit game)
+  act(edit game, [:proceed])
+  expect words_in(cells_of(game, (40, 16))[1..])
+    == "Spectators 40 Resets ◆◇◇◇ Score 6,100 The season is over "
+      + "--storm --seed 18446744073709551615 plays these nights again. q quit"
 }
 
 test "a small window of at least 40 by 16 names a key just when it works" (

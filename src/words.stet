@@ -12,6 +12,11 @@ const message_row = 22
 const keys_row = 23
 const report_time = 4s
 
+// In a small window, a message may take two rows and the keys three.
+const compact_title_row = 6
+const compact_message_row = 11
+const compact_keys_row = 13
+
 fn rules(game: Game) -> List<Text> {
   faults = game.night.timing.secret.sources.size
   (problem, task) = match game.weather {
@@ -45,7 +50,7 @@ table forecast(level: Level, weather: Weather) -> Str {
 
 // The rules take the place of the traces, so a pause can't be used to study them.
 pub fn draw_rules(edit frame: Frame, game: Game) {
-  draw_title(edit frame, if game.phase is :paused { "Paused" } else { "Keep the Street Together" })
+  draw_title(edit frame, game.phase)
   lines = rules(game)
   for row, line in lines {
     ink.centered(edit frame, card_row + 2 + row, line, ink.plain)
@@ -60,7 +65,7 @@ pub fn draw_rules(edit frame: Frame, game: Game) {
 }
 
 pub fn draw_results(edit frame: Frame, game: Game) {
-  draw_title(edit frame, "The season is over")
+  draw_title(edit frame, game.phase)
   scores = game.past_scores + [game.night.score()]
   for row, score in scores {
     points = if score == 0 { "lost" } else { score.with_commas() }
@@ -70,16 +75,21 @@ pub fn draw_results(edit frame: Frame, game: Game) {
 
   total = "Total".pad_end(20) + game.total().with_commas().pad_start(6)
   ink.centered(edit frame, card_row + 7, total, ink.good)
-  flags = if game.weather is :storm { "--storm --seed" } else { "--seed" }
-  ink.centered(edit frame, message_row, "{flags} {game.seed} plays these nights again.", ink.quiet)
+  draw_message(edit frame, game)
   if game.weather is :ordinary {
     ink.centered(edit frame, message_row - 1, "Try --storm, for several faults a night.", ink.quiet)
   }
 }
 
-fn draw_title(edit frame: Frame, title: Str) {
+table title(phase: Phase) -> Str {
+  :briefing or :watching => "Keep the Street Together"
+  :paused                => "Paused"
+  :season_over           => "The season is over"
+}
+
+fn draw_title(edit frame: Frame, phase: Phase) {
   frame.put(0, card_row, "─".repeat(ink.columns), ink.faint)
-  ink.centered(edit frame, card_row, " {title} ", ink.heading)
+  ink.centered(edit frame, card_row, " {title(phase)} ", ink.heading)
 }
 
 // It goes on the line above the traces.
@@ -100,6 +110,11 @@ pub fn draw_message(edit frame: Frame, game: Game) {
 }
 
 fn message(game: Game) -> (Text, Style) {
+  if game.phase is :season_over {
+    flags = if game.weather is :storm { "--storm --seed" } else { "--seed" }
+    return ("{flags} {game.seed} plays these nights again.", ink.quiet)
+  }
+
   tonight = game.night
   if tonight.outcome() is some(outcome) {
     culprits = culprits_text(tonight.timing.secret.sources)
@@ -166,7 +181,40 @@ pub fn draw_keys(edit frame: Frame, game: Game) {
   ink.centered(edit frame, keys_row, keys, ink.quiet)
 }
 
-// For a window that's too small for the street.
+// The words of a window that's too small for the street and the cards.
+pub fn draw_compact(edit frame: Frame, game: Game) {
+  if game.phase is not :watching {
+    ink.centered(edit frame, compact_title_row, title(game.phase), ink.heading)
+  }
+
+  if game.phase is :watching | :season_over {
+    (text, style) = message(game)
+    ink.wrapped(edit frame, compact_message_row, text.words().list(), " ", style)
+  }
+
+  ink.wrapped(edit frame, compact_keys_row, working_keys(game), "   ", ink.quiet)
+}
+
+fn working_keys(game: Game) -> List<Str> {
+  match game.phase {
+    :briefing => ["Enter start the show", "q quit"]
+    :paused => ["Enter or p resume", "q quit"]
+    :season_over => ["q quit"]
+    :watching => {
+      is_decided = game.night.outcome() is not none
+      var keys: List<Str> = ["arrows choose", "Space pin"]
+      if not is_decided and game.night.resets_left > 0 { keys.push("r reset") }
+      if not is_decided { keys.push("f skip") }
+      keys.push("p pause")
+      if game.night.is_hopeless() { keys.push("Enter end the night") }
+      if is_decided { keys.push("Enter go on") }
+      keys.push("q quit")
+      keys
+    }
+  }
+}
+
+// For a window that only has room for the traces.
 pub table short_keys(phase: Phase) -> Str {
   :watching                 => "p pauses, q quits"
   :paused                   => "p resumes, q quits"
