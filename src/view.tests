@@ -463,6 +463,28 @@ test "f brings a storm's next fault nearer" {
     .contains("Found them! Houses 12 and 14 were at fault. You score 1,300.")
 }
 
+test "a storm doesn't say that a follower will copy an error again, mended or not" {
+  (keys, resets) = each(("ffllllljrhr", 3), ("fflllljr", 4))
+  var player = watching(5, :storm)
+  screen = player.press_at(100ms, keys)
+  expect screen.contains("House 10 was only copying an error, and that reset is gone.")
+  expect screen.count("◆") == resets
+}
+
+test "a storm doesn't call a house only a follower when it's about to go wrong itself" {
+  var player = watching(5, :storm)
+  expect player.reset_at(7100ms, 14)
+    .contains("House 14 was only copying an error, and that reset is gone.")
+  _ = player.reset_at(7600ms, 12)
+  expect player.reset_at(11600ms, 14).contains("You score 1,200.")
+}
+
+test "an ordinary night says that a follower will copy the error again" {
+  var player = watching(3)
+  expect player.reset_at(7100ms, 17)
+    .contains("House 17 is only a follower. It will soon copy the error again.")
+}
+
 test "however far f goes past a fault's start, it's on the screen for four seconds at no cost" {
   var player = watching(3)
   _ = player.go_to(15)
