@@ -2,6 +2,7 @@ import ./helpers {
   act, cells_of, mend_all, reach, reset_follower, reset_source, text_of, wait, waste_resets,
   watch_for_fault,
 }
+import ./street { House, house_count }
 
 fn message_seen(game: Game) -> Text { text_of(cells_of(game)[22]).trim() }
 
@@ -136,4 +137,67 @@ test "the last screen says how to play the same nights again, and an ordinary on
   act(edit game, [:proceed])
   expect message_seen(game) == "{flags} plays these nights again."
   expect screen_of(game).count("--storm") == 1
+}
+
+// Whether this house is ever late again with the error that it has now, if nothing more is pressed.
+// Every hold has worn off, and any error has crossed the street, in less than this long.
+fn copies_again(game: Game, house: House) -> Bool {
+  origin = game.night.timing.origins[house][0]
+  var later = copy game
+  for _ in 0..60 {
+    wait(edit later, 250ms)
+    timing = later.night.timing
+    if timing.is_late(house) and timing.origins[house][0] == origin { return true }
+  }
+
+  false
+}
+
+// Whether a sentence about the reset that turned `before` into `after` is true, in a player's sense
+// of its words. A new sentence has to be given its meaning here.
+fn is_true(sentence: Str, before: Game, after: Game) -> Bool {
+  (house, timing, left) = (before.selected, before.night.timing, after.night.resets_left)
+  is_spent = left == before.night.resets_left - 1
+  is_source = timing.secret.is_source(house)
+  is_copying = timing.is_late(house) and timing.origins[house][0] != house
+  faults_left = after.night.timing.unmended
+  is_mended = timing.is_faulty(house) and faults_left.all(source => source.house != house)
+  match sentence
+      .replace("House {house + 1} ", "It ")
+      .replace("{faults_left.size} more", "more")[..] {
+    "It was on the beat, and that reset is gone" => not timing.is_late(house) and is_spent
+    "It was on the beat, and that was your last reset" => not timing.is_late(house) and left == 0
+    "It was only copying an error, and that reset is gone" => is_copying and is_spent
+    "It is only a follower" => is_copying and not is_source
+    "It will soon copy the error again" => copies_again(after, house)
+    "That was a follower, and your last reset" => is_copying and not is_source and left == 0
+    "It was just reset, so you keep that reset" => timing.is_held(house) and not is_spent
+    "It is mended, with more to find" => is_mended
+    "Too few resets are left to save tonight" => left < faults_left.size
+    else => false
+  }
+}
+
+test "whichever house I reset, and whenever, every sentence that I'm told of it is true" (
+  seed: season.Seed,
+  level: Level,
+  weather: Weather,
+  moves: helpers.Moves,
+  mends_first: Bool,
+) {
+  for moment in helpers.moments(seed, level, weather, moves) {
+    var before = copy moment
+    if mends_first { reset_source(edit before) }
+    if before.night.resets_left == 0 { return }
+
+    for house in 0..house_count {
+      helpers.select(edit before, house)
+      var after = copy before
+      act(edit after, [:reset])
+      if after.night.outcome() is not none { continue }
+      for sentence in message(after).0.trim_suffix(".").split_text(". ") {
+        expect is_true(sentence, before, after)
+      }
+    }
+  }
 }
