@@ -28,6 +28,7 @@
 9. Skipping never spends a reset, gives one back or mends a fault.
 10. If nobody else leaves and I make no more wrong guesses, saving the night scores just what it was
     said to be worth.
+11. What the game says of a reset is true, and gives away no unmended source.
 
 ## Other rules
 - A night's first fault begins 4 to 8 seconds in, and an ordinary night has no other. A fault only
@@ -57,6 +58,8 @@
 - Mending a fault spends a reset and holds the house. A lost night scores nothing, however many of
   its faults were mended.
 - A reset that only rules a house out is spent, even if no trace changes.
+- In a storm, a wrong guess at a late house says "House 10 was only copying an error, and that reset
+  is gone.", whether or not that error is mended, and whether or not the house is a source.
 - A reset's message stays for four seconds, so a skip ends it. On an ordinary night, that of the last
   one stays until the night is decided.
 - Tonight is worth 25 for each spectator, and 100 for each reset that's left beyond one for each

@@ -143,7 +143,8 @@ The clock and the season:
   message.
 - That a window of at least 40 by 16 has a full one's figures and message, and that a small one of
   that size names just the keys that work.
-- That an early reset of a source looks like one of any other house.
+- That an early reset of a source looks like one of any other house, and that each sentence about a
+  reset is true.
 - That a storm night has the street, quirks, lag, crowd and first fault of the ordinary one.
 - The header, the crowd, the messages, the count of mended faults, the key hints, the labels, the
   reveal, and the score that's printed at the end.

@@ -235,13 +235,13 @@ test "a storm that's left alone names both houses when the last spectator leaves
   expect game.line(22) == "Everyone went home. Houses 16 and 8 were at fault."
 }
 
-test "a source is reported as a follower before its fault, and after it's mended" {
+test "a source is reported as only copying before its fault, and after it's mended" {
   var game = storm_with(17, :creep, 10s)
-  follower = "House 17 is only a follower. It will soon copy the error again."
-  expect game.reset_at(8100ms, 17) == follower
+  copying = "House 17 was only copying an error, and that reset is gone."
+  expect game.reset_at(8100ms, 17) == copying
   expect game.reset_at(10100ms, 17) == "House 17 is mended, with 1 more to find."
   expect game.reset_at(10200ms, 17) == "House 17 was just reset, so you keep that reset."
-  expect game.reset_at(14100ms, 17) == follower
+  expect game.reset_at(14100ms, 17) == copying
   expect game.reset_at(20100ms, 16)
     == "Found them! Houses 16 and 17 were at fault. You score 1,025."
 }

@@ -132,7 +132,7 @@ fn message(game: Game) -> (Text, Style) {
   if game.last_reset is some(report) {
     if tonight.is_hopeless() { return (hopeless_text(report), ink.bad) }
     if game.now - report.at < report_time {
-      return (report_text(report, tonight.timing.unmended.size), ink.selected)
+      return (report_text(report, game.weather, tonight.timing.unmended.size), ink.selected)
     }
   }
 
@@ -157,11 +157,18 @@ fn hopeless_text(report: ResetReport) -> Text {
 }
 
 // Any other result ends the night or its hopes, which has a message of its own.
-fn report_text(report: ResetReport, faults_left: Size) -> Text {
+fn report_text(report: ResetReport, weather: Weather, faults_left: Size) -> Text {
   name = "House {number_of(report.house)}"
   if report.result is :found_source { return "{name} is mended, with {faults_left} more to find." }
   if report.result is :on_beat { return "{name} was on the beat, and that reset is gone." }
   if report.result is :just_reset { return "{name} was just reset, so you keep that reset." }
+
+  // In a storm, the error may be mended already, or this house may go wrong later. To say which
+  // would give a source away.
+  if weather is :storm {
+    return "{name} was only copying an error, and that reset is gone."
+  }
+
   "{name} is only a follower. It will soon copy the error again."
 }
 
