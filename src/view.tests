@@ -351,7 +351,19 @@ test "a follower that's reset while it's on the beat is held too" {
   expect player.wait_until(first_late).contains("ms late")
 }
 
-test "r on a house is free for three seconds after a reset of it" {
+test "the rules say that a hold is about three seconds, since it can be a little less" {
+  var player = Player.new(3)
+  expect player.screen()
+    .contains("A follower that's reset only holds the beat for about three seconds.")
+  _ = player.press("\r")
+  _ = player.reset_at(1100ms, 1)
+  screen = player.reset_at(3850ms, 1)
+  expect screen.contains("House 1 was just reset, so you keep that reset.")
+  expect screen.count("◆") == 3 and player.reset_at(4150ms, 1).count("◆") == 2
+  expect player.reset_at(6100ms, 16).contains("You score 1,100.")
+}
+
+test "r on a house is free for about three seconds after a reset of it" {
   var player = watching(3)
   for tenths in 11..=39 { expect player.reset_at(100ms * tenths, 1).count("◆") == 3 }
   expect player.reset_at(4100ms, 1).count("◆") == 2
