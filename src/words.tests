@@ -201,3 +201,25 @@ test "whichever house I reset, and whenever, every sentence that I'm told of it 
     }
   }
 }
+
+type Millis = Int where 0 <= it <= 3999
+
+test "whenever it begins, a hold lasts 2.75 to 3 seconds, and the rules promise no more" (
+  start: Millis,
+) {
+  var game = Game.new(3)
+  rules_card = screen_of(game)
+  act(edit game, [:proceed])
+  wait(edit game, Duration.from_ms(start))
+  act(edit game, [:reset])
+
+  var held = 0s
+  while game.night.resets_left == 3 {
+    wait(edit game, 1ms)
+    held += 1ms
+    act(edit game, [:reset])
+  }
+
+  expect 2750ms < held <= 3s
+  expect held == 3s or rules_card.count("three seconds") == rules_card.count("about three seconds")
+}
