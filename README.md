@@ -36,10 +36,10 @@ Either way, you then see who followed whom, and the traces stand still so that y
 five nights get harder, and a perfect season is 6,100. "Tonight is worth" is what you'll score if
 nobody else leaves and you make no more wrong guesses.
 
-A wrong guess costs a reset, whether or not the house is late, and holds it for three seconds. While
-it's held, r on it is refused and free, so a double tap costs one reset. Resetting the source before
-it's late is a wrong guess too, and neither prevents nor delays its fault. Once it's late, another
-reset saves the night, even if it's still held.
+A wrong guess costs a reset, whether or not the house is late, and holds it. A hold lasts from 2.75 to
+3 seconds. While it's held, r on it is refused and free, so a double tap costs one reset. Resetting the
+source before it's late is a wrong guess too, and neither prevents nor delays its fault. Once it's
+late, another reset saves the night, even if it's still held.
 
 Skipping is free, and you can do it as often as you like. The traces fill in, holds wear off, faults
 begin and the crowd leaves as if you had waited. The one difference is that the crowd doesn't mind a

@@ -103,7 +103,7 @@ pub spec fn Timing.has_shown_fault(self, house: House) -> Bool {
 }
 
 pub fn Timing.reset(edit self, house: House) {
-  // A reset of a faulty house mends that fault alone. Any other lasts for three seconds.
+  // A reset of a faulty house mends that fault alone. Any other lasts for 12 ticks.
   claim @unmended
     == if old @is_faulty(house) {
       (old @unmended).filter(source => source.house != house)

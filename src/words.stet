@@ -34,7 +34,7 @@ fn rules(game: Game) -> List<Text> {
     "Each house secretly copies the beat of another, up to two doors away.",
     problem,
     task,
-    "A follower that's reset only holds the beat for three seconds.",
+    "A follower that's reset only holds the beat for about three seconds.",
     "A wrong guess costs a reset, even if the house is on the beat.",
   ]
 }
