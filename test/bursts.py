@@ -5,6 +5,7 @@ import contextlib
 import fcntl
 import os
 import pty
+import random
 import select
 import struct
 import subprocess
@@ -14,6 +15,19 @@ import time
 
 USUAL, LARGE = (80, 24), (320, 90)
 DOWN = b"\x1b[B"
+
+# Each of these leaves the choice, the pins and the night as they were, once house 16 is chosen.
+IDLE_KEYS = [DOWN, b"j", b"lh", b"  ", b"pp", b"x", "é".encode(), b"\x0c", b"\x1b[200~r\x1b[201~"]
+
+draws = random.Random(1)
+
+
+def any_burst(kinds):
+    return b"".join(keys * draws.randint(1, 2000) for keys in draws.sample(kinds, len(kinds)))
+
+
+def any_window():
+    return draws.randint(33, 320), draws.randint(4, 90)
 
 
 class Show:
@@ -41,8 +55,9 @@ class Show:
         self.is_open = False
         self.reader.join()
 
-    def begin(self, keys):
+    def begin(self, keys, before=b""):
         self.first_seen("q quit")
+        self.send(0, before)
         self.start = time.monotonic()
         self.send(0, b"\r" + keys)
 
@@ -69,9 +84,9 @@ class Show:
         return int(b"".join(piece for _, piece in self.pieces).split()[-2])
 
 
-def check_score(size, timed_keys, expected):
+def check_score(size, timed_keys, expected, before=b""):
     with contextlib.closing(Show(size)) as show:
-        show.begin(b"hhhj")
+        show.begin(b"hhhj", before)
         for seconds, keys in timed_keys:
             show.send(seconds, keys)
         score = show.quit()
@@ -96,3 +111,12 @@ run_together([
         ([(0.1, b"f" * 20_000 + b"r")], 1300),
     ]
 ])
+
+# Whatever the burst and the window, a reset before the fault is wasted and one after it wins. The
+# second would be too early if the Enter after a burst counted late. The largest window takes so long
+# to draw that a key can't even wait for one frame.
+for window in [any_window(), any_window(), (1000, 1000)]:
+    run_together([
+        (check_score, window, [(4.7, any_burst(IDLE_KEYS)), (4.85, b"r")], 0),
+        (check_score, window, [(5.15, b"r")], 1300, any_burst(IDLE_KEYS)),
+    ])
