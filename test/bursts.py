@@ -94,6 +94,15 @@ def check_score(size, timed_keys, expected, before=b""):
     assert score == expected, f"{sizes} at {size} scored {score}, not {expected}"
 
 
+def check_warning(size, keys_before, burst):
+    """The burst skips into the fault. It's sent at 0.1 s, so the crowd minds at 4.25 s."""
+    with contextlib.closing(Show(size)) as show:
+        show.begin(keys_before)
+        show.send(0.1, burst)
+        warning = show.first_seen("People are leaving!") - show.first_seen("ms late")
+    assert warning >= 4, f"{len(burst)} bytes at {size} left a warning of {warning:.2f} s"
+
+
 def run_together(checks):
     with concurrent.futures.ThreadPoolExecutor(len(checks)) as pool:
         runs = [pool.submit(*check) for check in checks]
@@ -111,6 +120,8 @@ run_together([
         ([(0.1, b"f" * 20_000 + b"r")], 1300),
     ]
 ])
+
+run_together([(check_warning, window, b"hhhj", b"f" * 2000) for window in [USUAL, LARGE]])
 
 # Whatever the burst and the window, a reset before the fault is wasted and one after it wins. The
 # second would be too early if the Enter after a burst counted late. The largest window takes so long
