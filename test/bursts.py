@@ -131,3 +131,11 @@ for window in [any_window(), any_window(), (1000, 1000)]:
         (check_score, window, [(4.7, any_burst(IDLE_KEYS)), (4.85, b"r")], 0),
         (check_score, window, [(5.15, b"r")], 1300, any_burst(IDLE_KEYS)),
     ])
+
+# Whatever the burst, the fault gets its four seconds, even if its house is chosen behind the burst.
+for burst in [any_burst(IDLE_KEYS + [b"f", b"fj"]), any_burst(IDLE_KEYS) + b"f", b"f" * 20_000]:
+    window = draws.randint(40, 320), draws.randint(16, 90)
+    run_together([
+        (check_warning, window, b"hhhj", burst),
+        (check_warning, window, b"", burst + b"hhhj"),
+    ])
