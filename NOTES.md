@@ -20,8 +20,10 @@
    left, and nothing else mends it. Resetting a follower helps only briefly.
 5. I never get more resets than the night allows. Trying a house always costs me one, so I can't try
    more houses in a night than it has resets.
-6. The same seed and timed key presses, f among them, give the same score, however fast my terminal
-   draws. Ctrl-Z stops the clock until the game is brought back, and is outside this promise.
+6. The same seed and timed key presses, f among them, give the same score: in any window, however fast
+   my terminal draws, and however closely the keys follow each other. README.md gives the limit on a
+   burst. Ctrl-Z stops the clock until the game is brought back,
+   and is outside this promise.
 7. A fault doesn't repeat itself on the screen, however long I take.
 8. The seed alone decides a night's faults. Nothing that I do prevents or moves one on the night's
    clock.
@@ -89,4 +91,5 @@
   a score.
 - A terminal that can't keep up misses frames, but the night goes on and each key counts from when it
   arrived.
+- Every key that came before q or Ctrl-C counts, and none that came after.
 - Nothing is saved. Quitting keeps the points of the nights already won, and Ctrl-C exits with 130.

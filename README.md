@@ -64,6 +64,8 @@ fewer resets than faults to mend, the game says so, and Enter ends the night.
   much of them as fits, and says nothing of your resets or score, though every key still works.
 - The night goes on where its traces can't be seen: in a window under 33 by 4, on a terminal that's
   behind, or when another program stops the game.
+- Each key counts from when it arrived, in any window, and in a burst of up to 100,000 keys. Beyond
+  that, the terminal keeps the rest until the game has room, and they count from then.
 - Ctrl-Z stops the clock until the game is back, so keys that include it may not give the same score
   each time.
 
@@ -128,8 +130,7 @@ The clock and the season:
 
 ## What's only tested
 - That each key becomes the right action at the moment when it arrives, even if the terminal is slow
-  or stalled, or the window is too small. A key does wait while a frame is worked out, which takes a
-  few milliseconds in a very large window.
+  or stalled, the window is too small or very large, or the key comes in or after a burst.
 - That each row of traces is drawn for the house that it names, with a visible bar for each slip,
   and that each house's lights run on its own slip. A terminal that keeps up shows a fault within
   50 ms, in any window of at least 33 by 4. On one that's behind or smaller than that, you may see

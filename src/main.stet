@@ -7,6 +7,7 @@ import screen_io { ScreenIo }
 import terminal
 import extra/term_ui as ui
 import ./game { Game }
+import ./inbox { Inbox }
 import ./outbox { Outbox, Window }
 import ./season { Seed }
 import ./view { App }
@@ -25,16 +26,19 @@ const fresh_seeds = 1_000_000
 // How long the program has to finish after a signal such as SIGTERM.
 const time_to_stop = 5s
 
-fn run_view(edit app: App) -> ui.Ending {
-  ui.run(
+fn run_view(take app: App) -> (App, ui.Ending) {
+  ending = ui.run(
     edit app,
-    ui.Options { uses_mouse: false, uses_alt: false },
+    ui.Options { uses_mouse: false, redraw_on: inbox.filled, frame_interval: 0s },
     (edit draft, edit provider) => with ui.View = edit provider {
-      // Ctrl-L waits its turn as a resize does. `ui.repaint` would take a moment off the clock.
+      // Ctrl-L waits its turn as a resize does, so it can't put a slow terminal further behind.
       if ui.is_pressed(:char('l'), mods: :ctrl) { Window.set_needs_redraw(true) }
+      draft.receive(Inbox.deliver())
       view.show(edit draft, is_behind: not Outbox.is_empty())
     },
   )
+
+  (app, ending)
 }
 
 // Takes over the terminal, runs the view until it ends, and then puts the terminal back.
@@ -42,9 +46,17 @@ fn run_on_screen(edit app: App) -> ui.Ending {
   (ending, received) = terminal.full_screen(
     time_to_stop,
     screen => with ScreenIo = screen.io(),
+        Inbox = inbox.Unread.new(),
         Outbox = outbox.Unsent {},
         Window = outbox.KnownWindow { last_size: screen.size() } {
-      outbox.deliver_during(() => with ScreenIo = outbox.Screen {} { run_view(edit app) })
+      (played, ending) = outbox.deliver_during(
+        () => inbox.collect_during(() => with ScreenIo = outbox.Screen {} {
+          with ScreenIo = inbox.Screen {} { run_view(copy app) }
+        })
+      )
+      app = played
+      app.receive(Inbox.deliver())
+      ending
     },
   )
 
@@ -61,6 +73,8 @@ fn main() -> u8 {
     return io.report(1, "street: can't use the terminal: {e}")
   }
 
+  // The keys that came before the end count, even if no frame showed them.
+  app.catch_up()
   Console.print(
     "Seed {seed}{if options.storm { ", storm" } else { "" }}: {app.game.total()} points"
   )

@@ -97,6 +97,56 @@ test "the same timed keys with f among them print the same score, however slowly
   expect Stdout.out.ends_with("Seed 3: 1000 points\n")
 }
 
+table key_for(action: game.Action) -> Str {
+  :left    => "\x1b[D"
+  :right   => "l"
+  :up      => "k"
+  :down    => "\x1b[B"
+  :pin     => " "
+  :reset   => "r"
+  :skip    => "f"
+  :proceed => "\r"
+  :pause   => "p"
+}
+
+type Millis = Int where 0 <= it <= 3000
+type Copies = Int where 1 <= it <= 300
+
+data Flood { after: Millis, action: game.Action, copies: Copies, resizes: Bool }
+
+type Floods = List<Flood> where it.size <= 4
+
+// The reset comes at the last moment before seed 3's fault, or the first after, unless a flood has
+// moved the fault. So a key that counts a millisecond early or late changes the score.
+test "whatever keys and resizes come with it, each key counts once, and from its arrival" (
+  floods: Floods,
+  delay: u8,
+  is_early: Bool,
+) {
+  set_time_limit(120s)
+  run_as_written()
+  sim.set_max_delay(0ms)
+  Env.arguments = ["--seed", "3"]
+  var expected = Game.new(3), presses = List<(Duration, game.Action)>(), time = 1s
+  for action in [game.Action.proceed, :left, :left, :left, :down] { presses.push((time, action)) }
+  presses.push((time + if is_early { 4999ms } else { 5s }, :reset))
+  for flood in floods {
+    time += Duration.from_ms(flood.after)
+    if flood.resizes { resize_after(time, 40 + flood.copies % 50, 24) }
+    presses.grow_by(flood.copies, (time, flood.action))
+  }
+
+  presses.sort_by(press => press.0)
+  for at, together in presses.group_by(press => press.0) {
+    Stdin.after(at, together.map(press => key_for(press.1)).join(""))
+    for (_, action) in together { expected.press(action, at) }
+  }
+
+  Stdin.after(expected.now + 1ms, "q")
+  with Stdout = SlowStdout { delay: 300ms + Duration.from_ms(delay) } { expect main() == 0 }
+  expect Stdout.out.ends_with("Seed 3: {expected.total()} points\n")
+}
+
 test "frames don't pile up for a terminal that's behind" {
   run_as_written()
   Stdin.after(1s, "\r")
@@ -215,6 +265,54 @@ test "leaving during a later night keeps the points that were won" {
   Stdin.after(30s, key)
   expect main() == code and Stdout.out.contains("Carol Night")
   expect Stdout.out.ends_with("Seed 3: 1300 points\n")
+}
+
+test "a key before q or Ctrl-C counts, and one after it doesn't" {
+  run_as_written()
+  Env.arguments = ["--seed", "3"]
+  (key, code) = each(("q", 0), ("\x03", 130))
+  (typed, points) = each(("r{key}", 1300), ("{key}r", 0))
+  Stdin.after(1s, "\rhhhjf" + typed)
+  expect main() == code and Stdout.out.ends_with("Seed 3: {points} points\n")
+}
+
+test "the game ends when its input does, and the last keys count" {
+  run_as_written()
+  Env.arguments = ["--seed", "3"]
+  Stdin.stays_open = false
+  Stdin.after(1s, "\rhhhjfr")
+  expect main() == 130 and Stdout.out.ends_with("Seed 3: 1300 points\n")
+}
+
+test "a key is on the screen at once, and doesn't wait for the next frame" {
+  run_as_written()
+  sim.set_max_delay(0ms)
+  Stdin.after(1010ms, "\r")
+  Stdin.after(2s, "q")
+  (_, sent) = tasks.all(main, () => {
+    _ = tasks.sleep(1012ms)
+    Stdout.out
+  })
+
+  expect sent.contains("Timing")
+}
+
+test "more keys than the inbox holds all count, in order" {
+  set_time_limit(120s)
+  run_as_written()
+  Env.arguments = ["--seed", "3"]
+  Stdin.after(1s, "\rhhh" + "kj".repeat(inbox.max_waiting) + "frq")
+  expect main() == 0 and Stdout.out.ends_with("Seed 3: 1300 points\n")
+}
+
+test "an arrow that arrives in two parts is one key, unless its Esc is left alone too long" {
+  run_as_written()
+  sim.set_max_delay(0ms)
+  Env.arguments = ["--seed", "3"]
+  (gap, points) = each((40ms, 1300), (60ms, 0))
+  Stdin.after(1s, "\rhhh\x1b")
+  Stdin.after(1s + gap, "[Bfrq")
+  expect main() == 0 and Stdout.out.ends_with("Seed 3: {points} points\n")
 }
 
 test "a stray Esc doesn't swallow the key after it" {

@@ -1,7 +1,8 @@
-// What the screen shows, and what each key does.
+// Plays the keys that have arrived, and shows the game.
 import extra/term_ui as ui
-import extra/tui { Frame, Key }
-import ./game { Action, Game }
+import extra/tui { Frame }
+import ./game { Game }
+import ./inbox { Delivery, Press }
 import ./ink
 import ./scene
 import ./traces
@@ -13,38 +14,33 @@ const frame_time = 50ms
 const compact_columns = 40
 const compact_rows = 16
 
-table action_for(key: Key) -> Action? {
-  :left or :char('h')                    => :left
-  :right or :char('l')                   => :right
-  :up or :char('k')                      => :up
-  :down or :char('j')                    => :down
-  :char(' ')                             => :pin
-  :char('r') or :char('R')               => :reset
-  :char('f') or :char('F')               => :skip
-  :enter                                 => :proceed
-  :char('p') or :char('P') or :char('?') => :pause
-  else                                   => none
-}
-
 pub type App {
   pub game: Game,
   // The game as it was last drawn.
   shown: Game,
+  // The presses that the game hasn't had yet, and the time up to which that's all of them.
+  waiting: Deque<Press> = Deque(),
+  now: Duration,
 }
 
-pub fn App.new(game: Game) -> App { App { game, shown: game } }
+pub fn App.new(game: Game) -> App { App { game, shown: game, now: game.now } }
 
-// This runs again after every key or timer, so it changes the game only inside a handler. While the
-// terminal `is_behind`, the game goes on but its picture stands still, so there's no more to send.
+pub fn App.receive(edit self, delivery: Delivery) {
+  for press in delivery.presses { @waiting.push_back(press) }
+  @now = delivery.now
+}
+
+pub fn App.catch_up(edit self) {
+  while @waiting.pop_front() is some(press) { @game.press(press.action, press.at) }
+  @game.advance_to(@now)
+}
+
+// This runs several times for each frame, which is harmless, since each press is played once. While
+// the terminal `is_behind`, the game goes on but its picture stands still, so there's no more to
+// send.
 pub fn show(edit app: App, is_behind: Bool = false) {
-  if ui.every("frame", frame_time) { app.game.advance_to(ui.elapsed()) }
+  if ui.every("frame", frame_time) or not app.waiting.is_empty() { app.catch_up() }
   if ui.is_pressed(:char('q')) or ui.is_pressed(:char('Q')) { ui.quit() }
-  ui.intercept_keys(event => {
-    :key(key, :plain) = event else return false
-    action = action_for(key) else return false
-    app.game.press(action, ui.elapsed())
-    true
-  })
 
   if not is_behind { app.shown = app.game }
   ui.canvas((edit frame) => draw_window(edit frame, app.shown))

@@ -1,5 +1,7 @@
-// A Session runs the view with no terminal.
+// A Session runs the view with no terminal, and a Player delivers its keys as the inbox would.
+import ./game { Action }
 import ./helpers { Cell, Moves, act, cells_of, moments, text_of }
+import ./keys { Keyboard }
 import ./season { Level, Seed, Weather }
 import ./street { House, door_of, side_of }
 
@@ -20,12 +22,16 @@ fn Player.screen(edit self) -> Text { @frame().text() }
 
 // These return the screen that follows.
 fn Player.press(edit self, keys: Str) -> Text {
-  @session.send_keys(keys)
+  var keyboard = Keyboard.new()
+  (typed, now) = (keyboard.push(keys), @app.now)
+  @app.receive(Delivery { presses: typed.actions.map(action => Press { action, at: now }), now })
+  @session.send_keys(typed.controls.utf8_lossy())
   @screen()
 }
 
 fn Player.wait(edit self, time: Duration) -> Text {
   @session.advance(time)
+  @app.receive(Delivery { presses: [], now: @app.now + time })
   @screen()
 }
 
