@@ -1,10 +1,7 @@
 # Notes
 
 ## Open questions about the spec
-- Should skipped seconds count toward a fault's four seconds of warning? The ticket has the crowd
-  change "as if I had waited", but then two quick presses of f could cost points for a fault that was
-  never on the screen. That breaks rule 3, which the ticket doesn't name, so they don't count. The
-  price is that skipping through a warning can leave more spectators than waiting would have.
+None.
 
 ## Rules that must always hold
 1. Following never forms a circle, and a house only follows one that's nearby. Exactly one house
@@ -12,9 +9,10 @@
 2. A house is only ever late with an error of its own, or of a house that it follows, directly or
    not.
 3. Every fault shows in the timing traces for four seconds before it costs me a point, whatever the
-   other faults are doing. Seconds that I skip aren't among the four. But the night goes on where I
-   can't see them: in a window under 33 by 4, on a terminal that's behind, or when another program
-   stops the game.
+   other faults are doing. Seconds that I skip aren't among the four, even though skipping can then
+   leave more spectators than waiting, and no burst of keys takes any away. But the night goes on
+   where I can't see them: in a window under 33 by 4, on a terminal that's behind, or when another
+   program stops the game.
 4. A night is saved exactly when I've mended every fault while someone is still watching. Resetting
    a source whose fault has begun mends that fault whenever the night is undecided and I have a reset
    left, and nothing else mends it. Resetting a follower helps only briefly.
@@ -91,5 +89,7 @@
   a score.
 - A terminal that can't keep up misses frames, but the night goes on and each key counts from when it
   arrived.
+- While a burst of skips is worked out, the screen shows the night as far as it has got, with the
+  choice, the pins and the pause of every key that has arrived.
 - Every key that came before q or Ctrl-C counts, and none that came after.
 - Nothing is saved. Quitting keeps the points of the nights already won, and Ctrl-C exits with 130.

@@ -66,6 +66,9 @@ fewer resets than faults to mend, the game says so, and Enter ends the night.
   behind, or when another program stops the game.
 - Each key counts from when it arrived, in any window, and in a burst of up to 100,000 keys. Beyond
   that, the terminal keeps the rest until the game has room, and they count from then.
+- A burst of f takes about a second for each 20,000 to work out. Its faults and your choice of house
+  show at once, but the answer to an r or an Enter behind it waits. So with over 50,000 of them, a
+  night that you start right behind the burst may not show all of its first warning.
 - Ctrl-Z stops the clock until the game is back, so keys that include it may not give the same score
   each time.
 
@@ -133,8 +136,10 @@ The clock and the season:
   or stalled, the window is too small or very large, or the key comes in or after a burst.
 - That each row of traces is drawn for the house that it names, with a visible bar for each slip,
   and that each house's lights run on its own slip. A terminal that keeps up shows a fault within
-  50 ms, in any window of at least 33 by 4. On one that's behind or smaller than that, you may see
-  less than the 4 seconds of warning.
+  50 ms and the time to draw it, in any window of at least 33 by 4. That time is about 10 ms at 320 by
+  90, and 200 ms at 1,000 by 1,000. On a terminal that's behind or under 33 by 4, you may see less
+  than the 4 seconds of warning.
+- That a burst of keys doesn't keep a fault off the screen.
 - That keys and resizes don't put a slow terminal further and further behind.
 - That nothing but the lights and the traces gives away an unmended source, or who follows whom,
   until the night is decided. The test compares every cell and its style between seeds. A pause shows

@@ -33,7 +33,7 @@ fn run_view(take app: App) -> (App, ui.Ending) {
     (edit draft, edit provider) => with ui.View = edit provider {
       // Ctrl-L waits its turn as a resize does, so it can't put a slow terminal further behind.
       if ui.is_pressed(:char('l'), mods: :ctrl) { Window.set_needs_redraw(true) }
-      draft.receive(Inbox.deliver())
+      if draft.has_room() { draft.receive(Inbox.deliver()) }
       view.show(edit draft, is_behind: not Outbox.is_empty())
     },
   )

@@ -511,6 +511,43 @@ test "however far f goes past a fault's start, it's on the screen for four secon
   expect player.wait_until(5250ms).contains("People are leaving!")
 }
 
+test "the first frame after a burst of skips shows the fault, at a house that's chosen behind it" {
+  var player = watching(3)
+  screen = player.press_at(100ms, "f".repeat(2000) + each("", "r", "\r", "pp", "p\r") + "hhhj lk")
+  expect player.app.game.night.timing.ticks < 1000 * 20
+  expect screen.lines()[14].contains("House 17") and screen.lines()[16].contains("House 16")
+  expect screen.lines()[17].contains("ms late") and player.session.next_timeout() == some(1ms)
+}
+
+test "skips that do nothing don't hold up the keys behind them" {
+  var player = Player.new(3)
+  expect player.press("f".repeat(20_000) + "\rhhhjfr").contains("You score 1,300.")
+}
+
+type Copies = Int where 1 <= it <= 600
+type Bursts = List<(u8, Copies, u8)> where it.size <= 5
+
+test "however a burst is spread over frames, the game ends up as if each key were played at once" (
+  seed: Seed,
+  weather: Weather,
+  bursts: Bursts,
+) {
+  keys = ["f", "f", "f", "l", "j", " ", "r", "\r", "p"]
+  var player = watching(seed, weather)
+  var expected = copy player.app.game
+  for (choice, copies, millis) in bursts {
+    _ = player.wait(Duration.from_ms(millis))
+    burst = keys[choice % keys.size].repeat(copies)
+    var keyboard = Keyboard.new()
+    for action in keyboard.push(burst).actions { expected.press(action, player.app.now) }
+    _ = player.press(burst)
+  }
+
+  for _ in 0..10 { _ = player.wait(100ms) }
+  expected.advance_to(player.app.now)
+  expect player.app.game == expected and player.app.shown == expected
+}
+
 test "who followed whom is shown only when the night is decided" {
   var player = Player.new(1)
   _ = player.press("\r")
