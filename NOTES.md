@@ -20,8 +20,7 @@ None.
    more houses in a night than it has resets.
 6. The same seed and timed key presses, f among them, give the same score: in any window, however fast
    my terminal draws, and however closely the keys follow each other. README.md gives the limit on a
-   burst. Ctrl-Z stops the clock until the game is brought back,
-   and is outside this promise.
+   burst. Ctrl-Z stops the clock until the game is brought back, and is outside this promise.
 7. A fault doesn't repeat itself on the screen, however long I take.
 8. The seed alone decides a night's faults. Nothing that I do prevents or moves one on the night's
    clock.

@@ -147,8 +147,8 @@ The clock and the season:
 - That a skip leaves the same traces as waiting would, and the same crowd unless it covers part of a
   warning. That a warning still lasts 4 seconds on your own clock, and that a skip ends a reset's
   message.
-- That a window of at least 40 by 16 has a full one's figures and message, and that a small one of
-  that size names just the keys that work.
+- That a small window of at least 40 by 16 has a full one's figures and message, and names just the
+  keys that work.
 - That an early reset of a source looks like one of any other house, and that each sentence about a
   reset is true.
 - That a storm night has the street, quirks, lag, crowd and first fault of the ordinary one.

@@ -1,5 +1,5 @@
-// Holds what's drawn until the terminal takes it. term_ui reads no key while it waits to draw, so
-// without this a slow terminal would make keys late, and change the score.
+// Holds what's drawn until the terminal takes it. term_ui does nothing else while it waits to draw,
+// so without this a slow terminal would hold up q, and leave keys to pile up in the inbox.
 import screen_io { ScreenIo }
 import tasks
 
