@@ -1,7 +1,8 @@
 import ./fault { Fault }
 import ./timing { Secret, Source }
 import ./helpers {
-  act, cells_of, mend_all, reset_source, select, text_of, wait, waste_resets, watch_for_fault,
+  Moves, act, mend_all, moments, reach, reset_source, screen_of, select, wait, waste_resets,
+  watch_for_fault,
 }
 
 test "the selection crosses the road, and wraps around at the ends" {
@@ -81,7 +82,7 @@ test "resetting every house ten times a second wins nothing" {
 }
 
 test "f does nothing once a night is saved, or on the last screen" {
-  var game = helpers.reach(3, :finale, each(Weather.all))
+  var game = reach(3, :finale, each(Weather.all))
   act(edit game, [:proceed])
   mend_all(edit game)
   if each(false, true) { act(edit game, [:proceed]) }
@@ -97,7 +98,7 @@ test "f works on a night that can't be saved, and the last reset's message stays
   ticks = game.night.timing.ticks
   act(edit game, [:skip])
   expect game.night.timing.ticks == ticks + 20
-  expect game.line(22) == "That was a follower, and your last reset."
+  expect screen_of(game).message() == "That was a follower, and your last reset."
 }
 
 test "what was skipped on one night doesn't carry over to the next" {
@@ -142,9 +143,9 @@ test "skipping shows what waiting would have, and never leaves a smaller crowd" 
   seed: Seed,
   level: Level,
   weather: Weather,
-  moves: helpers.Moves,
+  moves: Moves,
 ) {
-  for game in helpers.moments(seed, level, weather, moves) {
+  for game in moments(seed, level, weather, moves) {
     if game.night.outcome() is not none { return }
 
     var skipped = copy game, waited = copy game
@@ -185,7 +186,7 @@ test "whenever I skip, nobody minds a fault until four seconds after I could fir
   weather: Weather,
   turns: List<(Millis, Skips)>,
 ) {
-  var game = helpers.reach(seed, level, weather), sightings = Sightings {}
+  var game = reach(seed, level, weather), sightings = Sightings {}
   act(edit game, [:proceed])
   for (millis, skips) in turns {
     for _ in 0..millis / 10 {
@@ -209,20 +210,19 @@ fn storm_with(number: Int, fault: Fault, start: Duration) -> Game {
   Game { seed: 3, weather: :storm, level: :opening, night: tonight, phase: :watching }
 }
 
-fn Game.line(self, row: Int) -> Text { text_of(cells_of(self)[row]).trim() }
-
 // Presses r on the house that has this number on its door, and returns the message.
 fn Game.reset_at(edit self, time: Duration, number: Int) -> Text {
   @advance_to(time)
   select(edit self, number - 1)
   act(edit self, [:reset])
-  @line(22)
+  screen_of(self).message()
 }
 
 test "a storm says what's mended, and names both houses when the night is saved" {
   var game = storm_with(8, :stumble, 10s)
   expect game.reset_at(6100ms, 16) == "House 16 is mended, with 1 more to find."
-  expect game.line(13).contains("Mended 1 of 2") and game.line(0).contains("Resets ◆◆◆◆◇ ")
+  expect screen_of(game).line(13).contains("Mended 1 of 2")
+    and screen_of(game).line(0).contains("Resets ◆◆◆◆◇ ")
   (time, score) = each((13900ms, "1,300"), (30100ms, "1,125"))
   expect game.reset_at(time, 8) == "Found them! Houses 16 and 8 were at fault. You score {score}."
 }
@@ -230,9 +230,9 @@ test "a storm says what's mended, and names both houses when the night is saved"
 test "a storm that's left alone names both houses when the last spectator leaves" {
   var game = storm_with(8, :stumble, 10s)
   game.advance_to(49249ms)
-  expect game.line(22).starts_with("People are leaving!")
+  expect screen_of(game).message().starts_with("People are leaving!")
   game.advance_to(49250ms)
-  expect game.line(22) == "Everyone went home. Houses 16 and 8 were at fault."
+  expect screen_of(game).message() == "Everyone went home. Houses 16 and 8 were at fault."
 }
 
 test "a source is reported as only copying before its fault, and after it's mended" {
@@ -250,7 +250,7 @@ test "a reset of a source that's only copying looks just as it would if the faul
   var source = storm_with(17, :creep, 10s), follower = storm_with(8, :stumble, 12s)
   for time in [8100ms, 9900ms] {
     _ = (source.reset_at(time, 17), follower.reset_at(time, 17))
-    expect cells_of(source) == cells_of(follower)
+    expect screen_of(source).cells() == screen_of(follower).cells()
   }
 }
 
@@ -260,13 +260,15 @@ test "with too few resets the message stays, r still works, and Enter ends the n
   for number in [1, 3, 5] { expect game.reset_at(1100ms, number) != too_few }
   act(edit game, [:proceed])
   expect game.reset_at(1100ms, 7) == too_few and game.night.resets_left == 1
-  expect game.line(23) == "r reset   Enter end the night   q quit"
+  expect screen_of(game).line(23) == "r reset   Enter end the night   q quit"
 
-  expect game.reset_at(6100ms, 16) == too_few and game.line(13).contains("Mended 1 of 2")
+  expect game.reset_at(6100ms, 16) == too_few and screen_of(game).line(13).contains("Mended 1 of 2")
   game.advance_to(each(6100ms, 20s))
-  expect game.line(22) == too_few and game.line(23) == "Enter end the night   q quit"
+  expect screen_of(game).message() == too_few
+    and screen_of(game).line(23) == "Enter end the night   q quit"
 
   act(edit game, [:proceed])
-  expect game.line(22) == "Everyone went home. Houses 16 and 8 were at fault." and game.total() == 0
-  expect game.line(12).contains("*16←13*") and game.line(12).contains("*8←")
+  expect screen_of(game).message() == "Everyone went home. Houses 16 and 8 were at fault."
+    and game.total() == 0
+  expect screen_of(game).line(12).contains("*16←13*") and screen_of(game).line(12).contains("*8←")
 }

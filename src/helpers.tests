@@ -1,6 +1,6 @@
 // Ways for a test to play the game, and to look at it.
 import extra/term_ui as ui
-import extra/tui { Style }
+import extra/tui { Frame, Style }
 import ./game { Action, Game }
 import ./ink
 import ./season { Level, Seed, Weather }
@@ -94,21 +94,47 @@ pub fn moments(seed: Seed, level: Level, weather: Weather, moves: [Move]) -> Lis
   games
 }
 
-pub data Cell { glyph: Char, style: Style }
+// What the player sees in the window. Its rows and columns count from 0.
+pub data Snapshot { frame: Frame }
 
-// What the player sees in the window, by row and then column.
-pub fn cells_of(game: Game, size: (Int, Int) = (80, 24)) -> List<List<Cell>> {
+pub fn screen_of(game: Game, size: (Int, Int) = (80, 24)) -> Snapshot {
   var app = view.App.new(game), session = ui.Session.new(size)
-  frame = session.render((edit provider) => with ui.View = edit provider { view.show(edit app) })
-  frame.runs().map(runs => {
+  Snapshot {
+    frame: session.render((edit provider) => with ui.View = edit provider { view.show(edit app) }),
+  }
+}
+
+pub fn Snapshot.contains(self, text: Str) -> Bool { @frame.text().contains(text) }
+pub fn Snapshot.count(self, text: Str) -> Int { @frame.text().count(text) }
+
+pub fn Snapshot.line(self, row: Int) -> Text { text_of(@cells()[row]).trim() }
+
+// The message of a full window.
+pub fn Snapshot.message(self) -> Text { @line(22) }
+
+// The rows from `top` down as one line, so that a message reads the same however it's wrapped.
+pub fn Snapshot.words(self, top: Int = 0) -> Text {
+  words_in(@cells()[top..].flat_map(row => row + [blank]))
+}
+
+// By row, and then by column.
+pub fn Snapshot.cells(self) -> List<List<Cell>> {
+  @frame.runs().map(runs => {
     var row =
       runs.flat_map(run => run.text.char_list().map(glyph => Cell { glyph, style: run.style }))
-    row.grow_to(size.0, Cell { glyph: ' ', style: ink.plain })
+    row.grow_to(@frame.columns, blank)
     row
   })
 }
 
+pub data Cell { glyph: Char, style: Style }
+
+const blank = Cell { glyph: ' ', style: ink.plain }
+
 pub fn text_of(cells: [Cell]) -> Text { cells.map(cell => "{cell.glyph}").join("") }
+
+// The same, with one space between words and none around them.
+pub fn words_in(cells: [Cell]) -> Text { text_of(cells).words().list().join(" ") }
 
 // How many eighths of the cell a bar of a trace fills.
 pub fn Cell.bar_height(self) -> Int { ("▁▂▃▄▅▆▇█".char_list().find(@glyph) else -1) + 1 }

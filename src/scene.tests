@@ -1,5 +1,5 @@
 import ./helpers {
-  Cell, Moves, act, cells_of, mend_all, moments, reach, reset_source, select, text_of, wait,
+  Cell, Moves, act, mend_all, moments, reach, reset_source, screen_of, select, text_of, wait,
 }
 import ./season { Level, Seed, Weather }
 
@@ -25,7 +25,7 @@ fn lights_due(house: House, time: Int) -> List<Style?> {
 }
 
 fn expect_own_lights(game: Game) {
-  cells = cells_of(game)
+  cells = screen_of(game).cells()
   for house in 0..house_count {
     late = 50 * game.night.timing.traces[house][0]
     expect lights_seen(cells, house) == lights_due(house, game.now.ms() - late)
@@ -47,7 +47,7 @@ test "through the whole show, the houses that look wrong are the source and its 
   for _ in 0..100 {
     wait(edit game, 410ms)
     expect_own_lights(game)
-    cells = cells_of(game)
+    cells = screen_of(game).cells()
     for house in 0..house_count {
       if lights_seen(cells, house) != lights_due(house, game.now.ms()) { looked_wrong.add(house) }
     }
@@ -64,7 +64,7 @@ test "snow falls on every row of the street but those of the house numbers" {
   var game = Game.new(1), snowy_rows = Set<Int>()
   for _ in 0..30 {
     wait(edit game, 500ms)
-    for row, line in cells_of(game)[..13] {
+    for row, line in screen_of(game).cells()[..13] {
       if text_of(line).contains(".") { snowy_rows.add(row) }
     }
   }
@@ -92,7 +92,7 @@ test "until the night is decided, a label shows only the number, the pin and the
   for game in moments(seed, level, weather, moves) {
     if game.night.outcome() is not none { return }
 
-    cells = cells_of(game)
+    cells = screen_of(game).cells()
     for house in 0..house_count {
       pinned = pinned_trace_style(cells, house)
       seen = label_seen(cells, house)
@@ -118,7 +118,7 @@ test "a pinned house's number has its trace's color, as pins come and go, and in
   for house in [House(15), 16, 0, 7, 0] {
     select(edit game, house)
     act(edit game, [:pin])
-    cells = cells_of(game)
+    cells = screen_of(game).cells()
     for pin in game.pins {
       digits = label_seen(cells, pin).filter(cell => cell.glyph.is_digit())[.."{pin + 1}".size]
       expect digits.all(cell => cell.style.color == pinned_trace_style(cells, pin)?.color)
@@ -130,7 +130,8 @@ test "in the reveal, the rest of a pinned label still marks the source" {
   var game = copy moments(3, :opening, :ordinary, [])[0]
   reset_source(edit game)
   act(edit game, [:pin, :right])
-  expect text_of(label_seen(cells_of(game), 15).filter(cell => cell.style == ink.bad)) == "*←13*"
+  expect text_of(label_seen(screen_of(game).cells(), 15).filter(cell => cell.style == ink.bad))
+    == "*←13*"
 }
 
 test "once it's decided, the labels say who followed whom, and mark the sources and their followers" (
@@ -142,7 +143,7 @@ test "once it's decided, the labels say who followed whom, and mark the sources 
   var game = copy moments(seed, level, weather, [])[0]
   if is_saved { mend_all(edit game) } else { wait(edit game, 2m) }
 
-  cells = cells_of(game)
+  cells = screen_of(game).cells()
   secret = game.night.timing.secret
   for house, leader in secret.street.leaders {
     name = "{house + 1}" + (leader.map(other => "←{other + 1}") else "")
@@ -166,7 +167,7 @@ test "the road has each spectator who's left, and some look puzzled once they've
   moves: Moves,
 ) {
   for game in moments(seed, level, weather, moves) {
-    (cells, crowd) = (cells_of(game), game.night.crowd())
+    (cells, crowd) = (screen_of(game).cells(), game.night.crowd())
     expect cells[7].count(cell => cell.glyph is '▲' | 'Y') == crowd
     expect cells[6].count(cell => cell.glyph == '?')
       == if game.night.is_losing_crowd() { min(crowd, 3) } else { 0 }

@@ -1,27 +1,20 @@
 import ./fault { max_slip }
 import ./helpers {
-  Moves, act, cells_of, moments, reach, reset_source, select, text_of, wait, waste_resets,
-  watch_for_fault,
+  Moves, Snapshot, act, moments, reach, reset_source, screen_of, select, text_of, wait,
+  waste_resets, watch_for_fault,
 }
 import ./season { Level, Seed, Weather }
-
-// Reads a column back as a player would, by the height of its bar.
-fn height_at(frame: Frame, column: Size) -> Int {
-  frame.text().lines().sum(line => {
-    cell = line.char_list().get(column) else return 0
-    ("▁▂▃▄▅▆▇█".char_list().find(cell) else -1) + 1
-  })
-}
 
 test "every slip in a trace is drawn at its own time and height" (trace: Trace) {
   var frame = Frame.new((80, 2))
   draw_trace(edit frame, 0, 0, trace, ink.plain)
-  for ago, slip in trace { expect height_at(frame, 78 - ago) == slip }
+  cells = Snapshot { frame }.cells()
+  for ago, slip in trace { expect cells.sum(row => row[78 - ago].bar_height()) == slip }
 }
 
 // The chosen house comes first, and then the pins from the newest, with two rows for each.
 fn expect_own_traces(game: Game) {
-  cells = cells_of(game)
+  cells = screen_of(game).cells()
   for slot, house in [game.selected] + game.pins.reversed() {
     (upper, lower) = (cells[14 + slot * 2], cells[15 + slot * 2])
     trace = game.night.traces[house]
@@ -67,14 +60,13 @@ test "a saved night's traces stand still, while the lights go on and I choose an
   act(edit game, [:proceed])
   wait(edit game, 6100ms)
   reset_source(edit game)
-  expect text_of(cells_of(game)[22]).trim()
-    == "Found it! House 16 had a wobbly timer. You score 1,300."
-  expect text_of(cells_of(game)[15]).trim().ends_with(".▁▁▂▃▃")
+  expect screen_of(game).message() == "Found it! House 16 had a wobbly timer. You score 1,300."
+  expect screen_of(game).line(15).ends_with(".▁▁▂▃▃")
 
   wait(edit game, 24s)
   act(edit game, [:pin])
   select(edit game, 16)
-  cells = cells_of(game)
+  cells = screen_of(game).cells()
   expect text_of(cells[14]).contains("House 17") and cells[15].all(cell => cell.bar_height() == 0)
   expect text_of(cells[16]).contains("House 16") and text_of(cells[17]).trim().ends_with(".▁▁▂▃▃")
   expect game.night.houses_astray() == 0
@@ -95,8 +87,8 @@ test "a lost night's traces stand still from its last tick, in a window of any s
   var later = copy game
   wait(edit later, 7s)
   expect later.night.timing.traces != game.night.timing.traces
-  expect cells_of(later)[13..] == cells_of(game)[13..]
-  expect cells_of(later, (40, 10)) == cells_of(game, (40, 10))
+  expect screen_of(later).cells()[13..] == screen_of(game).cells()[13..]
+  expect screen_of(later, (40, 10)).cells() == screen_of(game, (40, 10)).cells()
 }
 
 // Whether `trace` is `other` moved this many ticks to the right, wherever both are on the screen.
@@ -116,8 +108,7 @@ test "a distant follower doesn't seem to be ahead of the source after 30 seconds
 
   select(edit game, 12)
   act(edit game, [:reset])
-  expect text_of(cells_of(game)[22]).trim()
-    == "Found it! House 13 had a creeping timer. You score 1,025."
+  expect screen_of(game).message() == "Found it! House 13 had a creeping timer. You score 1,025."
 }
 
 // The timing goes on after the crowd has left, so this watches for three minutes.
@@ -152,7 +143,7 @@ test "a small window shows the newest part of each trace that fits, and no more 
   left = (columns - width) / 2
   has_words = columns >= 40 and rows >= 16  // view.tests reads those, under the traces.
   for game in moments(seed, level, weather, moves) {
-    (full, small) = (cells_of(game), cells_of(game, (columns, rows)))
+    (full, small) = (screen_of(game).cells(), screen_of(game, (columns, rows)).cells())
     traces_shown = min(1 + game.pins.size, (rows - 2) / 2)
     for row, line in small[2..] {
       if row < traces_shown * 2 {
@@ -170,7 +161,7 @@ test "a small window shows the newest part of each trace that fits, and no more 
 test "the axis says how long ago each bar was" {
   var game = Game.new(1)
   act(edit game, [:proceed])
-  axis = cells_of(game)[13]
+  axis = screen_of(game).cells()[13]
   (column, label) = each((78, "now"), (62, "4s ago"), (46, "8s ago"), (30, "12s ago"))
   expect text_of(axis[column - 5..min(column + 4, 80)]).contains(label)
 }

@@ -1,6 +1,9 @@
 // A Session runs the view with no terminal, and a Player delivers its keys as the inbox would.
 import ./game { Action }
-import ./helpers { Cell, Moves, act, cells_of, moments, text_of }
+import ./helpers {
+  Cell, Moves, Snapshot, act, mend_all, moments, reach, reset_follower, screen_of, select, text_of,
+  wait, waste_resets, watch_for_fault, words_in,
+}
 import ./keys { Keyboard }
 import ./season { Level, Seed, Weather }
 import ./street { House, door_of, side_of }
@@ -13,15 +16,15 @@ fn Player.new(seed: u64, size: (Int, Int) = (80, 24), weather: Weather = :ordina
   player
 }
 
-fn Player.frame(edit self) -> Frame {
+fn Player.screen(edit self) -> Snapshot {
   edit app = @app
-  @session.render((edit provider) => with ui.View = edit provider { show(edit app) })
+  Snapshot {
+    frame: @session.render((edit provider) => with ui.View = edit provider { show(edit app) }),
+  }
 }
 
-fn Player.screen(edit self) -> Text { @frame().text() }
-
 // These return the screen that follows.
-fn Player.press(edit self, keys: Str) -> Text {
+fn Player.press(edit self, keys: Str) -> Snapshot {
   var keyboard = Keyboard.new()
   (typed, now) = (keyboard.push(keys), @app.now)
   @app.receive(Delivery { presses: typed.actions.map(action => Press { action, at: now }), now })
@@ -29,26 +32,26 @@ fn Player.press(edit self, keys: Str) -> Text {
   @screen()
 }
 
-fn Player.wait(edit self, time: Duration) -> Text {
+fn Player.wait(edit self, time: Duration) -> Snapshot {
   @session.advance(time)
   @app.receive(Delivery { presses: [], now: @app.now + time })
   @screen()
 }
 
-fn Player.wait_until(edit self, time: Duration) -> Text { @wait(time - @app.game.now) }
+fn Player.wait_until(edit self, time: Duration) -> Snapshot { @wait(time - @app.game.now) }
 
-fn Player.go_to(edit self, house: House) -> Text {
+fn Player.go_to(edit self, house: House) -> Snapshot {
   steps = (door_of(house) - door_of(@app.game.selected)).floor_mod(10)
   @press("l".repeat(steps) + if side_of(house) == 0 { "k" } else { "j" })
 }
 
-fn Player.press_at(edit self, time: Duration, keys: Str) -> Text {
+fn Player.press_at(edit self, time: Duration, keys: Str) -> Snapshot {
   _ = @wait_until(time)
   @press(keys)
 }
 
 // Presses r on the house that has this number on its door.
-fn Player.reset_at(edit self, time: Duration, number: Int) -> Text {
+fn Player.reset_at(edit self, time: Duration, number: Int) -> Snapshot {
   _ = @wait_until(time)
   _ = @go_to(number - 1)
   @press("r")
@@ -71,7 +74,7 @@ test "the screen shows twenty houses, forty spectators and the resets" {
 test "arrows and letters both move the highlight" {
   var player = Player.new(1)
   _ = player.press("\r" + each("\x1b[C\x1b[C\x1b[B\x1b[D", "lljh"))
-  expect ui.highlighted_text(player.frame()).trim() == "4"
+  expect ui.highlighted_text(player.screen().frame).trim() == "4"
 }
 
 test "each key does what README.md says, and any other does nothing" {
@@ -170,9 +173,6 @@ test "a small window says that p resumes a night that's paused" {
   expect player.press("p").contains("p resumes")
 }
 
-// The screen as one line, so that a message reads the same however it's wrapped.
-fn unwrapped(screen: Str) -> Text { screen.words().list().join(" ") }
-
 test "a window that's one row short says what each reset did, and what Enter does" {
   var player = Player.new(3, (80, 23))
   expect player.screen().contains("Enter start the show")
@@ -190,12 +190,12 @@ test "a window of 40 by 16 has four traces, the crowd, the resets, the score and
   var player = Player.new(3, (40, 16))
   _ = player.press("\r l l ")
   _ = player.go_to(15)
-  var screen = unwrapped(player.wait_until(20100ms))
+  var screen = player.wait_until(20100ms).words()
   expect [1, 3, 5, 16].all(number => screen.contains("House {number} "))
   expect screen.contains("Spectators 34 Resets ◆◆◆◆ Score 0")
   expect screen.contains("People are leaving! Tonight is worth 1,150.")
 
-  screen = unwrapped(player.press("r"))
+  screen = player.press("r").words()
   expect screen.contains("Found it! House 16 had a wobbly timer. You score 1,150.")
   expect screen.contains("Score 1,150") and screen.contains("Enter go on")
 }
@@ -228,10 +228,10 @@ test "the header has the night, the crowd, the resets and the season's total" (
   moves: Moves,
 ) {
   for game in moments(seed, level, weather, moves) {
-    (header, tonight) = (cells_of(game)[0], game.night)
+    (header, tonight) = (screen_of(game).cells()[0], game.night)
     resets =
       "◆".repeat(tonight.resets_left) + "◇".repeat(level.resets_in(weather) - tonight.resets_left)
-    expect text_of(header).words().list().join(" ")
+    expect words_in(header)
       == "Night {Int(level) + 1}: {level.title} Spectators {tonight.crowd()} Resets {resets} Score {game.total().with_commas()}"
     expect (header[32].style == ink.bad) == tonight.is_losing_crowd()
   }
@@ -244,7 +244,8 @@ test "nothing is drawn in the color of its background" (
   moves: Moves,
 ) {
   for game in moments(seed, level, weather, moves) {
-    expect cells_of(game)
+    expect screen_of(game)
+      .cells()
       .all(row => row.all(cell => cell.glyph == ' ' or cell.style.color != cell.style.background))
   }
 }
@@ -252,9 +253,11 @@ test "nothing is drawn in the color of its background" (
 test "a larger window shows the same picture, in its middle" {
   var usual = Player.new(3), large = Player.new(3, (100, 30))
   _ = (usual.press("\r l l "), large.press("\r l l "))
-  expected =
-    usual.wait(20s).lines().map(line => if line.is_empty() { "" } else { " ".repeat(10) + line })
-  expect large.wait(20s).lines()[3..27].join("\n") == expected.join("\n")
+  expected = usual.wait(20s).frame
+    .text()
+    .lines()
+    .map(line => if line.is_empty() { "" } else { " ".repeat(10) + line })
+  expect large.wait(20s).frame.text().lines()[3..27].join("\n") == expected.join("\n")
 }
 
 test "a window of any size shows the game, or asks for more room" (columns: u8, rows: u8) {
@@ -302,13 +305,13 @@ test "a pause shows nothing of any house's timing" (
   for game in moments(seed, level, weather, moves) {
     var paused = copy game
     act(edit paused, [:pause])
-    cells = cells_of(paused)
+    cells = screen_of(paused).cells()
     expect cells.all(row => row.all(cell => cell.glyph != '●'))
     expect cells[13..].all(
       row => row.all(cell => cell.bar_height() == 0) and not text_of(row).contains("ms late")
     )
-    expect words_in(cells_of(paused, (79, 23))[2..]) == "Paused Enter or p resume q quit"
-    for size in [(39, 23), (79, 15)] { expect words_in(cells_of(paused, size)[2..]) == "" }
+    expect screen_of(paused, (79, 23)).words(top: 2) == "Paused Enter or p resume q quit"
+    for size in [(39, 23), (79, 15)] { expect screen_of(paused, size).words(top: 2) == "" }
   }
 }
 
@@ -400,13 +403,13 @@ test "a reset of the source before its fault looks like one of any house that's 
   number = player.app.game.night.timing.secret.sources[0].house + 1
   for time in [100ms, 600ms, 3100ms, 3900ms] {
     _ = (player.reset_at(time, number), other.reset_at(time, number))
-    expect cells_of(player.app.game) == cells_of(other.app.game)
+    expect screen_of(player.app.game).cells() == screen_of(other.app.game).cells()
   }
 }
 
 test "the keys line of the show offers f" {
   var player = watching(3, each(Weather.all))
-  expect player.screen().lines()[23].trim()
+  expect player.screen().line(23)
     == "arrows choose   Space pin   r reset   f skip   p pause   q quit"
 }
 
@@ -440,7 +443,7 @@ test "the crowd leaves and the traces fill in during a skip, and the pin and the
   screen = player.press("f")
   expect screen.contains("Spectators 28")
   expect player.app.game.pins == [15] and player.app.game.selected == 16
-  expect screen.lines()[13..] == waiter.wait_until(30100ms).lines()[13..]
+  expect screen.cells()[13..] == waiter.wait_until(30100ms).cells()[13..]
   expect player.reset_at(20600ms, 16).contains("You score 1,000.")
 }
 
@@ -515,8 +518,8 @@ test "the first frame after a burst of skips shows the fault, at a house that's 
   var player = watching(3)
   screen = player.press_at(100ms, "f".repeat(2000) + each("", "r", "\r", "pp", "p\r") + "hhhj lk")
   expect player.app.game.night.timing.ticks < 1000 * 20
-  expect screen.lines()[14].contains("House 17") and screen.lines()[16].contains("House 16")
-  expect screen.lines()[17].contains("ms late") and player.session.next_timeout() == some(1ms)
+  expect screen.line(14).contains("House 17") and screen.line(16).contains("House 16")
+  expect screen.line(17).contains("ms late") and player.session.next_timeout() == some(1ms)
 }
 
 test "skips that do nothing don't hold up the keys behind them" {
@@ -590,11 +593,11 @@ fn expect_alike(first: [List<Cell>], second: [List<Cell>]) {
 // One second of a night in which the player looks around, pins, pauses, and wastes every reset.
 fn search_in_vain(edit game: Game, second: Int) {
   if game.phase is not :watching and second > 0 { act(edit game, [:proceed]) }
-  helpers.wait(edit game, 1s)
+  wait(edit game, 1s)
   if game.phase is not :watching { return }
 
-  if second >= 14 and second % 5 == 4 { helpers.reset_follower(edit game) }
-  helpers.select(edit game, second * 7 % 20)
+  if second >= 14 and second % 5 == 4 { reset_follower(edit game) }
+  select(edit game, second * 7 % 20)
   if second % 3 == 0 { act(edit game, [:pin]) }
   if second % 10 == 6 { act(edit game, [:pause]) }
 }
@@ -602,7 +605,7 @@ fn search_in_vain(edit game: Game, second: Int) {
 test "until a night is decided, only the lights and the traces tell one seed from another" {
   level = each(Level.all)
   weather = each(Weather.all)
-  var games = List.filled_by(12, seed => helpers.reach(u64(seed), level, weather))
+  var games = List.filled_by(12, seed => reach(u64(seed), level, weather))
   for edit game in games { game.advance_to(2m) }
 
   var compared = List<(Int, Bool, Int, House?)>()
@@ -611,7 +614,7 @@ test "until a night is decided, only the lights and the traces tell one seed fro
     undecided = games.filter(game => game.night.outcome() is none)
     for facts, alike in undecided.group_by(open_facts) {
       if alike.size < 2 { continue }
-      screens = alike.map(game => cells_of(game))
+      screens = alike.map(game => screen_of(game).cells())
       for screen in screens[1..] { expect_alike(screens[0], screen) }
       compared.push(facts)
     }
@@ -626,8 +629,8 @@ test "until a night is decided, only the lights and the traces tell one seed fro
 
 test "the last wasted reset offers to end the night" {
   var player = Player.new(1)
-  helpers.watch_for_fault(edit player.app.game)
-  helpers.waste_resets(edit player.app.game)
+  watch_for_fault(edit player.app.game)
+  waste_resets(edit player.app.game)
   _ = player.wait(player.app.game.now)
   expect player.screen().contains("your last reset") and player.press("\r").contains("went home")
 }
@@ -699,13 +702,13 @@ type Steps = List<Step> where it.size <= 12
 
 // The game at a night's briefing, at the start of its show, and after each step.
 fn games_along(seed: Seed, level: Level, weather: Weather, steps: [Step]) -> List<Game> {
-  var game = helpers.reach(seed, level, weather)
+  var game = reach(seed, level, weather)
   var games: List<Game> = [game]
   for step in [Step.press(:proceed)] + steps {
     match step {
       :press(action) => act(edit game, [action])
-      :wait(millis) => helpers.wait(edit game, Duration.from_ms(millis))
-      :mend => if game.phase is :watching { helpers.mend_all(edit game) }
+      :wait(millis) => wait(edit game, Duration.from_ms(millis))
+      :mend => if game.phase is :watching { mend_all(edit game) }
       :guess_wrong => act(edit game, [:right, :reset, :right, :reset])
     }
 
@@ -714,8 +717,6 @@ fn games_along(seed: Seed, level: Level, weather: Weather, steps: [Step]) -> Lis
 
   games
 }
-
-fn words_in(rows: [List<Cell>]) -> Text { unwrapped(rows.map(row => text_of(row)).join(" ")) }
 
 type Columns = Int where 40 <= it <= 100
 type Rows = Int where 16 <= it <= 30
@@ -734,22 +735,22 @@ test "a window of at least 40 by 16 gives a full one's figures, message and trac
   rows: Rows,
 ) {
   for game in games_along(seed, level, weather, steps) {
-    full = cells_of(game)
+    full = screen_of(game).cells()
     for size in small_windows(columns, rows) {
-      small = words_in(cells_of(game, size))
-      expect small.contains(words_in([full[0][32..]])) and small.contains(words_in([full[22]]))
+      small = screen_of(game, size).words()
+      expect small.contains(words_in(full[0][32..])) and small.contains(words_in(full[22]))
       if game.phase is not :watching { continue }
-      for row in 14..16 + game.pins.size * 2 { expect small.contains(words_in([full[row][..15]])) }
+      for row in 14..16 + game.pins.size * 2 { expect small.contains(words_in(full[row][..15])) }
     }
   }
 }
 
 test "a small window says that the season is over, with its score and its seed" {
-  var game = helpers.reach(18_446_744_073_709_551_615, :finale, :storm)
+  var game = reach(18_446_744_073_709_551_615, :finale, :storm)
   act(edit game, [:proceed])
-  helpers.mend_all(edit game)
+  mend_all(edit game)
   act(edit game, [:proceed])
-  expect words_in(cells_of(game, (40, 16))[1..])
+  expect screen_of(game, (40, 16)).words(top: 1)
     == "Spectators 40 Resets ◆◇◇◇ Score 6,100 The season is over "
       + "--storm --seed 18446744073709551615 plays these nights again. q quit"
 }
@@ -768,7 +769,7 @@ test "a small window of at least 40 by 16 names a key just when it works" (
     for _ in 0..10 { act(edit guessed, [:right, :reset]) }
 
     for size in small_windows(columns, rows) {
-      screen = words_in(cells_of(game, size))
+      screen = screen_of(game, size).words()
       names = screen.words().list()
       expect names.has("arrows") == (after_action(game, :right) != game)
       expect names.has("Space") == (after_action(game, :pin) != game)

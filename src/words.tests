@@ -1,53 +1,51 @@
 import ./helpers {
-  act, cells_of, mend_all, reach, reset_follower, reset_source, text_of, wait, waste_resets,
-  watch_for_fault,
+  Moves, act, mend_all, moments, reach, reset_follower, reset_source, screen_of, select, wait,
+  waste_resets, watch_for_fault,
 }
 import ./street { House, house_count }
-
-fn message_seen(game: Game) -> Text { text_of(cells_of(game)[22]).trim() }
 
 test "the message says what tonight is worth, as spectators and resets go" {
   var game = reach(3, :carols)
   watch_for_fault(edit game)
   wait(edit game, 3750ms)
-  expect message_seen(game) == "Whose trace leaves the beat first? Tonight is worth 1,300."
+  expect screen_of(game).message() == "Whose trace leaves the beat first? Tonight is worth 1,300."
   wait(edit game, 250ms)
-  expect message_seen(game) == "People are leaving! Tonight is worth 1,300."
+  expect screen_of(game).message() == "People are leaving! Tonight is worth 1,300."
 
   while game.night.crowd() > 30 { wait(edit game, 250ms) }
-  expect message_seen(game) == "People are leaving! Tonight is worth 1,050."
+  expect screen_of(game).message() == "People are leaving! Tonight is worth 1,050."
 
   reset_follower(edit game)
   wait(edit game, 3999ms)
-  expect message_seen(game)
+  expect screen_of(game).message()
     == "House {game.selected + 1} is only a follower. It will soon copy the error again."
   wait(edit game, 1ms)
   worth = game.night.crowd() * 25 + 200
-  expect message_seen(game) == "People are leaving! Tonight is worth {worth.with_commas()}."
+  expect screen_of(game).message() == "People are leaving! Tonight is worth {worth.with_commas()}."
 }
 
 test "a first night opens worth 1,300 in either season, since each fault will take a reset" {
   var game = Game.new(3, each(Weather.all))
   act(edit game, [:proceed])
-  expect message_seen(game) == "Whose trace leaves the beat first? Tonight is worth 1,300."
+  expect screen_of(game).message() == "Whose trace leaves the beat first? Tonight is worth 1,300."
 }
 
 test "mending both of a storm's faults at once scores what the night was said to be worth" {
   var game = Game.new(3, :storm)
   act(edit game, [:proceed])
   wait(edit game, 20100ms)
-  expect message_seen(game) == "People are leaving! Tonight is worth 1,125."
+  expect screen_of(game).message() == "People are leaving! Tonight is worth 1,125."
   mend_all(edit game)
-  expect message_seen(game) == "Found them! Houses 16 and 13 were at fault. You score 1,125."
+  expect screen_of(game).message() == "Found them! Houses 16 and 13 were at fault. You score 1,125."
 }
 
 test "whatever came before, saving a night scores its stated worth, less 25 for each who leaves" (
   seed: season.Seed,
   level: Level,
   weather: Weather,
-  moves: helpers.Moves,
+  moves: Moves,
 ) {
-  for moment in helpers.moments(seed, level, weather, moves) {
+  for moment in moments(seed, level, weather, moves) {
     (_, some(worth)) = message(moment).0.cut_text("Tonight is worth ") else continue
     var game = copy moment
     mend_all(edit game)
@@ -62,15 +60,15 @@ test "a last reset that went on a follower is still reported after another r" {
   waste_resets(edit game)
   act(edit game, [:reset, :right, :reset])
   wait(edit game, 10s)
-  expect message_seen(game) == "That was a follower, and your last reset."
+  expect screen_of(game).message() == "That was a follower, and your last reset."
 }
 
 test "the rules before a night say that a wrong guess costs a reset" {
   level = each(Level.all)
   weather = each(Weather.all)
-  lines = cells_of(reach(3, level, weather)).map(row => text_of(row))
-  expect lines[19].trim() == "A wrong guess costs a reset, even if the house is on the beat."
-  expect lines[21].trim() == forecast(level, weather)
+  screen = screen_of(reach(3, level, weather))
+  expect screen.line(19) == "A wrong guess costs a reset, even if the house is on the beat."
+  expect screen.line(21) == forecast(level, weather)
 }
 
 test "a decided night names its source and its fault, and a saved one gives its own score" {
@@ -84,12 +82,10 @@ test "a decided night names its source and its fault, and a saved one gives its 
   var lost = copy saved
 
   reset_source(edit saved)
-  expect message_seen(saved) == "Found it! {culprit} You score {score}."
+  expect screen_of(saved).message() == "Found it! {culprit} You score {score}."
   wait(edit lost, 2m)
-  expect message_seen(lost) == "Everyone went home. {culprit}"
+  expect screen_of(lost).message() == "Everyone went home. {culprit}"
 }
-
-fn screen_of(game: Game) -> Text { cells_of(game).map(row => text_of(row)).join("\n") }
 
 test "only a storm's rules give the number of faults, and only its show counts those mended" {
   (level, faults) =
@@ -111,21 +107,22 @@ test "three faults are counted down as they're mended, and named in the order of
   act(edit game, [:proceed])
   var perfect = copy game
   mend_all(edit perfect)
-  expect message_seen(perfect) == "Found them! Houses 18, 7 and 19 were at fault. You score 1,200."
+  expect screen_of(perfect).message()
+    == "Found them! Houses 18, 7 and 19 were at fault. You score 1,200."
   expect screen_of(perfect).contains("Mended 3 of 3")
 
   wait(edit game, 17s)
   for (number, left) in [(19, 2), (18, 1)] {
-    helpers.select(edit game, number - 1)
+    select(edit game, number - 1)
     act(edit game, [:reset])
-    expect message_seen(game) == "House {number} is mended, with {left} more to find."
+    expect screen_of(game).message() == "House {number} is mended, with {left} more to find."
     expect screen_of(game).contains("Mended {3 - left} of 3")
   }
 
   wait(edit game, 4s)
-  expect message_seen(game).starts_with("People are leaving!")
+  expect screen_of(game).message().starts_with("People are leaving!")
   wait(edit game, 15m)
-  expect message_seen(game) == "Everyone went home. Houses 18, 7 and 19 were at fault."
+  expect screen_of(game).message() == "Everyone went home. Houses 18, 7 and 19 were at fault."
   expect game.night.score() == 0
 }
 
@@ -135,7 +132,7 @@ test "the last screen says how to play the same nights again, and an ordinary on
   act(edit game, [:proceed])
   mend_all(edit game)
   act(edit game, [:proceed])
-  expect message_seen(game) == "{flags} plays these nights again."
+  expect screen_of(game).message() == "{flags} plays these nights again."
   expect screen_of(game).count("--storm") == 1
 }
 
@@ -182,16 +179,16 @@ test "whichever house I reset, and whenever, every sentence that I'm told of it 
   seed: season.Seed,
   level: Level,
   weather: Weather,
-  moves: helpers.Moves,
+  moves: Moves,
   mends_first: Bool,
 ) {
-  for moment in helpers.moments(seed, level, weather, moves) {
+  for moment in moments(seed, level, weather, moves) {
     var before = copy moment
     if mends_first { reset_source(edit before) }
     if before.night.resets_left == 0 { return }
 
     for house in 0..house_count {
-      helpers.select(edit before, house)
+      select(edit before, house)
       var after = copy before
       act(edit after, [:reset])
       if after.night.outcome() is not none { continue }
