@@ -1,26 +1,26 @@
 import ./fault { Fault }
 import ./timing { Secret, Source }
 import ./helpers {
-  Moves, act, mend_all, moments, reach, reset_source, screen_of, select, wait, waste_resets,
-  watch_for_fault,
+  Moves, act, mend_all, moments, numbered, reach, reset_house, reset_source, screen_of, wait,
+  waste_resets, watch_for_fault,
 }
 
 test "the selection crosses the road, and wraps around at the ends" {
   var game = Game.new(1)
   act(edit game, [:proceed, :left])
-  expect game.selected == 18
+  expect game.selected == numbered(19)
   act(edit game, [:down, :down])
-  expect game.selected == 19
+  expect game.selected == numbered(20)
   act(edit game, [:right, :right, :up])
-  expect game.selected == 2
+  expect game.selected == numbered(3)
 }
 
 test "a fourth pin replaces the oldest, and pinning again unpins" {
   var game = Game.new(1)
   act(edit game, [:proceed, :pin, :right, :pin, :right, :pin, :right, :pin])
-  expect game.pins == [2, 4, 6]
+  expect game.pins == [3, 5, 7].map(numbered)
   act(edit game, [:left, :pin])
-  expect game.pins == [2, 6]
+  expect game.pins == [3, 7].map(numbered)
 }
 
 test "the night stands still during the briefing and a pause, and can't be played" {
@@ -31,7 +31,7 @@ test "the night stands still during the briefing and a pause, and can't be playe
   act(edit game, [:pause, :right, :reset])
   wait(edit game, 10m)
   act(edit game, [:pause])
-  expect game.night == before and game.selected == 0 and game.phase == :watching
+  expect game.night == before and game.selected == numbered(1) and game.phase == :watching
 }
 
 test "Enter doesn't end a night that can still be saved, but ends one that can't" {
@@ -213,8 +213,7 @@ fn storm_with(number: Int, fault: Fault, start: Duration) -> Game {
 // Presses r on the house that has this number on its door, and returns the message.
 fn Game.reset_at(edit self, time: Duration, number: Int) -> Text {
   @advance_to(time)
-  select(edit self, number - 1)
-  act(edit self, [:reset])
+  reset_house(edit self, number)
   screen_of(self).message()
 }
 

@@ -1,11 +1,21 @@
 // Ways for a test to play the game, and to look at it.
+//
+// A helper that chooses or resets a house takes the number on its door, from 1 to 20. The game's
+// own Houses count from 0, so `number_of` and `numbered` convert.
 import extra/term_ui as ui
 import extra/tui { Frame, Style }
 import ./game { Action, Game }
+import ./inbox { Delivery, Press }
 import ./ink
+import ./keys { Keyboard }
 import ./season { Level, Seed, Weather }
-import ./street { House, door_of, house_count, side_of }
+import ./street { House, door_of, doors, house_count, number_of, side_of }
 import ./view
+
+pub fn numbered(number: Int) -> House { number - 1 }
+
+// The number of the house whose fault begins first tonight.
+pub fn source_number(game: Game) -> Int { number_of(game.night.timing.secret.sources[0].house) }
 
 pub fn wait(edit game: Game, time: Duration) { game.advance_to(game.now + time) }
 
@@ -13,9 +23,20 @@ pub fn act(edit game: Game, actions: [Action]) {
   for action in actions { game.press(action, game.now) }
 }
 
-pub fn select(edit game: Game, house: House) {
-  act(edit game, [if side_of(house) == 0 { :up } else { :down }])
-  while door_of(game.selected) != door_of(house) { act(edit game, [:right]) }
+// The actions that move the choice from one house to another.
+pub fn walk(from: Int, to: Int) -> List<Action> {
+  steps = (door_of(numbered(to)) - door_of(numbered(from))).floor_mod(doors)
+  across: Action = if side_of(numbered(to)) == 0 { :up } else { :down }
+  List.filled(steps, Action.right) + [across]
+}
+
+pub fn select(edit game: Game, number: Int) {
+  act(edit game, walk(number_of(game.selected), number))
+}
+
+pub fn reset_house(edit game: Game, number: Int) {
+  select(edit game, number)
+  act(edit game, [:reset])
 }
 
 // Starts the night, and watches until the fault has been showing for a moment.
@@ -27,16 +48,14 @@ pub fn watch_for_fault(edit game: Game) {
 // Resets the first source that's still unmended, or else the night's first.
 pub fn reset_source(edit game: Game) {
   timing = game.night.timing
-  select(edit game, (timing.unmended.first() else timing.secret.sources[0]).house)
-  act(edit game, [:reset])
+  reset_house(edit game, number_of((timing.unmended.first() else timing.secret.sources[0]).house))
 }
 
 // Mends each fault that's left, this long after it begins, or at once if that's past.
 pub fn mend_all(edit game: Game, delay: Duration = 0s) {
   for source in copy game.night.timing.unmended {
     wait(edit game, max(250ms * (source.onset + 1 - game.night.timing.ticks) + delay, 0s))
-    select(edit game, source.house)
-    act(edit game, [:reset])
+    reset_house(edit game, number_of(source.house))
   }
 }
 
@@ -45,8 +64,7 @@ pub fn reset_follower(edit game: Game) {
   timing = game.night.timing
   for house in 0..house_count {
     if not timing.is_faulty(house) and timing.is_late(house) and not timing.is_held(house) {
-      select(edit game, house)
-      return act(edit game, [:reset])
+      return reset_house(edit game, number_of(house))
     }
   }
 }
@@ -86,7 +104,7 @@ pub fn moments(seed: Seed, level: Level, weather: Weather, moves: [Move]) -> Lis
   var games: List<Game> = [game]
   for move in moves {
     wait(edit game, Duration.from_ms(move.after))
-    select(edit game, move.house)
+    select(edit game, number_of(move.house))
     act(edit game, [if move.resets { :reset } else { :pin }])
     games.push(game)
   }
@@ -98,10 +116,8 @@ pub fn moments(seed: Seed, level: Level, weather: Weather, moves: [Move]) -> Lis
 pub data Snapshot { frame: Frame }
 
 pub fn screen_of(game: Game, size: (Int, Int) = (80, 24)) -> Snapshot {
-  var app = view.App.new(game), session = ui.Session.new(size)
-  Snapshot {
-    frame: session.render((edit provider) => with ui.View = edit provider { view.show(edit app) }),
-  }
+  var player = Player { app: view.App.new(game), session: ui.Session.new(size) }
+  player.screen()
 }
 
 pub fn Snapshot.contains(self, text: Str) -> Bool { @frame.text().contains(text) }
@@ -138,3 +154,76 @@ pub fn words_in(cells: [Cell]) -> Text { text_of(cells).words().list().join(" ")
 
 // How many eighths of the cell a bar of a trace fills.
 pub fn Cell.bar_height(self) -> Int { ("▁▂▃▄▅▆▇█".char_list().find(@glyph) else -1) + 1 }
+
+table key_for(action: Action) -> Str {
+  :left    => "\x1b[D"
+  :right   => "l"
+  :up      => "k"
+  :down    => "\x1b[B"
+  :pin     => " "
+  :reset   => "r"
+  :skip    => "f"
+  :proceed => "\r"
+  :pause   => "p"
+}
+
+// What a terminal sends for these actions.
+pub fn keys_for(actions: [Action]) -> Text { actions.map(action => key_for(action)).join("") }
+
+// A Session runs the view with no terminal, and a Player delivers its keys as the inbox would.
+pub data Player { app: view.App, session: ui.Session }
+
+pub fn Player.new(seed: Seed, size: (Int, Int) = (80, 24), weather: Weather = :ordinary) -> Player {
+  playing(Game.new(seed, weather), size)
+}
+
+pub fn playing(game: Game, size: (Int, Int) = (80, 24)) -> Player {
+  var player = Player { app: view.App.new(game), session: ui.Session.new(size) }
+  _ = player.screen()
+  player
+}
+
+// A player who has just started the first night.
+pub fn watching(seed: Seed, weather: Weather = :ordinary) -> Player {
+  var player = Player.new(seed, weather: weather)
+  _ = player.press("\r")
+  player
+}
+
+pub fn Player.screen(edit self) -> Snapshot {
+  edit app = @app
+  frame = @session.render((edit provider) => with ui.View = edit provider { view.show(edit app) })
+  Snapshot { frame }
+}
+
+// These return the screen that follows.
+pub fn Player.press(edit self, keys: Str) -> Snapshot {
+  var keyboard = Keyboard.new()
+  (typed, now) = (keyboard.push(keys), @app.now)
+  @app.receive(Delivery { presses: typed.actions.map(action => Press { action, at: now }), now })
+  @session.send_keys(typed.controls.utf8_lossy())
+  @screen()
+}
+
+pub fn Player.wait(edit self, time: Duration) -> Snapshot {
+  @session.advance(time)
+  @app.receive(Delivery { presses: [], now: @app.now + time })
+  @screen()
+}
+
+pub fn Player.wait_until(edit self, time: Duration) -> Snapshot { @wait(time - @app.game.now) }
+
+pub fn Player.go_to(edit self, number: Int) -> Snapshot {
+  @press(keys_for(walk(number_of(@app.game.selected), number)))
+}
+
+pub fn Player.press_at(edit self, time: Duration, keys: Str) -> Snapshot {
+  _ = @wait_until(time)
+  @press(keys)
+}
+
+pub fn Player.reset_at(edit self, time: Duration, number: Int) -> Snapshot {
+  _ = @wait_until(time)
+  _ = @go_to(number)
+  @press("r")
+}

@@ -4,6 +4,7 @@ import sockets { FakeSignals }
 import system { FakeEnv, FakeLog, FakeStdin, FakeStdout }
 import tasks
 import unix { FakeTerminal }
+import ./helpers { keys_for, walk }
 
 with Env = FakeEnv { vars: Map(), arguments: ["--seed", "7"] },
   Log = FakeLog.new(),
@@ -97,18 +98,6 @@ test "the same timed keys with f among them print the same score, however slowly
   expect Stdout.out.ends_with("Seed 3: 1000 points\n")
 }
 
-table key_for(action: game.Action) -> Str {
-  :left    => "\x1b[D"
-  :right   => "l"
-  :up      => "k"
-  :down    => "\x1b[B"
-  :pin     => " "
-  :reset   => "r"
-  :skip    => "f"
-  :proceed => "\r"
-  :pause   => "p"
-}
-
 type Millis = Int where 0 <= it <= 3000
 type Copies = Int where 1 <= it <= 300
 
@@ -138,7 +127,7 @@ test "whatever keys and resizes come with it, each key counts once, and from its
 
   presses.sort_by(press => press.0)
   for at, together in presses.group_by(press => press.0) {
-    Stdin.after(at, together.map(press => key_for(press.1)).join(""))
+    Stdin.after(at, keys_for(together.map(press => press.1)))
     for (_, action) in together { expected.press(action, at) }
   }
 
@@ -351,12 +340,11 @@ test "mending each of seed 3's storm faults a second after it begins prints a pe
   var start = 1s
   for level in season.Level.all {
     Stdin.after(start, "\r")
-    var door = 0
+    var chosen = 1
     for source in level.night(3, :storm).timing.secret.sources {
-      across = if source.house % 2 == 0 { "k" } else { "j" }
-      along = "l".repeat((source.house / 2 - door).floor_mod(10))
-      Stdin.after(start + 250ms * (source.onset + 1) + 1s, "{along}{across}r")
-      door = source.house / 2
+      number = source.house + 1
+      Stdin.after(start + 250ms * (source.onset + 1) + 1s, keys_for(walk(chosen, number)) + "r")
+      chosen = number
     }
 
     Stdin.after(start + 19s, "\r")

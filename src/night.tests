@@ -1,5 +1,6 @@
 import random
 import ./fault { Fault }
+import ./helpers { numbered }
 import ./season { Level, Weather }
 import ./street { Street, house_count }
 import ./timing { Source, Sources }
@@ -126,15 +127,14 @@ fn with_second_fault(number: Int, fault: Fault, start: Duration) -> Night {
 
 fn Night.wait_until(edit self, time: Duration) { @run_until(time.ms() / 250) }
 
-// These name a house by the number on its door.
 fn Night.reset_at(edit self, time: Duration, number: Int) -> ResetResult {
   @wait_until(time)
-  @reset(number - 1)
+  @reset(numbered(number))
 }
 
 fn Night.late_at(edit self, time: Duration, number: Int) -> Duration {
   @wait_until(time)
-  50ms * @timing.slip(number - 1)
+  50ms * @timing.slip(numbered(number))
 }
 
 fn Night.crowd_at(edit self, time: Duration) -> Int {
@@ -167,10 +167,10 @@ test "a source that follows another is an ordinary house before its fault, and o
   var night = with_second_fault(17, :creep, 10s)
   expect night.reset_at(8100ms, 17) == :follower
   expect night.late_at(8250ms, 17) == 0s and night.late_at(9750ms, 17) == 0s
-  expect night.late_at(10s, 17) == 50ms and night.timing.is_held(16)
+  expect night.late_at(10s, 17) == 50ms and night.timing.is_held(numbered(17))
   expect night.reset_at(10100ms, 17) == :found_source
   expect night.late_at(10250ms, 17) == 0s and night.late_at(13s, 17) == 0s
-  expect night.late_at(13250ms, 17) == 50ms * night.timing.traces[15][5]
+  expect night.late_at(13250ms, 17) == 50ms * night.timing.traces[numbered(16)][5]
   expect night.reset_at(14100ms, 17) == :follower
   expect night.reset_at(20100ms, 16) == :found_source
   expect (night.crowd(), night.resets_left, night.score()) == (37, 1, 1025)
@@ -188,7 +188,8 @@ test "a source that's mended goes on to copy the error of a later one that it fo
   var night = with_second_fault(11, :stumble, 8s)
   expect night.reset_at(8600ms, 16) == :found_source
   expect night.late_at(8750ms, 16) == 0s and night.late_at(11500ms, 16) == 0s
-  expect night.late_at(11750ms, 16) == 300ms and night.timing.origins[15][0] == 10
+  expect night.late_at(11750ms, 16) == 300ms
+    and night.timing.origins[numbered(16)][0] == numbered(11)
   expect night.crowd_at(14s) == 40 and night.crowd_at(14250ms) == 39
   expect night.reset_at(20100ms, 11) == :found_source and night.score() == 1175
 }
@@ -196,7 +197,7 @@ test "a source that's mended goes on to copy the error of a later one that it fo
 test "what's left of a mended fault's error costs nothing, though another fault is showing" {
   var night = with_second_fault(8, :stumble, 10s)
   night.wait_until(11100ms)
-  expect night.is_losing_crowd() and night.reset(15) == :found_source
+  expect night.is_losing_crowd() and night.reset(numbered(16)) == :found_source
   goodwill = night.goodwill
   expect not night.is_losing_crowd() and night.late_at(12s, 17) > 0s
 
@@ -247,7 +248,9 @@ test "a fault that begins during a skip costs nothing yet, while one that's had 
   var storm = with_second_fault(8, :stumble, 10s), ordinary = Level.opening.night(3)
   storm.wait_until(9s)
   storm.skip_to(29s)
-  expect storm.timing.is_late(7) and storm.crowd() == ordinary.crowd_at(29s) and storm.crowd() < 40
+  expect storm.timing.is_late(numbered(8))
+    and storm.crowd() == ordinary.crowd_at(29s)
+    and storm.crowd() < 40
 }
 
 test "a storm night is the ordinary one, with more faults and a reset for each" (seed: u64) {

@@ -1,5 +1,6 @@
 import ./helpers {
-  Cell, Moves, act, mend_all, moments, reach, reset_source, screen_of, select, text_of, wait,
+  Cell, Moves, act, mend_all, moments, numbered, reach, reset_source, screen_of, select, text_of,
+  wait,
 }
 import ./season { Level, Seed, Weather }
 
@@ -115,8 +116,8 @@ test "a pinned house's number has its trace's color, as pins come and go, and in
   var game = copy moments(3, :opening, :ordinary, [])[0]
   if each(false, true) { reset_source(edit game) }
 
-  for house in [House(15), 16, 0, 7, 0] {
-    select(edit game, house)
+  for number in [16, 17, 1, 8, 1] {
+    select(edit game, number)
     act(edit game, [:pin])
     cells = screen_of(game).cells()
     for pin in game.pins {
@@ -130,8 +131,9 @@ test "in the reveal, the rest of a pinned label still marks the source" {
   var game = copy moments(3, :opening, :ordinary, [])[0]
   reset_source(edit game)
   act(edit game, [:pin, :right])
-  expect text_of(label_seen(screen_of(game).cells(), 15).filter(cell => cell.style == ink.bad))
-    == "*←13*"
+  expect text_of(
+    label_seen(screen_of(game).cells(), numbered(16)).filter(cell => cell.style == ink.bad)
+  ) == "*←13*"
 }
 
 test "once it's decided, the labels say who followed whom, and mark the sources and their followers" (

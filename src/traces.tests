@@ -1,7 +1,7 @@
 import ./fault { max_slip }
 import ./helpers {
-  Moves, Snapshot, act, moments, reach, reset_source, screen_of, select, text_of, wait,
-  waste_resets, watch_for_fault,
+  Moves, Snapshot, act, moments, numbered, reach, reset_house, reset_source, screen_of, select,
+  text_of, wait, waste_resets, watch_for_fault,
 }
 import ./season { Level, Seed, Weather }
 
@@ -35,13 +35,13 @@ test "four houses whose traces all differ each get their own, under their own na
   var game = reach(3, :finale)
   act(edit game, [:proceed])
   wait(edit game, 20s)
-  houses: List<House> = [0, 6, 12, 17]
-  for house in houses {
-    select(edit game, house)
+  numbers: List<Int> = [1, 7, 13, 18]
+  for number in numbers {
+    select(edit game, number)
     if game.pins.size < 3 { act(edit game, [:pin]) }
   }
 
-  expect Set.of(houses.map(house => game.night.timing.traces[house])).size == 4
+  expect Set.of(numbers.map(number => game.night.timing.traces[numbered(number)])).size == 4
   expect_own_traces(game)
 }
 
@@ -65,7 +65,7 @@ test "a saved night's traces stand still, while the lights go on and I choose an
 
   wait(edit game, 24s)
   act(edit game, [:pin])
-  select(edit game, 16)
+  select(edit game, 17)
   cells = screen_of(game).cells()
   expect text_of(cells[14]).contains("House 17") and cells[15].all(cell => cell.bar_height() == 0)
   expect text_of(cells[16]).contains("House 16") and text_of(cells[17]).trim().ends_with(".▁▁▂▃▃")
@@ -80,7 +80,7 @@ test "a lost night's traces stand still from its last tick, in a window of any s
     act(edit game, [:proceed])
   }
 
-  select(edit game, 15)
+  select(edit game, 16)
   while game.night.outcome() is none { wait(edit game, 250ms) }
   expect game.night.traces == game.night.timing.traces
 
@@ -101,13 +101,13 @@ test "a distant follower doesn't seem to be ahead of the source after 30 seconds
   var game = Game.new(9)
   act(edit game, [:proceed])
   wait(edit game, 30100ms)
-  (source, follower) = (game.night.timing.traces[12], game.night.timing.traces[3])
+  (source, follower) =
+    (game.night.timing.traces[numbered(13)], game.night.timing.traces[numbered(4)])
   expect repeats(follower, source, 25)
   expect not repeats(source, follower, 11)
   expect game.night.crowd() == 29
 
-  select(edit game, 12)
-  act(edit game, [:reset])
+  reset_house(edit game, 13)
   expect screen_of(game).message() == "Found it! House 13 had a creeping timer. You score 1,025."
 }
 

@@ -24,7 +24,7 @@ pub type App {
   shown: Game,
   // The presses that the game hasn't had yet, and the time up to which that's all of them.
   waiting: Deque<Press> = Deque(),
-  now: Duration,
+  pub readonly now: Duration,
 }
 
 pub fn App.new(game: Game) -> App { App { game, shown: game, now: game.now } }

@@ -1,68 +1,11 @@
-// A Session runs the view with no terminal, and a Player delivers its keys as the inbox would.
 import ./game { Action }
 import ./helpers {
-  Cell, Moves, Snapshot, act, mend_all, moments, reach, reset_follower, screen_of, select, text_of,
-  wait, waste_resets, watch_for_fault, words_in,
+  Cell, Moves, Player, act, mend_all, moments, numbered, reach, reset_follower, screen_of, select,
+  source_number, text_of, wait, waste_resets, watch_for_fault, watching, words_in,
 }
 import ./keys { Keyboard }
 import ./season { Level, Seed, Weather }
 import ./street { House, door_of, side_of }
-
-type Player { app: App, session: ui.Session }
-
-fn Player.new(seed: u64, size: (Int, Int) = (80, 24), weather: Weather = :ordinary) -> Player {
-  var player = Player { app: App.new(Game.new(seed, weather)), session: ui.Session.new(size) }
-  _ = player.screen()
-  player
-}
-
-fn Player.screen(edit self) -> Snapshot {
-  edit app = @app
-  Snapshot {
-    frame: @session.render((edit provider) => with ui.View = edit provider { show(edit app) }),
-  }
-}
-
-// These return the screen that follows.
-fn Player.press(edit self, keys: Str) -> Snapshot {
-  var keyboard = Keyboard.new()
-  (typed, now) = (keyboard.push(keys), @app.now)
-  @app.receive(Delivery { presses: typed.actions.map(action => Press { action, at: now }), now })
-  @session.send_keys(typed.controls.utf8_lossy())
-  @screen()
-}
-
-fn Player.wait(edit self, time: Duration) -> Snapshot {
-  @session.advance(time)
-  @app.receive(Delivery { presses: [], now: @app.now + time })
-  @screen()
-}
-
-fn Player.wait_until(edit self, time: Duration) -> Snapshot { @wait(time - @app.game.now) }
-
-fn Player.go_to(edit self, house: House) -> Snapshot {
-  steps = (door_of(house) - door_of(@app.game.selected)).floor_mod(10)
-  @press("l".repeat(steps) + if side_of(house) == 0 { "k" } else { "j" })
-}
-
-fn Player.press_at(edit self, time: Duration, keys: Str) -> Snapshot {
-  _ = @wait_until(time)
-  @press(keys)
-}
-
-// Presses r on the house that has this number on its door.
-fn Player.reset_at(edit self, time: Duration, number: Int) -> Snapshot {
-  _ = @wait_until(time)
-  _ = @go_to(number - 1)
-  @press("r")
-}
-
-// A player who has just started the first night.
-fn watching(seed: Seed, weather: Weather = :ordinary) -> Player {
-  var player = Player.new(seed, weather: weather)
-  _ = player.press("\r")
-  player
-}
 
 test "the screen shows twenty houses, forty spectators and the resets" {
   var player = Player.new(1)
@@ -124,7 +67,7 @@ test "a key counts from the moment when it's pressed, and not from the last fram
   secret = player.app.game.night.timing.secret
   _ = player.wait(1020ms)
   _ = player.press("\r")
-  _ = player.go_to(secret.sources[0].house)
+  _ = player.go_to(source_number(player.app.game))
   _ = player.wait(250ms * (secret.sources[0].onset + 1) - 1ms)
   expect player.press("r").contains("House 16 was on the beat")
   _ = player.wait(1ms)
@@ -136,7 +79,7 @@ test "the fault is drawn within 50 ms of its first tick, with no key pressed" {
   secret = player.app.game.night.timing.secret
   _ = player.wait(each(0ms, 10ms, 120ms))
   _ = player.press("\r")
-  var screen = player.go_to(secret.sources[0].house), waited = 0s
+  var screen = player.go_to(source_number(player.app.game)), waited = 0s
   while not screen.contains("ms late") {
     screen = player.wait(10ms)
     waited += 10ms
@@ -189,7 +132,7 @@ test "a window that's one row short says what each reset did, and what Enter doe
 test "a window of 40 by 16 has four traces, the crowd, the resets, the score and the message" {
   var player = Player.new(3, (40, 16))
   _ = player.press("\r l l ")
-  _ = player.go_to(15)
+  _ = player.go_to(16)
   var screen = player.wait_until(20100ms).words()
   expect [1, 3, 5, 16].all(number => screen.contains("House {number} "))
   expect screen.contains("Spectators 34 Resets ◆◆◆◆ Score 0")
@@ -216,7 +159,7 @@ test "spectators leave the road until the source is reset" {
   crowd = player.app.game.night.crowd()
   expect crowd < 40 and player.screen().count("▲") == crowd
 
-  _ = player.go_to(player.app.game.night.timing.secret.sources[0].house)
+  _ = player.go_to(source_number(player.app.game))
   expect player.press("r").contains("Resets ◆◆◆◇")
   expect player.wait(1m).contains("Spectators {crowd}")
 }
@@ -278,7 +221,7 @@ test "a pinned trace stays while another house is chosen" {
 test "the fault is on the screen for four seconds before anyone leaves" (seed: u64) {
   var player = Player.new(seed), ticks_shown = 0
   _ = player.press("\r")
-  var screen = player.go_to(player.app.game.night.timing.secret.sources[0].house)
+  var screen = player.go_to(source_number(player.app.game))
   while screen.contains("Spectators 40") {
     if screen.contains("ms late") { ticks_shown += 1 }
     screen = player.wait(250ms)
@@ -326,7 +269,7 @@ test "a reset says what it did, for a few seconds" {
       .filled_by(20, house => House(house))
       .first_where(house => secret.street.follows(house, secret.sources[0].house))
     else panic("it has five")
-  _ = player.go_to(follower)
+  _ = player.go_to(follower + 1)
   expect player.press("r").contains("House {follower + 1} is only a follower.")
 }
 
@@ -353,10 +296,10 @@ test "a source that's reset too early still slips on time, and can be mended whi
 test "a follower that's reset while it's on the beat is held too" {
   var player = watching(3)
   (resets, first_late) = each((false, 6250ms), (true, 8250ms))
-  _ = player.go_to(16)
+  _ = player.go_to(17)
   if resets { expect player.reset_at(5100ms, 17).count("◆") == 3 }
   _ = player.wait_until(first_late - 50ms)
-  expect player.app.game.night.timing.traces[16].all(slip => slip == 0)
+  expect player.app.game.night.timing.traces[numbered(17)].all(slip => slip == 0)
   expect player.wait_until(first_late).contains("ms late")
 }
 
@@ -390,7 +333,7 @@ test "a sweep spends every reset on its first four houses, and says so until the
 
   _ = player.wait_until(5100ms)
   before = copy player.app.game.night
-  expect player.go_to(11).contains("ms late")
+  expect player.go_to(12).contains("ms late")
   expect player.press("r").contains(message) and player.app.game.night == before
   expect player.press("\r").contains("Everyone went home. House 12 had")
 }
@@ -400,7 +343,7 @@ test "a reset of the source before its fault looks like one of any house that's 
   other_seed: Seed,
 ) {
   var player = watching(seed), other = watching(other_seed)
-  number = player.app.game.night.timing.secret.sources[0].house + 1
+  number = source_number(player.app.game)
   for time in [100ms, 600ms, 3100ms, 3900ms] {
     _ = (player.reset_at(time, number), other.reset_at(time, number))
     expect screen_of(player.app.game).cells() == screen_of(other.app.game).cells()
@@ -416,7 +359,7 @@ test "the keys line of the show offers f" {
 // With seed 12, house 15 stumbles from 8 s.
 test "f brings the fault five seconds nearer, and costs nothing" {
   var player = watching(12)
-  _ = player.go_to(14)
+  _ = player.go_to(15)
   screen = player.press_at(1100ms, each("f", "F"))
   expect screen.contains("Spectators 40") and screen.count("◆") == 4
   expect player.app.game.night.traces.all(trace => trace.all(slip => slip == 0))
@@ -442,7 +385,7 @@ test "the crowd leaves and the traces fill in during a skip, and the pin and the
   expect player.press("f").contains("Spectators 31")
   screen = player.press("f")
   expect screen.contains("Spectators 28")
-  expect player.app.game.pins == [15] and player.app.game.selected == 16
+  expect player.app.game.pins == [numbered(16)] and player.app.game.selected == numbered(17)
   expect screen.cells()[13..] == waiter.wait_until(30100ms).cells()[13..]
   expect player.reset_at(20600ms, 16).contains("You score 1,000.")
 }
@@ -477,7 +420,7 @@ test "f brings a storm's next fault nearer" {
   var player = watching(5, :storm)
   _ = player.reset_at(5100ms, 12)
   _ = player.press_at(5600ms, "f")
-  _ = player.go_to(13)
+  _ = player.go_to(14)
   expect not player.wait_until(5950ms).contains("ms late")
   expect player.wait_until(6s).contains("ms late")
   expect player.reset_at(7100ms, 14)
@@ -508,7 +451,7 @@ test "an ordinary night says that a follower will copy the error again" {
 
 test "however far f goes past a fault's start, it's on the screen for four seconds at no cost" {
   var player = watching(3)
-  _ = player.go_to(15)
+  _ = player.go_to(16)
   expect player.press_at(1100ms, "f".repeat(each(1, 3, 50))).contains("ms late")
   expect player.wait_until(5200ms).contains("beat first? Tonight is worth 1,300.")
   expect player.wait_until(5250ms).contains("People are leaving!")
@@ -556,10 +499,10 @@ test "who followed whom is shown only when the night is decided" {
   _ = player.press("\r")
   expect not player.wait(20s).contains("←")
 
-  source = player.app.game.night.timing.secret.sources[0].house
+  source = source_number(player.app.game)
   screen = player.wait(2m)
-  expect screen.contains("Everyone went home. House {source + 1} had a ")
-  expect screen.contains("*{source + 1}←") and screen.count("←") == 19 + 1
+  expect screen.contains("Everyone went home. House {source} had a ")
+  expect screen.contains("*{source}←") and screen.count("←") == 19 + 1
 }
 
 // What a night tells the player openly, besides the lights and the traces.
@@ -597,7 +540,7 @@ fn search_in_vain(edit game: Game, second: Int) {
   if game.phase is not :watching { return }
 
   if second >= 14 and second % 5 == 4 { reset_follower(edit game) }
-  select(edit game, second * 7 % 20)
+  select(edit game, second * 7 % 20 + 1)
   if second % 3 == 0 { act(edit game, [:pin]) }
   if second % 10 == 6 { act(edit game, [:pause]) }
 }
@@ -642,7 +585,7 @@ test "the season ends with each night's score" {
   for _ in 0..4 {
     _ = player.press("\r\r")
     while player.app.game.night.houses_astray() == 0 { _ = player.wait(1s) }
-    _ = player.go_to(player.app.game.night.timing.secret.sources[0].house)
+    _ = player.go_to(source_number(player.app.game))
     expect player.press("r").contains("Found it!")
   }
 

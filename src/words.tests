@@ -1,6 +1,6 @@
 import ./helpers {
-  Moves, act, mend_all, moments, reach, reset_follower, reset_source, screen_of, select, wait,
-  waste_resets, watch_for_fault,
+  Moves, act, mend_all, moments, reach, reset_follower, reset_house, reset_source, screen_of,
+  select, wait, waste_resets, watch_for_fault,
 }
 import ./street { House, house_count }
 
@@ -113,8 +113,7 @@ test "three faults are counted down as they're mended, and named in the order of
 
   wait(edit game, 17s)
   for (number, left) in [(19, 2), (18, 1)] {
-    select(edit game, number - 1)
-    act(edit game, [:reset])
+    reset_house(edit game, number)
     expect screen_of(game).message() == "House {number} is mended, with {left} more to find."
     expect screen_of(game).contains("Mended {3 - left} of 3")
   }
@@ -188,7 +187,7 @@ test "whichever house I reset, and whenever, every sentence that I'm told of it 
     if before.night.resets_left == 0 { return }
 
     for house in 0..house_count {
-      select(edit before, house)
+      select(edit before, house + 1)
       var after = copy before
       act(edit after, [:reset])
       if after.night.outcome() is not none { continue }
