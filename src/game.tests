@@ -1,7 +1,7 @@
 import ./fault { Fault }
 import ./timing { Secret, Source }
 import ./helpers {
-  Moves, act, mend_all, moments, numbered, reach, reset_house, reset_source, screen_of, wait,
+  Moves, act, mend_all, moments, numbered, playing, reach, reset_source, screen_of, wait,
   waste_resets, watch_for_fault,
 }
 
@@ -202,28 +202,22 @@ test "whenever I skip, nobody minds a fault until four seconds after I could fir
 }
 
 // Seed 3's first storm night, just started, with this second fault in place of the one that's
-// dealt. House 16 wobbles from 5 s.
-fn storm_with(number: Int, fault: Fault, start: Duration) -> Game {
+// dealt. House 16 wobbles from 5 s. Only this module can build a Game, so other tests import this.
+pub fn storm_with(number: Int, fault: Fault, start: Duration) -> Game {
   secret = Level.opening.night(3).timing.secret
-  second = Source { house: number - 1, fault, onset: start.ms() / 250 - 1 }
+  second = Source { house: numbered(number), fault, onset: start.ms() / 250 - 1 }
   tonight = Night.new(Secret { ..secret, sources: secret.sources + [second] }, 5, patience: 42)
   Game { seed: 3, weather: :storm, level: :opening, night: tonight, phase: :watching }
 }
 
-// Presses r on the house that has this number on its door, and returns the message.
-fn Game.reset_at(edit self, time: Duration, number: Int) -> Text {
-  @advance_to(time)
-  reset_house(edit self, number)
-  screen_of(self).message()
-}
-
 test "a storm says what's mended, and names both houses when the night is saved" {
-  var game = storm_with(8, :stumble, 10s)
-  expect game.reset_at(6100ms, 16) == "House 16 is mended, with 1 more to find."
-  expect screen_of(game).line(13).contains("Mended 1 of 2")
-    and screen_of(game).line(0).contains("Resets ◆◆◆◆◇ ")
+  var player = playing(storm_with(8, :stumble, 10s))
+  expect player.reset_at(6100ms, 16).message() == "House 16 is mended, with 1 more to find."
+  expect player.screen().line(13).contains("Mended 1 of 2")
+    and player.screen().line(0).contains("Resets ◆◆◆◆◇ ")
   (time, score) = each((13900ms, "1,300"), (30100ms, "1,125"))
-  expect game.reset_at(time, 8) == "Found them! Houses 16 and 8 were at fault. You score {score}."
+  expect player.reset_at(time, 8).message()
+    == "Found them! Houses 16 and 8 were at fault. You score {score}."
 }
 
 test "a storm that's left alone names both houses when the last spectator leaves" {
@@ -235,39 +229,41 @@ test "a storm that's left alone names both houses when the last spectator leaves
 }
 
 test "a source is reported as only copying before its fault, and after it's mended" {
-  var game = storm_with(17, :creep, 10s)
+  var player = playing(storm_with(17, :creep, 10s))
   copying = "House 17 was only copying an error, and that reset is gone."
-  expect game.reset_at(8100ms, 17) == copying
-  expect game.reset_at(10100ms, 17) == "House 17 is mended, with 1 more to find."
-  expect game.reset_at(10200ms, 17) == "House 17 was just reset, so you keep that reset."
-  expect game.reset_at(14100ms, 17) == copying
-  expect game.reset_at(20100ms, 16)
+  expect player.reset_at(8100ms, 17).message() == copying
+  expect player.reset_at(10100ms, 17).message() == "House 17 is mended, with 1 more to find."
+  expect player.reset_at(10200ms, 17).message()
+    == "House 17 was just reset, so you keep that reset."
+  expect player.reset_at(14100ms, 17).message() == copying
+  expect player.reset_at(20100ms, 16).message()
     == "Found them! Houses 16 and 17 were at fault. You score 1,025."
 }
 
 test "a reset of a source that's only copying looks just as it would if the fault were elsewhere" {
-  var source = storm_with(17, :creep, 10s), follower = storm_with(8, :stumble, 12s)
+  var source = playing(storm_with(17, :creep, 10s))
+  var follower = playing(storm_with(8, :stumble, 12s))
   for time in [8100ms, 9900ms] {
-    _ = (source.reset_at(time, 17), follower.reset_at(time, 17))
-    expect screen_of(source).cells() == screen_of(follower).cells()
+    expect source.reset_at(time, 17).cells() == follower.reset_at(time, 17).cells()
   }
 }
 
 test "with too few resets the message stays, r still works, and Enter ends the night" {
-  var game = storm_with(8, :stumble, 10s)
+  var player = playing(storm_with(8, :stumble, 10s))
   too_few = "Too few resets are left to save tonight."
-  for number in [1, 3, 5] { expect game.reset_at(1100ms, number) != too_few }
-  act(edit game, [:proceed])
-  expect game.reset_at(1100ms, 7) == too_few and game.night.resets_left == 1
-  expect screen_of(game).line(23) == "r reset   Enter end the night   q quit"
+  for number in [1, 3, 5] { expect player.reset_at(1100ms, number).message() != too_few }
+  _ = player.press("\r")
+  expect player.reset_at(1100ms, 7).message() == too_few and player.app.game.night.resets_left == 1
+  expect player.screen().line(23) == "r reset   Enter end the night   q quit"
 
-  expect game.reset_at(6100ms, 16) == too_few and screen_of(game).line(13).contains("Mended 1 of 2")
-  game.advance_to(each(6100ms, 20s))
-  expect screen_of(game).message() == too_few
-    and screen_of(game).line(23) == "Enter end the night   q quit"
+  expect player.reset_at(6100ms, 16).message() == too_few
+    and player.screen().line(13).contains("Mended 1 of 2")
+  _ = player.wait_until(each(6100ms, 20s))
+  expect player.screen().message() == too_few
+    and player.screen().line(23) == "Enter end the night   q quit"
 
-  act(edit game, [:proceed])
-  expect screen_of(game).message() == "Everyone went home. Houses 16 and 8 were at fault."
-    and game.total() == 0
-  expect screen_of(game).line(12).contains("*16←13*") and screen_of(game).line(12).contains("*8←")
+  _ = player.press("\r")
+  expect player.screen().message() == "Everyone went home. Houses 16 and 8 were at fault."
+    and player.app.game.total() == 0
+  expect player.screen().line(12).contains("*16←13*") and player.screen().line(12).contains("*8←")
 }

@@ -1,5 +1,5 @@
 import random
-import ./fault { Fault }
+import ./game { storm_with }
 import ./helpers { numbered }
 import ./season { Level, Weather }
 import ./street { Street, house_count }
@@ -118,13 +118,6 @@ test "the last reset can save the night" {
   expect night.reset(night.source()) == :found_source and night.score() == 1000
 }
 
-// Seed 3's first night, where house 16 wobbles from 5 s, with a second fault and a fifth reset.
-fn with_second_fault(number: Int, fault: Fault, start: Duration) -> Night {
-  secret = Level.opening.night(3).timing.secret
-  second = Source { house: number - 1, fault, onset: start.ms() / 250 - 1 }
-  Night.new(Secret { ..secret, sources: secret.sources + [second] }, 5, patience: 42)
-}
-
 fn Night.wait_until(edit self, time: Duration) { @run_until(time.ms() / 250) }
 
 fn Night.reset_at(edit self, time: Duration, number: Int) -> ResetResult {
@@ -143,7 +136,7 @@ fn Night.crowd_at(edit self, time: Duration) -> Int {
 }
 
 test "mending one fault doesn't stop the next, which has its own warning" {
-  var night = with_second_fault(8, :stumble, 10s)
+  var night = storm_with(8, :stumble, 10s).night
   expect night.reset_at(6100ms, 16) == :found_source and night.outcome() is none
   expect night.late_at(9750ms, 8) == 0s and night.late_at(10s, 8) > 0s
   expect night.late_at(11s, 4) == 0s and night.late_at(11250ms, 4) > 0s
@@ -157,14 +150,14 @@ test "mending one fault doesn't stop the next, which has its own warning" {
 }
 
 test "two faults that are left alone both wear on the crowd" {
-  var night = with_second_fault(8, :stumble, 10s)
+  var night = storm_with(8, :stumble, 10s).night
   expect night.crowd_at(13900ms) == 38 and night.crowd_at(20100ms) == 31
   expect night.crowd_at(30100ms) == 21 and night.crowd_at(49s) > 0
   expect night.crowd_at(49250ms) == 0 and night.outcome() == :lost
 }
 
 test "a source that follows another is an ordinary house before its fault, and once it's mended" {
-  var night = with_second_fault(17, :creep, 10s)
+  var night = storm_with(17, :creep, 10s).night
   expect night.reset_at(8100ms, 17) == :follower
   expect night.late_at(8250ms, 17) == 0s and night.late_at(9750ms, 17) == 0s
   expect night.late_at(10s, 17) == 50ms and night.timing.is_held(numbered(17))
@@ -177,7 +170,7 @@ test "a source that follows another is an ordinary house before its fault, and o
 }
 
 test "mending a leader leaves its follower's own fault" {
-  var night = with_second_fault(17, :creep, 10s)
+  var night = storm_with(17, :creep, 10s).night
   expect night.reset_at(20100ms, 16) == :found_source and night.crowd() == 35
   expect night.late_at(30s, 17) > 0s and night.late_at(30s, 18) > 0s
   expect night.reset_at(30100ms, 17) == :found_source
@@ -185,7 +178,7 @@ test "mending a leader leaves its follower's own fault" {
 }
 
 test "a source that's mended goes on to copy the error of a later one that it follows" {
-  var night = with_second_fault(11, :stumble, 8s)
+  var night = storm_with(11, :stumble, 8s).night
   expect night.reset_at(8600ms, 16) == :found_source
   expect night.late_at(8750ms, 16) == 0s and night.late_at(11500ms, 16) == 0s
   expect night.late_at(11750ms, 16) == 300ms
@@ -195,7 +188,7 @@ test "a source that's mended goes on to copy the error of a later one that it fo
 }
 
 test "what's left of a mended fault's error costs nothing, though another fault is showing" {
-  var night = with_second_fault(8, :stumble, 10s)
+  var night = storm_with(8, :stumble, 10s).night
   night.wait_until(11100ms)
   expect night.is_losing_crowd() and night.reset(numbered(16)) == :found_source
   goodwill = night.goodwill
@@ -208,7 +201,7 @@ test "what's left of a mended fault's error costs nothing, though another fault 
 }
 
 test "with fewer resets than faults, begun or not, a fault can be mended but the night can't be saved" {
-  var night = with_second_fault(8, :stumble, 10s)
+  var night = storm_with(8, :stumble, 10s).night
   for number in [1, 3, 5, 7] {
     expect not night.is_hopeless() and night.reset_at(1100ms, number) == :on_beat
   }
@@ -223,7 +216,7 @@ fn Night.skip_to(edit self, time: Duration) { @skip_until(time.ms() / 250) }
 
 test "a skip that covers no part of a warning is just like waiting" {
   (from, to) = each((0s, 4750ms), (14s, 19s), (45s, 50s))
-  var skipped = with_second_fault(8, :stumble, 10s)
+  var skipped = storm_with(8, :stumble, 10s).night
   skipped.wait_until(from)
   var waited = copy skipped
 
@@ -245,7 +238,7 @@ test "the part of a warning that's skipped is still to come" {
 }
 
 test "a fault that begins during a skip costs nothing yet, while one that's had its warning does" {
-  var storm = with_second_fault(8, :stumble, 10s), ordinary = Level.opening.night(3)
+  var storm = storm_with(8, :stumble, 10s).night, ordinary = Level.opening.night(3)
   storm.wait_until(9s)
   storm.skip_to(29s)
   expect storm.timing.is_late(numbered(8))
