@@ -1,8 +1,8 @@
 import ./fault { Fault }
 import ./timing { Secret, Source }
 import ./helpers {
-  Moves, act, mend_all, moments, numbered, playing, reach, reset_source, screen_of, wait,
-  waste_resets, watch_for_fault,
+  Play, act, mend_all, numbered, playing, reach, reset_source, screen_of, wait, waste_resets,
+  watch_for_fault,
 }
 
 test "the selection crosses the road, and wraps around at the ends" {
@@ -139,13 +139,8 @@ test "the same seed and timed keys give the same game, at any frame rate" (
     == played(seed, weather, presses, 1h)
 }
 
-test "skipping shows what waiting would have, and never leaves a smaller crowd" (
-  seed: Seed,
-  level: Level,
-  weather: Weather,
-  moves: Moves,
-) {
-  for game in moments(seed, level, weather, moves) {
+test "skipping shows what waiting would have, and never leaves a smaller crowd" (play: Play) {
+  for game in play.search_moments() {
     if game.night.outcome() is not none { return }
 
     var skipped = copy game, waited = copy game

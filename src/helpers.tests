@@ -89,23 +89,64 @@ pub fn reach(seed: Seed, level: Level, weather: Weather = :ordinary) -> Game {
   game
 }
 
-type Millis = Int where 0 <= it <= 5000
-
-// The player waits, chooses a house, and then pins it or resets it.
-pub data Move { after: Millis, house: House, resets: Bool }
-
-pub type Moves = List<Move> where it.size <= 8
-
-// The game after each move, on a night whose first fault has had three seconds to spread.
-pub fn moments(seed: Seed, level: Level, weather: Weather, moves: [Move]) -> List<Game> {
+// A night whose first fault has had three seconds to spread.
+pub fn spreading(seed: Seed, level: Level, weather: Weather = :ordinary) -> Game {
   var game = reach(seed, level, weather)
   watch_for_fault(edit game)
   wait(edit game, 3s)
+  game
+}
+
+type Millis = Int where 0 <= it <= 5000
+pub type Pause = Int where 0 <= it <= 20_000
+
+// Random keys would seldom reach a far house, mend a fault or run out of resets, so a step can aim
+// to.
+pub type Step =
+  | pin(after: Millis, house: House)
+  | reset(after: Millis, house: House)
+  | press(Action)
+  | wait(Pause)
+  | mend
+  | guess_wrong
+
+type Steps = List<Step> where it.size <= 24
+
+// A night and what the player does in it. Take one as a test's parameter to have it drawn at
+// random.
+pub data Play { seed: Seed, level: Level, weather: Weather, steps: Steps }
+
+// The game at the night's briefing, at the start of its show, and after each step. The player then
+// mends what's left and presses Enter, so that the ends of nights and seasons come up often.
+pub fn Play.moments(self) -> List<Game> {
+  games_along(
+    reach(@seed, @level, @weather),
+    [Step.press(:proceed)] + @steps + [Step.mend, :press(:proceed)],
+  )
+}
+
+// The same for just the pins, the resets and the mending, once the first fault has spread. The show
+// is then on the screen at every moment.
+pub fn Play.search_moments(self) -> List<Game> {
+  search = @steps.filter(step => step is :pin(_, _) | :reset(_, _))
+  games_along(spreading(@seed, @level, @weather), search + [Step.mend])
+}
+
+fn games_along(take game: Game, steps: [Step]) -> List<Game> {
   var games: List<Game> = [game]
-  for move in moves {
-    wait(edit game, Duration.from_ms(move.after))
-    select(edit game, number_of(move.house))
-    act(edit game, [if move.resets { :reset } else { :pin }])
+  for step in steps {
+    match step {
+      :pin(after, house) | :reset(after, house) => {
+        wait(edit game, Duration.from_ms(after))
+        select(edit game, number_of(house))
+        act(edit game, [if step is :pin(_, _) { :pin } else { :reset }])
+      }
+      :press(action) => act(edit game, [action])
+      :wait(millis) => wait(edit game, Duration.from_ms(millis))
+      :mend => if game.phase is :watching { mend_all(edit game) }
+      :guess_wrong => act(edit game, [:right, :reset, :right, :reset])
+    }
+
     games.push(game)
   }
 

@@ -1,5 +1,5 @@
 import ./helpers {
-  Cell, Moves, act, mend_all, moments, numbered, reach, reset_source, screen_of, select, text_of,
+  Cell, Play, act, mend_all, numbered, reach, reset_source, screen_of, select, spreading, text_of,
   wait,
 }
 import ./season { Level, Seed, Weather }
@@ -33,13 +33,8 @@ fn expect_own_lights(game: Game) {
   }
 }
 
-test "each house's lights are as late as its own trace says" (
-  seed: Seed,
-  level: Level,
-  weather: Weather,
-  moves: Moves,
-) {
-  for game in moments(seed, level, weather, moves) { expect_own_lights(game) }
+test "each house's lights are as late as its own trace says" (play: Play) {
+  for game in play.search_moments() { expect_own_lights(game) }
 }
 
 test "through the whole show, the houses that look wrong are the source and its followers" {
@@ -85,12 +80,9 @@ fn pinned_trace_style(cells: [List<Cell>], house: House) -> Style? {
 }
 
 test "until the night is decided, a label shows only the number, the pin and the choice" (
-  seed: Seed,
-  level: Level,
-  weather: Weather,
-  moves: Moves,
+  play: Play,
 ) {
-  for game in moments(seed, level, weather, moves) {
+  for game in play.search_moments() {
     if game.night.outcome() is not none { return }
 
     cells = screen_of(game).cells()
@@ -113,7 +105,7 @@ test "until the night is decided, a label shows only the number, the pin and the
 }
 
 test "a pinned house's number has its trace's color, as pins come and go, and in the reveal" {
-  var game = copy moments(3, :opening, :ordinary, [])[0]
+  var game = spreading(3, :opening)
   if each(false, true) { reset_source(edit game) }
 
   for number in [16, 17, 1, 8, 1] {
@@ -128,7 +120,7 @@ test "a pinned house's number has its trace's color, as pins come and go, and in
 }
 
 test "in the reveal, the rest of a pinned label still marks the source" {
-  var game = copy moments(3, :opening, :ordinary, [])[0]
+  var game = spreading(3, :opening)
   reset_source(edit game)
   act(edit game, [:pin, :right])
   expect text_of(
@@ -142,7 +134,7 @@ test "once it's decided, the labels say who followed whom, and mark the sources 
   weather: Weather,
   is_saved: Bool,
 ) {
-  var game = copy moments(seed, level, weather, [])[0]
+  var game = spreading(seed, level, weather)
   if is_saved { mend_all(edit game) } else { wait(edit game, 2m) }
 
   cells = screen_of(game).cells()
@@ -163,12 +155,9 @@ test "once it's decided, the labels say who followed whom, and mark the sources 
 }
 
 test "the road has each spectator who's left, and some look puzzled once they've noticed" (
-  seed: Seed,
-  level: Level,
-  weather: Weather,
-  moves: Moves,
+  play: Play,
 ) {
-  for game in moments(seed, level, weather, moves) {
+  for game in play.search_moments() {
     (cells, crowd) = (screen_of(game).cells(), game.night.crowd())
     expect cells[7].count(cell => cell.glyph is '▲' | 'Y') == crowd
     expect cells[6].count(cell => cell.glyph == '?')

@@ -1,7 +1,7 @@
 import ./fault { max_slip }
 import ./helpers {
-  Moves, Snapshot, act, moments, numbered, reach, reset_house, reset_source, screen_of, select,
-  text_of, wait, waste_resets, watch_for_fault,
+  Play, Snapshot, act, numbered, reach, reset_house, reset_source, screen_of, select, text_of, wait,
+  waste_resets, watch_for_fault,
 }
 import ./season { Level, Seed, Weather }
 
@@ -46,12 +46,9 @@ test "four houses whose traces all differ each get their own, under their own na
 }
 
 test "whatever is chosen, pinned or reset, each row shows the trace of the house that it names" (
-  seed: Seed,
-  level: Level,
-  weather: Weather,
-  moves: Moves,
+  play: Play,
 ) {
-  for game in moments(seed, level, weather, moves) { expect_own_traces(game) }
+  for game in play.search_moments() { expect_own_traces(game) }
 }
 
 // With seed 3, house 16 is first late at 5 s, and house 17 would copy it at 6.25 s.
@@ -130,10 +127,7 @@ type Columns = Int where 33 <= it <= 100
 type Rows = Int where 4 <= it <= 30
 
 test "a small window shows the newest part of each trace that fits, and no more of the street" (
-  seed: Seed,
-  level: Level,
-  weather: Weather,
-  moves: Moves,
+  play: Play,
   columns: Columns,
   rows: Rows,
 ) {
@@ -142,7 +136,7 @@ test "a small window shows the newest part of each trace that fits, and no more 
   width = min(columns, 80)
   left = (columns - width) / 2
   has_words = columns >= 40 and rows >= 16  // view.tests reads those, under the traces.
-  for game in moments(seed, level, weather, moves) {
+  for game in play.search_moments() {
     (full, small) = (screen_of(game).cells(), screen_of(game, (columns, rows)).cells())
     traces_shown = min(1 + game.pins.size, (rows - 2) / 2)
     for row, line in small[2..] {

@@ -1,6 +1,6 @@
 import ./game { Action }
 import ./helpers {
-  Cell, Moves, Player, act, mend_all, moments, numbered, reach, reset_follower, screen_of, select,
+  Cell, Pause, Play, Player, act, mend_all, numbered, reach, reset_follower, screen_of, select,
   source_number, text_of, wait, waste_resets, watch_for_fault, watching, words_in,
 }
 import ./keys { Keyboard }
@@ -164,13 +164,9 @@ test "spectators leave the road until the source is reset" {
   expect player.wait(1m).contains("Spectators {crowd}")
 }
 
-test "the header has the night, the crowd, the resets and the season's total" (
-  seed: Seed,
-  level: Level,
-  weather: Weather,
-  moves: Moves,
-) {
-  for game in moments(seed, level, weather, moves) {
+test "the header has the night, the crowd, the resets and the season's total" (play: Play) {
+  (level, weather) = (play.level, play.weather)
+  for game in play.search_moments() {
     (header, tonight) = (screen_of(game).cells()[0], game.night)
     resets =
       "◆".repeat(tonight.resets_left) + "◇".repeat(level.resets_in(weather) - tonight.resets_left)
@@ -180,13 +176,8 @@ test "the header has the night, the crowd, the resets and the season's total" (
   }
 }
 
-test "nothing is drawn in the color of its background" (
-  seed: Seed,
-  level: Level,
-  weather: Weather,
-  moves: Moves,
-) {
-  for game in moments(seed, level, weather, moves) {
+test "nothing is drawn in the color of its background" (play: Play) {
+  for game in play.search_moments() {
     expect screen_of(game)
       .cells()
       .all(row => row.all(cell => cell.glyph == ' ' or cell.style.color != cell.style.background))
@@ -239,13 +230,8 @@ test "a pause hides the traces and the lights" {
   expect screen.contains("Paused") and not screen.contains("House 1") and not screen.contains("●")
 }
 
-test "a pause shows nothing of any house's timing" (
-  seed: Seed,
-  level: Level,
-  weather: Weather,
-  moves: Moves,
-) {
-  for game in moments(seed, level, weather, moves) {
+test "a pause shows nothing of any house's timing" (play: Play) {
+  for game in play.search_moments() {
     var paused = copy game
     act(edit paused, [:pause])
     cells = screen_of(paused).cells()
@@ -595,8 +581,6 @@ test "the season ends with each night's score" {
   expect screen.contains("Total                4,800") and screen.contains("--seed 5")
 }
 
-type Pause = Int where 0 <= it <= 20_000
-
 test "whatever keys are pressed, the screen is drawn and the score never falls" (
   seed: u64,
   weather: Weather,
@@ -638,29 +622,6 @@ test "in any window, p and Enter do what the screen says that they will" (
   }
 }
 
-// Random keys would seldom mend a fault or run out of resets, so a step can aim to.
-type Step = press(Action) | wait(Pause) | mend | guess_wrong
-
-type Steps = List<Step> where it.size <= 12
-
-// The game at a night's briefing, at the start of its show, and after each step.
-fn games_along(seed: Seed, level: Level, weather: Weather, steps: [Step]) -> List<Game> {
-  var game = reach(seed, level, weather)
-  var games: List<Game> = [game]
-  for step in [Step.press(:proceed)] + steps {
-    match step {
-      :press(action) => act(edit game, [action])
-      :wait(millis) => wait(edit game, Duration.from_ms(millis))
-      :mend => if game.phase is :watching { mend_all(edit game) }
-      :guess_wrong => act(edit game, [:right, :reset, :right, :reset])
-    }
-
-    games.push(game)
-  }
-
-  games
-}
-
 type Columns = Int where 40 <= it <= 100
 type Rows = Int where 16 <= it <= 30
 
@@ -670,14 +631,11 @@ fn small_windows(columns: Columns, rows: Rows) -> List<(Int, Int)> {
 }
 
 test "a window of at least 40 by 16 gives a full one's figures, message and traces" (
-  seed: Seed,
-  level: Level,
-  weather: Weather,
-  steps: Steps,
+  play: Play,
   columns: Columns,
   rows: Rows,
 ) {
-  for game in games_along(seed, level, weather, steps) {
+  for game in play.moments() {
     full = screen_of(game).cells()
     for size in small_windows(columns, rows) {
       small = screen_of(game, size).words()
@@ -699,14 +657,11 @@ test "a small window says that the season is over, with its score and its seed" 
 }
 
 test "a small window of at least 40 by 16 names a key just when it works" (
-  seed: Seed,
-  level: Level,
-  weather: Weather,
-  steps: Steps,
+  play: Play,
   columns: Columns,
   rows: Rows,
 ) {
-  for game in games_along(seed, level, weather, steps) {
+  for game in play.moments() {
     // A house that's held is refused, so r is tried on each that isn't.
     var guessed = copy game
     for _ in 0..10 { act(edit guessed, [:right, :reset]) }

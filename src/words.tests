@@ -1,6 +1,6 @@
 import ./helpers {
-  Moves, act, mend_all, moments, reach, reset_follower, reset_house, reset_source, screen_of,
-  select, wait, waste_resets, watch_for_fault,
+  Play, act, mend_all, reach, reset_follower, reset_house, reset_source, screen_of, select, wait,
+  waste_resets, watch_for_fault,
 }
 import ./street { House, house_count }
 
@@ -40,12 +40,9 @@ test "mending both of a storm's faults at once scores what the night was said to
 }
 
 test "whatever came before, saving a night scores its stated worth, less 25 for each who leaves" (
-  seed: season.Seed,
-  level: Level,
-  weather: Weather,
-  moves: Moves,
+  play: Play,
 ) {
-  for moment in moments(seed, level, weather, moves) {
+  for moment in play.search_moments() {
     (_, some(worth)) = message(moment).0.cut_text("Tonight is worth ") else continue
     var game = copy moment
     mend_all(edit game)
@@ -175,13 +172,10 @@ fn is_true(sentence: Str, before: Game, after: Game) -> Bool {
 }
 
 test "whichever house I reset, and whenever, every sentence that I'm told of it is true" (
-  seed: season.Seed,
-  level: Level,
-  weather: Weather,
-  moves: Moves,
+  play: Play,
   mends_first: Bool,
 ) {
-  for moment in moments(seed, level, weather, moves) {
+  for moment in play.search_moments() {
     var before = copy moment
     if mends_first { reset_source(edit before) }
     if before.night.resets_left == 0 { return }
