@@ -361,3 +361,23 @@ test "--storm works without --seed" {
   Stdin.after(1s, "q")
   expect main() == 0 and Stdout.out.ends_with(", storm: 0 points\n")
 }
+
+test "the score that's printed is the season's total, in any window and either season" {
+  run_as_written()
+  (is_storm, columns, rows, keys, ending) = each(
+    (false, 39, 16, "\rhhhjffr", "Seed 3: 1300 points"),
+    (true, 80, 24, "\rffhhhjrhkr\r", "Seed 3, storm: 1300 points"),
+    (
+      false,
+      80,
+      24,
+      "\rrlrlrlr\r\r\rffllljr\r\rffhhhhjr\r\rffhhjr\r\rffhhjr\r\rfpr",
+      "Seed 3: 4800 points",
+    ),
+  )
+  Env.arguments = if is_storm { ["--storm", "--seed", "3"] } else { ["--seed", "3"] }
+  resize_after(500ms, columns, rows)
+  Stdin.after(1s, keys)
+  Stdin.after(2s, "q")
+  expect main() == 0 and Stdout.out.ends_with("{ending}\n")
+}

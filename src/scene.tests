@@ -1,6 +1,6 @@
 import ./helpers {
   Cell, Play, act, mend_all, numbered, reach, reset_source, screen_of, select, spreading, text_of,
-  wait,
+  wait, watching,
 }
 import ./season { Level, Seed, Weather }
 
@@ -166,3 +166,13 @@ test "the road has each spectator who's left, and some look puzzled once they've
 }
 
 expect Set.of(Hue.all.map(bulb_color)).size == Hue.all.size
+
+test "the crowd stands until the night is saved, and then half of it jumps at a time" {
+  var player = watching(3)
+  expect player.press("hhhjff").count("▲") == 40
+  _ = player.press("r")
+  for _ in 0..10 {
+    road = player.wait(150ms).line(7)
+    expect road.count("Y") == 20 and road.count("▲") == 20
+  }
+}

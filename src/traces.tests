@@ -1,7 +1,7 @@
 import ./fault { max_slip }
 import ./helpers {
   Play, Snapshot, act, numbered, reach, reset_house, reset_source, screen_of, select, text_of, wait,
-  waste_resets, watch_for_fault,
+  waste_resets, watch_for_fault, watching,
 }
 import ./season { Level, Seed, Weather }
 
@@ -161,3 +161,15 @@ test "the axis says how long ago each bar was" {
 }
 
 expect reading(0) == "on the beat" and reading(max_slip) == "800 ms late"
+
+test "the hint about pins is where the next pin would go, while there's room for one" {
+  hint = "Space pins the chosen house here, to compare with others."
+  var player = watching(3)
+  for row in [17, 19, 21] {
+    expect player.screen().line(row) == hint
+    _ = player.press("l ")
+  }
+
+  expect not player.screen().contains(hint)
+  expect player.press(" ").line(21) == hint
+}
