@@ -1,9 +1,6 @@
 // The colors of the screen. Each style has the night sky behind it, so a light terminal works too.
 import extra/tui { Frame, Style }
 
-pub const columns = 80
-pub const rows = 24
-
 pub fn on_sky(color: u8, bold: Bool = false) -> Style {
   Style { color: :numbered(color), background: :numbered(233), bold }
 }

@@ -4,16 +4,13 @@ import extra/tui { Color, Frame, Style }
 import ./fault { slip_step }
 import ./game { Game }
 import ./ink
+import ./layout { divider_row, north_row, road_row, south_row }
 import ./lights { Bulb, Hue }
 import ./night { full_crowd }
 import ./street { House, door_of, house_count, number_of, side_of }
 import ./timing { Secret }
 import ./traces
 
-const north_row = 1
-const road_row = 6
-const south_row = 8
-const end_row = 13
 const plot_width = 8
 
 // Each o is a bulb, and each ▀ has a window under it. The house's number goes on the row below.
@@ -36,7 +33,7 @@ const spots: List<Int> = shuffled_spots()
 
 fn shuffled_spots() -> List<Int> {
   var rng = random.new(12)
-  rng.sample(List.filled_by(ink.columns - 4, column => column + 2), full_crowd)
+  rng.sample(List.filled_by(layout.full_columns - 4, column => column + 2), full_crowd)
 }
 
 table bulb_color(hue: Hue) -> u8 {
@@ -57,9 +54,10 @@ pub fn draw(edit frame: Frame, game: Game) {
 fn draw_snow(edit frame: Frame, now: Duration) {
   for flake in 0..16 {
     fallen = now.ms() / (600 + flake * 37) + flake * 5
-    (laps, row) = (fallen / (end_row - north_row), north_row + fallen % (end_row - north_row))
+    (laps, row) =
+      (fallen / (divider_row - north_row), north_row + fallen % (divider_row - north_row))
     if row == north_row + house_art.size or row == south_row + house_art.size { continue }
-    frame.put((flake * 29 + laps * 17 + row / 3) % ink.columns, row, ".", ink.quiet)
+    frame.put((flake * 29 + laps * 17 + row / 3) % layout.full_columns, row, ".", ink.quiet)
   }
 }
 

@@ -3,11 +3,12 @@ import extra/tui { Frame, Style }
 import ./fault { Slip, slip_step }
 import ./game { Game, max_pins }
 import ./ink
+import ./layout { divider_row, traces_row }
 import ./street { House, number_of }
 import ./timing { Trace, tick_length, trace_length }
 
-const axis_row = 13
 const first_column = 15
+const rows_per_trace = 2
 const ticks_per_gridline = 8
 
 // Two rows of these give each step of slip its own height, so no error is too small to see.
@@ -18,10 +19,10 @@ const pin_colors: [u8; max_pins] = [117, 68, 152]
 
 pub fn draw(edit frame: Frame, game: Game) {
   draw_axis(edit frame)
-  draw_rows(edit frame, axis_row + 1, game)
+  draw_rows(edit frame, traces_row, game)
   if game.pins.size < max_pins {
     hint = "Space pins the chosen house here, to compare with others."
-    frame.put(first_column, axis_row + 4 + game.pins.size * 2, hint, ink.faint)
+    frame.put(first_column, traces_row + (game.pins.size + 1) * rows_per_trace + 1, hint, ink.faint)
   }
 }
 
@@ -29,8 +30,8 @@ pub fn draw(edit frame: Frame, game: Game) {
 pub fn draw_rows(edit frame: Frame, top: Int, game: Game) {
   // The newest pin is next to the selected house, where it's easiest to compare.
   for slot, house in [game.selected] + game.pins.reversed() {
-    row = top + slot * 2
-    if row + 2 > frame.rows { return }
+    row = top + slot * rows_per_trace
+    if row + rows_per_trace > frame.rows { return }
     style = if slot == 0 { ink.selected } else { ink.on_sky(pin_colors[slot - 1]) }
     draw_trace(edit frame, row, house, game.night.traces[house], style)
   }
@@ -44,11 +45,11 @@ pub fn pin_style(game: Game, house: House) -> Style? {
 fn now_column(frame: Frame) -> Int { frame.columns - 2 }
 
 fn draw_axis(edit frame: Frame) {
-  frame.put(0, axis_row, "─".repeat(ink.columns), ink.faint)
-  frame.put(1, axis_row, " Timing ", ink.plain)
+  frame.put(0, divider_row, "─".repeat(layout.full_columns), ink.faint)
+  frame.put(1, divider_row, " Timing ", ink.plain)
   for ago in 0..trace_length by ticks_per_gridline * 2 {
     text = if ago == 0 { " now " } else { " {tick_length * ago} ago " }
-    frame.put(now_column(frame) - ago - text.size / 2 - 1, axis_row, text, ink.quiet)
+    frame.put(now_column(frame) - ago - text.size / 2 - 1, divider_row, text, ink.quiet)
   }
 }
 

@@ -1,9 +1,11 @@
 // Plays the keys that have arrived, and shows the game.
+import arrays
 import extra/term_ui as ui
 import extra/tui { Frame }
 import ./game { Game }
 import ./inbox { Delivery, Press }
 import ./ink
+import ./layout { Layout }
 import ./scene
 import ./traces
 import ./words
@@ -13,10 +15,6 @@ const frame_time = 50ms
 // A skip is the only action that takes long, so a burst of them is spread over many frames. This
 // many take a few milliseconds, and go past the start of every fault.
 const first_skips = 100
-
-// The smallest window that has room for words as well as four traces.
-const compact_columns = 40
-const compact_rows = 16
 
 pub type App {
   pub game: Game,
@@ -80,36 +78,20 @@ pub fn show(edit app: App, is_behind: Bool = false) {
   ui.canvas((edit frame) => draw_window(edit frame, app.shown))
 }
 
-// The game never grows past its own size, so a larger window gives no advantage.
 fn draw_window(edit frame: Frame, game: Game) {
   frame.put_frame(0, 0, ink.sky((frame.columns, frame.rows)))
-  if frame.columns < ink.columns or frame.rows < ink.rows {
-    small = small_picture(game, (min(frame.columns, ink.columns), frame.rows))
-    frame.put_frame((frame.columns - small.columns) / 2, 0, small)
-    return
+  size = (min(frame.columns, layout.full_columns), frame.rows)
+  picture = match Layout.for_window(frame.columns, frame.rows) {
+    :full => full_picture(game)
+    :small => small_picture(game, size)
+    :tiny => tiny_picture(game, size)
   }
 
-  frame.put_frame((frame.columns - ink.columns) / 2, (frame.rows - ink.rows) / 2, picture(game))
+  frame.put_frame((frame.columns - picture.columns) / 2, (frame.rows - picture.rows) / 2, picture)
 }
 
-// The night goes on in a window that's too small, so its fault still has to show.
-fn small_picture(game: Game, size: (Int, Int)) -> Frame {
-  var frame = ink.sky(size)
-  ink.centered(edit frame, 0, "Enlarge to {ink.columns}x{ink.rows}", ink.heading)
-  if game.phase is :watching { traces.draw_rows(edit frame, 2, game) }
-  if frame.columns < compact_columns or frame.rows < compact_rows {
-    ink.centered(edit frame, 1, words.short_keys(game.phase), ink.plain)
-    return frame
-  }
-
-  left = (frame.columns - compact_columns) / 2
-  draw_figures(edit frame, 1, [left, left + 15, left + 29], game)
-  words.draw_compact(edit frame, game)
-  frame
-}
-
-fn picture(game: Game) -> Frame {
-  var frame = ink.sky((ink.columns, ink.rows))
+fn full_picture(game: Game) -> Frame {
+  var frame = ink.sky((layout.full_columns, layout.full_rows))
   draw_header(edit frame, game)
   scene.draw(edit frame, game)
   match game.phase {
@@ -126,9 +108,33 @@ fn picture(game: Game) -> Frame {
   frame
 }
 
+fn small_picture(game: Game, size: (Int, Int)) -> Frame {
+  var frame = notice_and_traces(game, size)
+  left = (frame.columns - Layout.small.min_columns) / 2
+  columns = arrays.map(layout.small_figure_columns, column => left + column)
+  draw_figures(edit frame, layout.small_figures_row, columns, game)
+  words.draw_small(edit frame, game)
+  frame
+}
+
+fn tiny_picture(game: Game, size: (Int, Int)) -> Frame {
+  var frame = notice_and_traces(game, size)
+  ink.centered(edit frame, layout.tiny_keys_row, words.tiny_keys(game.phase), ink.plain)
+  frame
+}
+
+// The night goes on in a window that's too small for the street, so its fault still has to show.
+fn notice_and_traces(game: Game, size: (Int, Int)) -> Frame {
+  var frame = ink.sky(size)
+  notice = "Enlarge to {layout.full_columns}x{layout.full_rows}"
+  ink.centered(edit frame, layout.notice_row, notice, ink.heading)
+  if game.phase is :watching { traces.draw_rows(edit frame, layout.small_traces_row, game) }
+  frame
+}
+
 fn draw_header(edit frame: Frame, game: Game) {
-  frame.put(1, 0, "Night {game.level.number()}: {game.level.title}", ink.heading)
-  draw_figures(edit frame, 0, [32, 50, 67], game)
+  frame.put(1, layout.header_row, "Night {game.level.number()}: {game.level.title}", ink.heading)
+  draw_figures(edit frame, layout.header_row, layout.figure_columns, game)
 }
 
 // The spectators, the resets and the score each begin at their own column.

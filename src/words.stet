@@ -2,20 +2,12 @@
 import extra/tui { Frame, Style }
 import ./game { Game, Phase, ResetReport }
 import ./ink
+import ./layout { card_text_row, divider_row }
 import ./season { Level, Weather }
 import ./street { number_of }
 import ./timing { Source }
 
-const card_row = 13
-const count_column = 9
-const message_row = 22
-const keys_row = 23
 const report_time = 4s
-
-// In a small window, a message may take two rows and the keys three.
-const compact_title_row = 6
-const compact_message_row = 11
-const compact_keys_row = 13
 
 fn rules(game: Game) -> List<Text> {
   faults = game.night.timing.secret.sources.size
@@ -53,12 +45,12 @@ pub fn draw_rules(edit frame: Frame, game: Game) {
   draw_title(edit frame, game.phase)
   lines = rules(game)
   for row, line in lines {
-    ink.centered(edit frame, card_row + 2 + row, line, ink.plain)
+    ink.centered(edit frame, card_text_row + row, line, ink.plain)
   }
 
   ink.centered(
     edit frame,
-    card_row + 3 + lines.size,
+    card_text_row + lines.size + 1,
     forecast(game.level, game.weather),
     ink.selected,
   )
@@ -70,14 +62,24 @@ pub fn draw_results(edit frame: Frame, game: Game) {
   for row, score in scores {
     points = if score == 0 { "lost" } else { score.with_commas() }
     line = Level.all[row].title.pad_end(20) + points.pad_start(6)
-    ink.centered(edit frame, card_row + 2 + row, line, if score == 0 { ink.bad } else { ink.plain })
+    ink.centered(
+      edit frame,
+      card_text_row + row,
+      line,
+      if score == 0 { ink.bad } else { ink.plain },
+    )
   }
 
   total = "Total".pad_end(20) + game.total().with_commas().pad_start(6)
-  ink.centered(edit frame, card_row + 7, total, ink.good)
+  ink.centered(edit frame, card_text_row + scores.size, total, ink.good)
   draw_message(edit frame, game)
   if game.weather is :ordinary {
-    ink.centered(edit frame, message_row - 1, "Try --storm, for several faults a night.", ink.quiet)
+    ink.centered(
+      edit frame,
+      layout.storm_offer_row,
+      "Try --storm, for several faults a night.",
+      ink.quiet,
+    )
   }
 }
 
@@ -88,8 +90,8 @@ table title(phase: Phase) -> Str {
 }
 
 fn draw_title(edit frame: Frame, phase: Phase) {
-  frame.put(0, card_row, "─".repeat(ink.columns), ink.faint)
-  ink.centered(edit frame, card_row, " {title(phase)} ", ink.heading)
+  frame.put(0, divider_row, "─".repeat(layout.full_columns), ink.faint)
+  ink.centered(edit frame, divider_row, " {title(phase)} ", ink.heading)
 }
 
 // It goes on the line above the traces.
@@ -97,8 +99,8 @@ pub fn draw_mended_count(edit frame: Frame, game: Game) {
   timing = game.night.timing
   faults = timing.secret.sources.size
   frame.put(
-    count_column,
-    card_row,
+    layout.mended_column,
+    divider_row,
     " Mended {faults - timing.unmended.size} of {faults} ",
     ink.heading,
   )
@@ -106,7 +108,7 @@ pub fn draw_mended_count(edit frame: Frame, game: Game) {
 
 pub fn draw_message(edit frame: Frame, game: Game) {
   (text, style) = message(game)
-  ink.centered(edit frame, message_row, text, style)
+  ink.centered(edit frame, layout.message_row, text, style)
 }
 
 fn message(game: Game) -> (Text, Style) {
@@ -185,21 +187,21 @@ pub fn draw_keys(edit frame: Frame, game: Game) {
     :watching => "arrows choose   Space pin   r reset   f skip   p pause   q quit"
   }
 
-  ink.centered(edit frame, keys_row, keys, ink.quiet)
+  ink.centered(edit frame, layout.keys_row, keys, ink.quiet)
 }
 
 // The words of a window that's too small for the street and the cards.
-pub fn draw_compact(edit frame: Frame, game: Game) {
+pub fn draw_small(edit frame: Frame, game: Game) {
   if game.phase is not :watching {
-    ink.centered(edit frame, compact_title_row, title(game.phase), ink.heading)
+    ink.centered(edit frame, layout.small_title_row, title(game.phase), ink.heading)
   }
 
   if game.phase is :watching | :season_over {
     (text, style) = message(game)
-    ink.wrapped(edit frame, compact_message_row, text.words().list(), " ", style)
+    ink.wrapped(edit frame, layout.small_message_row, text.words().list(), " ", style)
   }
 
-  ink.wrapped(edit frame, compact_keys_row, working_keys(game), "   ", ink.quiet)
+  ink.wrapped(edit frame, layout.small_keys_row, working_keys(game), "   ", ink.quiet)
 }
 
 fn working_keys(game: Game) -> List<Str> {
@@ -222,7 +224,7 @@ fn working_keys(game: Game) -> List<Str> {
 }
 
 // For a window that only has room for the traces.
-pub table short_keys(phase: Phase) -> Str {
+pub table tiny_keys(phase: Phase) -> Str {
   :watching                 => "p pauses, q quits"
   :paused                   => "p resumes, q quits"
   :briefing or :season_over => "q quits"
