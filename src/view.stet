@@ -3,6 +3,7 @@ import arrays
 import extra/term_ui as ui
 import extra/tui { Frame }
 import ./game { Game }
+import ./hints
 import ./inbox { Delivery, Press }
 import ./ink
 import ./layout { Layout }
@@ -104,7 +105,7 @@ fn full_picture(game: Game) -> Frame {
     }
   }
 
-  words.draw_keys(edit frame, game)
+  ink.centered(edit frame, layout.keys_row, hints.text(:full, game), ink.quiet)
   frame
 }
 
@@ -114,12 +115,14 @@ fn small_picture(game: Game, size: (Int, Int)) -> Frame {
   columns = arrays.map(layout.small_figure_columns, column => left + column)
   draw_figures(edit frame, layout.small_figures_row, columns, game)
   words.draw_small(edit frame, game)
+  keys = hints.text(:small, game).split_text(hints.gap).list()
+  ink.wrapped(edit frame, layout.small_keys_row, keys, hints.gap, ink.quiet)
   frame
 }
 
 fn tiny_picture(game: Game, size: (Int, Int)) -> Frame {
   var frame = notice_and_traces(game, size)
-  ink.centered(edit frame, layout.tiny_keys_row, words.tiny_keys(game.phase), ink.plain)
+  ink.centered(edit frame, layout.tiny_keys_row, hints.text(:tiny, game), ink.plain)
   frame
 }
 

@@ -174,22 +174,6 @@ fn report_text(report: ResetReport, weather: Weather, faults_left: Size) -> Text
   "{name} is only a follower. It will soon copy the error again."
 }
 
-pub fn draw_keys(edit frame: Frame, game: Game) {
-  keys = match game.phase {
-    :briefing => "Enter start the show   q quit"
-    :paused => "p resume   q quit"
-    :season_over => "q quit"
-    :watching if game.night.outcome() is not none =>
-      "4←7 means that 4 followed 7   Enter go on   q quit"
-    :watching if game.night.is_hopeless() and game.night.resets_left > 0 =>
-      "r reset   Enter end the night   q quit"
-    :watching if game.night.is_hopeless() => "Enter end the night   q quit"
-    :watching => "arrows choose   Space pin   r reset   f skip   p pause   q quit"
-  }
-
-  ink.centered(edit frame, layout.keys_row, keys, ink.quiet)
-}
-
 // The words of a window that's too small for the street and the cards.
 pub fn draw_small(edit frame: Frame, game: Game) {
   if game.phase is not :watching {
@@ -200,32 +184,4 @@ pub fn draw_small(edit frame: Frame, game: Game) {
     (text, style) = message(game)
     ink.wrapped(edit frame, layout.small_message_row, text.words().list(), " ", style)
   }
-
-  ink.wrapped(edit frame, layout.small_keys_row, working_keys(game), "   ", ink.quiet)
-}
-
-fn working_keys(game: Game) -> List<Str> {
-  match game.phase {
-    :briefing => ["Enter start the show", "q quit"]
-    :paused => ["Enter or p resume", "q quit"]
-    :season_over => ["q quit"]
-    :watching => {
-      is_decided = game.night.outcome() is not none
-      var keys: List<Str> = ["arrows choose", "Space pin"]
-      if not is_decided and game.night.resets_left > 0 { keys.push("r reset") }
-      if not is_decided { keys.push("f skip") }
-      keys.push("p pause")
-      if game.night.is_hopeless() { keys.push("Enter end the night") }
-      if is_decided { keys.push("Enter go on") }
-      keys.push("q quit")
-      keys
-    }
-  }
-}
-
-// For a window that only has room for the traces.
-pub table tiny_keys(phase: Phase) -> Str {
-  :watching                 => "p pauses, q quits"
-  :paused                   => "p resumes, q quits"
-  :briefing or :season_over => "q quits"
 }
