@@ -2,14 +2,15 @@
 import arrays
 import extra/term_ui as ui
 import extra/tui { Frame }
+import ./cards
 import ./game { Game }
 import ./hints
 import ./inbox { Delivery, Press }
 import ./ink
 import ./layout { Layout }
+import ./messages
 import ./scene
 import ./traces
-import ./words
 
 const frame_time = 50ms
 
@@ -96,13 +97,16 @@ fn full_picture(game: Game) -> Frame {
   draw_header(edit frame, game)
   scene.draw(edit frame, game)
   match game.phase {
-    :briefing | :paused => words.draw_rules(edit frame, game)
-    :season_over => words.draw_results(edit frame, game)
+    :briefing | :paused => cards.draw_rules(edit frame, game)
+    :season_over => cards.draw_results(edit frame, game)
     :watching => {
       traces.draw(edit frame, game)
-      if game.weather is :storm { words.draw_mended_count(edit frame, game) }
-      words.draw_message(edit frame, game)
+      if game.weather is :storm { draw_mended_count(edit frame, game) }
     }
+  }
+
+  if messages.current(game) is some(message) {
+    ink.centered(edit frame, layout.message_row, message.text, message.style)
   }
 
   ink.centered(edit frame, layout.keys_row, hints.text(:full, game), ink.quiet)
@@ -114,7 +118,15 @@ fn small_picture(game: Game, size: (Int, Int)) -> Frame {
   left = (frame.columns - Layout.small.min_columns) / 2
   columns = arrays.map(layout.small_figure_columns, column => left + column)
   draw_figures(edit frame, layout.small_figures_row, columns, game)
-  words.draw_small(edit frame, game)
+  if game.phase is not :watching {
+    ink.centered(edit frame, layout.small_title_row, cards.title(game.phase), ink.heading)
+  }
+
+  if messages.current(game) is some(message) {
+    pieces = message.text.words().list()
+    ink.wrapped(edit frame, layout.small_message_row, pieces, " ", message.style)
+  }
+
   keys = hints.text(:small, game).split_text(hints.gap).list()
   ink.wrapped(edit frame, layout.small_keys_row, keys, hints.gap, ink.quiet)
   frame
@@ -149,4 +161,11 @@ fn draw_figures(edit frame: Frame, row: Int, columns: [Int; 3], game: Game) {
   frame.put(columns[0], row, "Spectators {tonight.crowd()}", crowd_style)
   frame.put(columns[1], row, "Resets {resets}", ink.plain)
   frame.put(columns[2], row, "Score {game.total().with_commas()}", ink.plain)
+}
+
+fn draw_mended_count(edit frame: Frame, game: Game) {
+  timing = game.night.timing
+  faults = timing.secret.sources.size
+  count = " Mended {faults - timing.unmended.size} of {faults} "
+  frame.put(layout.mended_column, layout.divider_row, count, ink.heading)
 }

@@ -2,7 +2,11 @@ import ./helpers {
   Play, Player, act, keys_for, mend_all, reach, reset_follower, reset_house, reset_source,
   screen_of, select, wait, walk, waste_resets, watch_for_fault, watching,
 }
+import ./messages
 import ./street { House, house_count }
+
+// This is quicker than drawing the screen, for tests that read thousands.
+fn message_text(game: Game) -> Text { (messages.current(game) else panic("the show has one")).text }
 
 test "the message says what tonight is worth, as spectators and resets go" {
   var game = reach(3, :carols)
@@ -43,7 +47,7 @@ test "whatever came before, saving a night scores its stated worth, less 25 for 
   play: Play,
 ) {
   for moment in play.search_moments() {
-    (_, some(worth)) = message(moment).0.cut_text("Tonight is worth ") else continue
+    (_, some(worth)) = message_text(moment).cut_text("Tonight is worth ") else continue
     var game = copy moment
     mend_all(edit game)
     leavers = moment.night.crowd() - game.night.crowd()
@@ -185,7 +189,7 @@ test "whichever house I reset, and whenever, every sentence that I'm told of it 
       var after = copy before
       act(edit after, [:reset])
       if after.night.outcome() is not none { continue }
-      for sentence in message(after).0.trim_suffix(".").split_text(". ") {
+      for sentence in message_text(after).trim_suffix(".").split_text(". ") {
         expect is_true(sentence, before, after)
       }
     }
