@@ -4,13 +4,13 @@
 // own Houses count from 0, so `number_of` and `numbered` convert.
 import extra/term_ui as ui
 import extra/tui { Frame, Style }
+import ./app { App }
 import ./game { Action, Game }
 import ./inbox { Delivery, Press }
 import ./ink
 import ./keys { Keyboard }
 import ./season { Level, Seed, Weather }
 import ./street { House, door_of, doors, house_count, number_of, side_of }
-import ./view
 
 pub fn numbered(number: Int) -> House { number - 1 }
 
@@ -157,7 +157,7 @@ fn games_along(take game: Game, steps: [Step]) -> List<Game> {
 pub data Snapshot { frame: Frame }
 
 pub fn screen_of(game: Game, size: (Int, Int) = (80, 24)) -> Snapshot {
-  var player = Player { app: view.App.new(game), session: ui.Session.new(size) }
+  var player = Player { app: App.new(game), session: ui.Session.new(size) }
   player.screen()
 }
 
@@ -212,14 +212,14 @@ table key_for(action: Action) -> Str {
 pub fn keys_for(actions: [Action]) -> Text { actions.map(action => key_for(action)).join("") }
 
 // A Session runs the view with no terminal, and a Player delivers its keys as the inbox would.
-pub data Player { app: view.App, session: ui.Session }
+pub data Player { app: App, session: ui.Session }
 
 pub fn Player.new(seed: Seed, size: (Int, Int) = (80, 24), weather: Weather = :ordinary) -> Player {
   playing(Game.new(seed, weather), size)
 }
 
 pub fn playing(game: Game, size: (Int, Int) = (80, 24)) -> Player {
-  var player = Player { app: view.App.new(game), session: ui.Session.new(size) }
+  var player = Player { app: App.new(game), session: ui.Session.new(size) }
   _ = player.screen()
   player
 }
@@ -233,7 +233,7 @@ pub fn watching(seed: Seed, weather: Weather = :ordinary) -> Player {
 
 pub fn Player.screen(edit self) -> Snapshot {
   edit app = @app
-  frame = @session.render((edit provider) => with ui.View = edit provider { view.show(edit app) })
+  frame = @session.render((edit provider) => with ui.View = edit provider { app.show() })
   Snapshot { frame }
 }
 

@@ -6,11 +6,11 @@ import io
 import screen_io { ScreenIo }
 import terminal
 import extra/term_ui as ui
+import ./app { App }
 import ./game { Game }
 import ./inbox { Inbox }
 import ./outbox { Outbox, Window }
 import ./season { Seed }
-import ./view { App }
 
 // Keep the Street Together: find the house that's leading the light show astray.
 data Options {
@@ -34,7 +34,7 @@ fn run_view(take app: App) -> (App, ui.Ending) {
       // Ctrl-L waits its turn as a resize does, so it can't put a slow terminal further behind.
       if ui.is_pressed(:char('l'), mods: :ctrl) { Window.set_needs_redraw(true) }
       if draft.has_room() { draft.receive(Inbox.deliver()) }
-      view.show(edit draft, is_behind: not Outbox.is_empty())
+      draft.show(is_behind: not Outbox.is_empty())
     },
   )
 

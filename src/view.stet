@@ -1,86 +1,16 @@
-// Plays the keys that have arrived, and shows the game.
+// Puts the parts of the screen together, in a window of any size.
 import arrays
-import extra/term_ui as ui
 import extra/tui { Frame }
 import ./cards
 import ./game { Game }
 import ./hints
-import ./inbox { Delivery, Press }
 import ./ink
 import ./layout { Layout }
 import ./messages
 import ./scene
 import ./traces
 
-const frame_time = 50ms
-
-// A skip is the only action that takes long, so a burst of them is spread over many frames. This
-// many take a few milliseconds, and go past the start of every fault.
-const first_skips = 100
-
-pub type App {
-  pub game: Game,
-  // The game as it was last drawn.
-  shown: Game,
-  // The presses that the game hasn't had yet, and the time up to which that's all of them.
-  waiting: Deque<Press> = Deque(),
-  pub readonly now: Duration,
-}
-
-pub fn App.new(game: Game) -> App { App { game, shown: game, now: game.now } }
-
-pub fn App.receive(edit self, delivery: Delivery) {
-  for press in delivery.presses { @waiting.push_back(press) }
-  @now = delivery.now
-}
-
-pub fn App.has_room(self) -> Bool { @waiting.size < inbox.max_waiting }
-
-// Plays the presses that are waiting, and then the time since, unless it reaches `max_skips` first.
-pub fn App.catch_up(edit self, max_skips: Int = Int.max_value()) {
-  var skips = 0
-  while @waiting.pop_front() is some(press) {
-    ticks = @game.night.timing.ticks
-    @game.press(press.action, press.at)
-    if press.action is :skip and @game.night.timing.ticks > ticks { skips += 1 }
-    if skips == max_skips { return }
-  }
-
-  @game.advance_to(@now)
-}
-
-// It allows one more for each millisecond that the game is behind, so that slow frames can't drag a
-// burst out.
-fn App.skips_allowed(self) -> Int { first_skips + (@now - @game.now).ms() }
-
-// The choice, the pins and a pause don't depend on the night, so they show without waiting for it.
-// Otherwise a burst could keep the trace that the player asked for off the screen.
-fn App.game_to_show(self) -> Game {
-  var game = @game
-  for press in @waiting {
-    needs_night = press.action is :skip | :reset | :proceed and game.phase is :watching
-    if not needs_night { game.press(press.action, game.now) }
-  }
-
-  game
-}
-
-// This runs several times for each frame, which is harmless, since each press is played once. While
-// the terminal `is_behind`, the game goes on but its picture stands still, so there's no more to
-// send.
-pub fn show(edit app: App, is_behind: Bool = false) {
-  if ui.every("frame", frame_time) or not app.waiting.is_empty() {
-    app.catch_up(app.skips_allowed())
-  }
-
-  if not app.waiting.is_empty() { _ = ui.every("burst", 1ms) }
-  if ui.is_pressed(:char('q')) or ui.is_pressed(:char('Q')) { ui.quit() }
-
-  if not is_behind { app.shown = app.game_to_show() }
-  ui.canvas((edit frame) => draw_window(edit frame, app.shown))
-}
-
-fn draw_window(edit frame: Frame, game: Game) {
+pub fn draw_window(edit frame: Frame, game: Game) {
   frame.put_frame(0, 0, ink.sky((frame.columns, frame.rows)))
   size = (min(frame.columns, layout.full_columns), frame.rows)
   picture = match Layout.for_window(frame.columns, frame.rows) {
