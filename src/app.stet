@@ -2,6 +2,8 @@
 import extra/term_ui as ui
 import ./game { Game }
 import ./inbox { Delivery, Press }
+import ./keys { Control }
+import ./outbox { Window }
 import ./view
 
 const frame_time = 50ms
@@ -62,13 +64,26 @@ fn App.game_to_show(self) -> Game {
 // the terminal `is_behind`, the game goes on but its picture stands still, so there's no more to
 // send.
 pub fn App.show(edit self, is_behind: Bool = false) {
+  ui.intercept_keys(event => keys.control_for(event) is some(control) and obey(control))
   if ui.every("frame", frame_time) or not @waiting.is_empty() { @catch_up(@skips_per_batch()) }
 
   // This timer is only there to have term_ui call again soon. Without it, the rest of a burst would
   // wait for the next frame.
   if not @waiting.is_empty() { _ = ui.every("burst", time_between_batches) }
-  if ui.is_pressed(:char('q')) or ui.is_pressed(:char('Q')) { ui.quit() }
 
   if not is_behind { @shown = @game_to_show() }
   ui.canvas((edit frame) => view.draw_window(edit frame, @shown))
+}
+
+// Returns false for a key that's left to term_ui.
+fn obey(control: Control) -> Bool {
+  match control {
+    :quit => ui.quit()
+
+    // This waits its turn as a resize does, so it can't put a slow terminal further behind.
+    :redraw => Window.set_needs_redraw(true)
+    :interrupt | :suspend => return false
+  }
+
+  true
 }

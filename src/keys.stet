@@ -1,5 +1,5 @@
 // What the bytes from the keyboard mean.
-import extra/tui { InputParser, Key }
+import extra/tui { Event, InputParser, Key }
 import ./game { Action }
 
 // As in term_ui. A longer paste is read as several, and the game ignores them all.
@@ -18,8 +18,21 @@ table action_for(key: Key) -> Action? {
   else                                   => none
 }
 
-// `controls` has the bytes of the keys that quit, suspend or redraw. term_ui gets no others, since
-// it works out a whole frame for each.
+// The keys that act on the program, and not on the game.
+pub type Control = quit | interrupt | suspend | redraw
+
+pub fn control_for(event: Event) -> Control? {
+  match event {
+    :key(:char('q') | :char('Q'), :plain) => :quit
+    :key(:char('c'), :ctrl) => :interrupt
+    :key(:char('z'), :ctrl) => :suspend
+    :key(:char('l'), :ctrl) => :redraw
+    else => none
+  }
+}
+
+// `controls` has the control keys, as the bytes that term_ui reads. It gets no other keys, since it
+// works out a whole frame for each.
 pub data Typed { actions: List<Action> = [], controls: List<u8> = [], suspends: Bool = false }
 
 pub type Keyboard { parser: InputParser, has_quit: Bool = false }
@@ -45,20 +58,17 @@ fn Keyboard.take_keys(edit self) -> Typed {
   var typed = Typed {}
   while @parser.next_without_alt() is some(event) {
     if typed.suspends { continue }  // What's typed behind Ctrl-Z is meant for the shell.
-    bytes = @parser.last_bytes()
-    match event {
-      :key(:char('q') | :char('Q'), :plain) | :key(:char('c'), :ctrl) => {
-        @has_quit = true
-        typed.controls.extend(bytes)
+    if control_for(event) is some(control) {
+      bytes = @parser.last_bytes()
+      match control {
+        :quit | :interrupt => @has_quit = true
+        :suspend => typed.suspends = true
+        :redraw => if typed.controls.contains(bytes) { continue }  // One will do.
       }
-      :key(:char('z'), :ctrl) => {
-        typed.suspends = true
-        typed.controls.extend(bytes)
-      }
-      :key(:char('l'), :ctrl) if not typed.controls.contains(bytes) => typed.controls.extend(bytes)
-      :key(key, :plain) if not @has_quit and action_for(key) is some(action) =>
-        typed.actions.push(action)
-      else => {}
+
+      typed.controls.extend(bytes)
+    } else if not @has_quit and event is :key(key, :plain) and action_for(key) is some(action) {
+      typed.actions.push(action)
     }
   }
 

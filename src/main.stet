@@ -31,8 +31,6 @@ fn run_view(take app: App) -> (App, ui.Ending) {
     edit app,
     ui.Options { uses_mouse: false, redraw_on: inbox.filled, frame_interval: 0s },
     (edit draft, edit provider) => with ui.View = edit provider {
-      // Ctrl-L waits its turn as a resize does, so it can't put a slow terminal further behind.
-      if ui.is_pressed(:char('l'), mods: :ctrl) { Window.set_needs_redraw(true) }
       if draft.has_room() { draft.receive(Inbox.deliver()) }
       draft.show(is_behind: not Outbox.is_empty())
     },
