@@ -10,6 +10,7 @@ import ./app { App }
 import ./game { Game }
 import ./inbox { Inbox }
 import ./outbox { Outbox, Window }
+import ./reader
 import ./season { Seed }
 
 // Keep the Street Together: find the house that's leading the light show astray.
@@ -48,7 +49,7 @@ fn run_on_screen(edit app: App) -> ui.Ending {
         Outbox = outbox.Unsent {},
         Window = outbox.KnownWindow { last_size: screen.size() } {
       (played, ending) = outbox.deliver_during(
-        () => inbox.collect_during(() => with ScreenIo = outbox.Screen {} {
+        () => reader.read_during(() => with ScreenIo = outbox.Screen {} {
           with ScreenIo = inbox.Screen {} { run_view(copy app) }
         })
       )
