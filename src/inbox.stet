@@ -77,10 +77,10 @@ fn Unread.resume(edit self) {
   reopened.wake_all()
 }
 
-// A screen whose keys come from the inbox, and that restarts the game's clock after Ctrl-Z.
-pub data Screen {}
+// A screen whose only keys are the inbox's control keys. It restarts the clock after Ctrl-Z.
+pub data ControlKeyScreen {}
 
-pub Screen is ScreenIo {
+pub ControlKeyScreen is ScreenIo {
   forward size, palette, is_full_screen, hold, release, draw, write, wait_for_resize
 
   fn read(self, max_bytes: Size) -> ScreenIo.read {

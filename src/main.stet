@@ -1,6 +1,10 @@
 // street [--storm] [--seed N]
 //
 // Plays Keep the Street Together on the terminal, and then prints the seed and the score.
+//
+// A key reaches the game in four steps. reader.stet reads its bytes, keys.stet says what they mean,
+// inbox.stet notes the time and holds it, and app.stet plays it. The picture goes back from
+// view.stet through term_ui and outbox.stet.
 import cli
 import io
 import screen_io { ScreenIo }
@@ -27,20 +31,35 @@ const fresh_seeds = 1_000_000
 // How long the program has to finish after a signal such as SIGTERM.
 const time_to_stop = 5s
 
-fn run_view(take app: App) -> (App, ui.Ending) {
-  ending = ui.run(
-    edit app,
-    ui.Options { uses_mouse: false, redraw_on: inbox.filled, frame_interval: 0s },
-    (edit draft, edit provider) => with ui.View = edit provider {
-      if draft.has_room() { draft.receive(Inbox.deliver()) }
-      draft.show(is_behind: not Outbox.is_empty())
-    },
-  )
+// Runs term_ui until the game ends. It gets the terminal through two screens, each of which wraps
+// the one before it:
+//
+// 1. BufferedScreen puts what's drawn in the outbox, so that term_ui never waits for the terminal.
+// 2. ControlKeyScreen takes its keys from the inbox, so that term_ui never reads the terminal.
+//
+// They're in that order for Ctrl-Z. The first may refuse to suspend before the call gets to the
+// terminal, and the second has to restart the clock even then.
+fn run_app(take app: App) -> (App, ui.Ending) {
+  options = ui.Options { uses_mouse: false, redraw_on: inbox.filled, frame_interval: 0s }
+  with ScreenIo = outbox.BufferedScreen {} {
+    with ScreenIo = inbox.ControlKeyScreen {} {
+      ending = ui.run(
+        edit app,
+        options,
+        (edit draft, edit provider) => with ui.View = edit provider {
+          if draft.has_room() { draft.receive(Inbox.deliver()) }
+          draft.show(is_behind: not Outbox.is_empty())
+        },
+      )
 
-  (app, ending)
+      (app, ending)
+    }
+  }
 }
 
-// Takes over the terminal, runs the view until it ends, and then puts the terminal back.
+// Takes over the terminal, runs the app until it ends, and then puts the terminal back. The screen
+// here is the real one, which the outbox writes to and the reader reads from. The reader stops
+// first, since what's left in the outbox may take a while to send.
 fn run_on_screen(edit app: App) -> ui.Ending {
   (ending, received) = terminal.full_screen(
     time_to_stop,
@@ -48,11 +67,7 @@ fn run_on_screen(edit app: App) -> ui.Ending {
         Inbox = inbox.Unread.new(),
         Outbox = outbox.Unsent {},
         Window = outbox.KnownWindow { last_size: screen.size() } {
-      (played, ending) = outbox.deliver_during(
-        () => reader.read_during(() => with ScreenIo = outbox.Screen {} {
-          with ScreenIo = inbox.Screen {} { run_view(copy app) }
-        })
-      )
+      (played, ending) = outbox.send_during(() => reader.read_during(() => run_app(copy app)))
       app = played
       app.receive(Inbox.deliver())
       ending

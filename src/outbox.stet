@@ -35,9 +35,9 @@ fn KnownWindow.needs_redraw(self) -> Bool { @is_stale }
 fn KnownWindow.set_needs_redraw(edit self, is_stale: Bool) { @is_stale = is_stale }
 
 // A screen that never makes its caller wait to draw.
-pub data Screen {}
+pub data BufferedScreen {}
 
-pub Screen is ScreenIo {
+pub BufferedScreen is ScreenIo {
   forward palette, is_full_screen, hold, release, read
 
   fn size(self) -> (Int, Int) {
@@ -73,7 +73,7 @@ pub Screen is ScreenIo {
 }
 
 // Sends what's in the outbox to the terminal while `run` runs, and then whatever is left.
-pub fn deliver_during<R>(run: fn() -> R) -> R {
+pub fn send_during<R>(run: fn() -> R) -> R {
   result = tasks.cancel_when(run, () => {
     while changed.wait_until(() => not Outbox.is_empty()) {
       text = Outbox.peek()

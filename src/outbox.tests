@@ -41,7 +41,7 @@ test "the terminal gets everything once and in order, and only a suspend waits f
       Outbox = Unsent {},
       Window = KnownWindow { last_size: (80, 24) },
       ScreenIo = SlowScreen { delay: Duration.from_ms(delay) } {
-    deliver_during(() => with ScreenIo = Screen {} {
+    send_during(() => with ScreenIo = BufferedScreen {} {
       for index, step in steps {
         (text, start) = ("●{index}", Clock.monotonic())
         match step {
