@@ -9,6 +9,7 @@ import ./game { Action, Game }
 import ./inbox { Delivery, Press }
 import ./ink
 import ./keys { Keyboard }
+import ./night { Night }
 import ./season { Level, Seed, Weather }
 import ./street { House, door_of, doors, house_count, number_of, side_of }
 
@@ -16,6 +17,8 @@ pub fn numbered(number: Int) -> House { number - 1 }
 
 // The number of the house whose fault begins first tonight.
 pub fn source_number(game: Game) -> Int { number_of(game.night.timing.secret.sources[0].house) }
+
+pub fn houses_astray(night: Night) -> Size { night.timing.traces.count(trace => trace[0] > 0) }
 
 pub fn wait(edit game: Game, time: Duration) { game.advance_to(game.now + time) }
 
@@ -42,7 +45,7 @@ pub fn reset_house(edit game: Game, number: Int) {
 // Starts the night, and watches until the fault has been showing for a moment.
 pub fn watch_for_fault(edit game: Game) {
   act(edit game, [:proceed])
-  while game.night.houses_astray() == 0 { wait(edit game, 250ms) }
+  while houses_astray(game.night) == 0 { wait(edit game, 250ms) }
 }
 
 // Resets the first source that's still unmended, or else the night's first.

@@ -1,6 +1,6 @@
 import random
 import ./game { storm_with }
-import ./helpers { numbered }
+import ./helpers { houses_astray, numbered }
 import ./season { Level, Weather }
 import ./street { Street, house_count }
 import ./timing { Source, Sources }
@@ -65,7 +65,7 @@ test "resetting a follower slows the crowd's leaving, but only for a while" (see
 
   helped.run(40)
   ignored.run(40)
-  expect helped.goodwill > ignored.goodwill and helped.houses_astray() == 20
+  expect helped.goodwill > ignored.goodwill and houses_astray(helped) == 20
 }
 
 test "a house that's on the beat costs a reset, and one that was just reset doesn't" {

@@ -1,7 +1,7 @@
 import ./fault { max_slip }
 import ./helpers {
-  Play, Snapshot, act, numbered, reach, reset_house, reset_source, screen_of, select, text_of, wait,
-  waste_resets, watch_for_fault, watching,
+  Play, Snapshot, act, houses_astray, numbered, reach, reset_house, reset_source, screen_of, select,
+  text_of, wait, waste_resets, watch_for_fault, watching,
 }
 import ./season { Level, Seed, Weather }
 
@@ -66,7 +66,7 @@ test "a saved night's traces stand still, while the lights go on and I choose an
   cells = screen_of(game).cells()
   expect text_of(cells[14]).contains("House 17") and cells[15].all(cell => cell.bar_height() == 0)
   expect text_of(cells[16]).contains("House 16") and text_of(cells[17]).trim().ends_with(".▁▁▂▃▃")
-  expect game.night.houses_astray() == 0
+  expect houses_astray(game.night) == 0
 }
 
 test "a lost night's traces stand still from its last tick, in a window of any size" {

@@ -1,7 +1,8 @@
 import ./game { Action }
 import ./helpers {
-  Cell, Pause, Play, Player, act, mend_all, numbered, reach, reset_follower, screen_of, select,
-  source_number, text_of, wait, waste_resets, watch_for_fault, watching, words_in,
+  Cell, Pause, Play, Player, act, houses_astray, mend_all, numbered, reach, reset_follower,
+  screen_of, select, source_number, text_of, wait, waste_resets, watch_for_fault, watching,
+  words_in,
 }
 import ./season { Level, Seed, Weather }
 import ./street { House, door_of, side_of }
@@ -458,7 +459,7 @@ test "the season ends with each night's score" {
   _ = player.wait(2m)
   for _ in 0..4 {
     _ = player.press("\r\r")
-    while player.app.game.night.houses_astray() == 0 { _ = player.wait(1s) }
+    while houses_astray(player.app.game.night) == 0 { _ = player.wait(1s) }
     _ = player.go_to(source_number(player.app.game))
     expect player.press("r").contains("Found it!")
   }
