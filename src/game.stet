@@ -29,13 +29,13 @@ pub type Game {
   pub readonly last_reset: ResetReport? = none,
   pub readonly now: Duration = 0s,
   // How much of that time was spent watching this night.
-  watched: Duration = 0s,
+  time_watched: Duration = 0s,
   // How much further this night has been moved ahead.
-  skipped: Duration = 0s,
+  time_skipped: Duration = 0s,
 }
-  claim 0s <= @watched <= @now and @skipped >= 0s
+  claim 0s <= @time_watched <= @now and @time_skipped >= 0s
   // The night has had a tick for each quarter of a second that it was watched or skipped.
-  claim @night.timing.ticks == (@watched + @skipped).ms() / 250
+  claim @night.timing.ticks == (@time_watched + @time_skipped).ms() / 250
   // Each night is played once, in order, and the season is over only when the last is decided.
   claim @past_scores.size == Int(@level)
   claim if @phase is :season_over { @level is :finale and @night.outcome() is not none }
@@ -56,8 +56,8 @@ pub fn Game.new(seed: Seed, weather: Weather = :ordinary) -> Game {
 spec fn Game.is_fresh(self) -> Bool {
   if @level.night(@seed, @weather) returns dealt and not identical(@night, dealt) { return false }
   @phase is :briefing
-    and @watched == 0s
-    and @skipped == 0s
+    and @time_watched == 0s
+    and @time_skipped == 0s
     and @selected == 0
     and @pins.is_empty()
     and @last_reset is none
@@ -79,13 +79,14 @@ pub spec fn Game.points(self) -> Int { @past_scores.sum() + @night.score() }
 pub fn Game.advance_to(edit self, now: Duration) uses nothing {
   require now >= @now
 
-  claim @watched == old @watched + if @phase is :watching { now - old @now } else { 0s }
-  claim @night.timing.ticks == max(ticks_in(@watched + @skipped), (old @night).timing.ticks)
+  claim @time_watched == old @time_watched + if @phase is :watching { now - old @now } else { 0s }
+  claim @night.timing.ticks
+    == max(ticks_in(@time_watched + @time_skipped), (old @night).timing.ticks)
   claim identical(
     @night,
     night.after_ticks(old @night, @night.timing.ticks - (old @night).timing.ticks),
   )
-  claim identical(self, Game { ..old self, night: @night, watched: @watched, now })
+  claim identical(self, Game { ..old self, night: @night, time_watched: @time_watched, now })
 
   // **A fault shows before it costs points.** Waiting never touches the points that are won, and
   // lowers those at stake only while a source's trace holds four seconds of its fault.
@@ -96,9 +97,9 @@ pub fn Game.advance_to(edit self, now: Duration) uses nothing {
   claim if @phase is not :watching { identical(@night, old @night) }
   claim never panics
 
-  if @phase is :watching { @watched += now - @now }
+  if @phase is :watching { @time_watched += now - @now }
   @now = now
-  @night.run_until(ticks_in(@watched + @skipped))
+  @night.run_until(ticks_in(@time_watched + @time_skipped))
 }
 
 fn ticks_in(time: Duration) -> Int { time.ms() / tick_length.ms() }
@@ -194,7 +195,7 @@ fn Game.respond(edit self, action: Action) {
   }
 
   // A skip moves an undecided night five seconds ahead, and does nothing at any other time.
-  claim moves_on or @skipped == old @skipped + if skips { 5s } else { 0s }
+  claim moves_on or @time_skipped == old @time_skipped + if skips { 5s } else { 0s }
   claim if action is :skip and not is_playing { identical(self, old self) }
 
   // Away from the show, all that a key can do is to start it or resume it.
@@ -224,7 +225,7 @@ fn Game.respond(edit self, action: Action) {
   }
 
   claim @seed == old @seed and @weather == old @weather
-  claim @now == old @now and (moves_on or @watched == old @watched)
+  claim @now == old @now and (moves_on or @time_watched == old @time_watched)
 
   match @phase {
     :briefing => if action is :proceed { @phase = :watching }
@@ -269,8 +270,8 @@ fn Game.toggle_pin(edit self) {
 fn Game.skip(edit self) {
   if @night.outcome() is not none { return }
 
-  @skipped += skip_length
-  @night.skip_until(ticks_in(@watched + @skipped))
+  @time_skipped += skip_length
+  @night.skip_until(ticks_in(@time_watched + @time_skipped))
 
   // The last reset is now that much longer ago, so its message goes as it would have.
   if edit @last_reset is some(report) { report.at -= skip_length }

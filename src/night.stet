@@ -28,10 +28,10 @@ pub type Night {
   // What's left of the whole crowd's patience.
   goodwill: Size,
   // How many ticks of each house's own fault were skipped. They're no part of its warning.
-  skipped: [Size; house_count] = [0; house_count],
+  fault_ticks_skipped: [Size; house_count] = [0; house_count],
 }
   claim @goodwill <= full_crowd * @patience
-  claim every house in 0..house_count { @skipped[house] <= @timing.ticks }
+  claim every house in 0..house_count { @fault_ticks_skipped[house] <= @timing.ticks }
   claim if @goodwill > 0 and not @timing.unmended.is_empty() { @traces == @timing.traces }
   // Everyone stays until some fault has been watched for four seconds, unless the player gives up.
   claim if every source in @timing.secret.sources { @ticks_watched(source) <= 16 } {
@@ -86,7 +86,7 @@ pub fn Night.score(self) -> Int {
 
 // How many ticks have passed since this fault was due, apart from those that were skipped.
 spec fn Night.ticks_watched(self, source: Source) -> Int {
-  @timing.ticks - source.onset - @skipped[source.house]
+  @timing.ticks - source.onset - @fault_ticks_skipped[source.house]
 }
 
 // Whether this house is unmended, and has shown its fault for four seconds that weren't skipped.
@@ -149,19 +149,19 @@ pub fn Night.tick(edit self, is_skipped: Bool = false) {
 
   is_decided = @outcome() is not none
   @timing.tick()
-  if is_skipped { count_skipped_tick(edit @skipped, @timing) }
+  if is_skipped { count_skipped_tick(edit @fault_ticks_skipped, @timing) }
   if is_decided { return }
   @traces = @timing.traces
   @goodwill = max(@goodwill - @houses_wearing(), 0)
 }
 
-fn count_skipped_tick(edit skipped: [Size; house_count], timing: Timing) {
+fn count_skipped_tick(edit counts: [Size; house_count], timing: Timing) {
   claim every house in 0..house_count {
-    skipped[house] == (old skipped)[house] + if timing.is_faulty(house) { 1 } else { 0 }
+    counts[house] == (old counts)[house] + if timing.is_faulty(house) { 1 } else { 0 }
   }
 
   for house in 0..house_count {
-    if timing.is_faulty(house) { skipped[house] += 1 }
+    if timing.is_faulty(house) { counts[house] += 1 }
   }
 }
 
@@ -180,16 +180,7 @@ pub fn Night.run_until(edit self, ticks: Size) {
   claim if old @outcome() is not none { @outcome() == old @outcome() and @traces == old @traces }
   claim every house in 0..house_count { @timing.holds[house] <= (old @timing).holds[house] }
 
-  while @timing.ticks < ticks { self = ticked(self) }
-}
-
-// A spec function can't call a method that edits, so `after_ticks` needs a tick in this form.
-// `run_until` calls it too, which is how the prover knows that the two agree.
-fn ticked(take night: Night) -> Night {
-  claim result.timing.ticks == (old night).timing.ticks + 1
-
-  night.tick()
-  night
+  while @timing.ticks < ticks { @tick() }
 }
 
 // Like `run_until`, for ticks that the player doesn't see go by.
@@ -262,7 +253,7 @@ fn Night.is_noticed(self, origin: House) -> Bool {
 
   @timing.unmended.any(
     source => source.house == origin
-      and @timing.ticks - source.onset - @skipped[origin] > warning_ticks
+      and @timing.ticks - source.onset - @fault_ticks_skipped[origin] > warning_ticks
   )
 }
 

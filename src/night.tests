@@ -222,7 +222,7 @@ test "a skip that covers no part of a warning is just like waiting" {
 
   skipped.skip_to(to)
   waited.wait_until(to)
-  expect Night { ..skipped, skipped: waited.skipped } == waited
+  expect Night { ..skipped, fault_ticks_skipped: waited.fault_ticks_skipped } == waited
 }
 
 test "the part of a warning that's skipped is still to come" {

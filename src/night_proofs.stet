@@ -71,6 +71,14 @@ pub fn worth_is_scored(start: Night, moves: [Move]) -> ProofOnly<Bool> {
   proof_only(not is_kept or night.score() == start.points_at_stake())
 }
 
+// A spec function can't call a method that edits, so `after_ticks` needs a tick in this form.
+fn ticked(take night: Night) -> Night {
+  claim result.timing.ticks == (old night).timing.ticks + 1
+
+  night.tick()
+  night
+}
+
 // The night after this many ticks. It stands still at a tick that wouldn't return, so that no proof
 // has to assume that one does.
 pub spec fn after_ticks(night: Night, count: Int) -> Night {

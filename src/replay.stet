@@ -9,53 +9,56 @@ pub data Turn { frames: List<Duration>, action: Action, at: Duration }
 pub fn replays_agree(seed: Seed, weather: Weather, turns: [Turn]) -> ProofOnly<Bool> {
   claim result
 
-  var drawn = Game.new(seed, weather), skipped = Game.new(seed, weather)
+  var drawn = Game.new(seed, weather), undrawn = Game.new(seed, weather)
   for turn in turns {
-    invariant identical(drawn, skipped)
+    invariant identical(drawn, undrawn)
 
     for frame in turn.frames {
-      invariant drawn.has_only_waited(skipped)
+      invariant drawn.has_only_waited(undrawn)
 
       spec earlier = drawn
       drawn.advance_to(frame)
-      proof waits_add_up(skipped, earlier, drawn)
+      proof waits_add_up(undrawn, earlier, drawn)
     }
 
     drawn.press(turn.action, turn.at)
-    skipped.press(turn.action, turn.at)
+    undrawn.press(turn.action, turn.at)
   }
 
-  proof_only(identical(drawn, skipped))
+  proof_only(identical(drawn, undrawn))
 }
 
 // **The frame rate doesn't matter.** Drawing an extra frame on the way to some moment leaves the
-// game exactly as it would have been.
+// game exactly as it would have been. `replays_agree` only compares the games just after an action,
+// so this adds the moments in between, and those after the last, as when a night is left to be
+// lost.
 pub fn frames_change_nothing(game: Game, frame: Duration, now: Duration) -> ProofOnly<Bool> {
   require game.now <= frame <= now
   claim result
 
-  var drawn = copy game, skipped = copy game
+  var drawn = copy game, undrawn = copy game
   drawn.advance_to(frame)
   spec first = drawn.night.timing.ticks - game.night.timing.ticks
   drawn.advance_to(now)
-  skipped.advance_to(now)
+  undrawn.advance_to(now)
   proof night.ticks_add_up(
     game.night,
     first,
     drawn.night.timing.ticks - game.night.timing.ticks - first,
   )
-  proof_only(identical(drawn, skipped))
+  proof_only(identical(drawn, undrawn))
 }
 
 // Whether this is `start` at a later time, with nothing pressed in between.
 spec fn Game.has_only_waited(self, start: Game) -> Bool {
   @now >= start.now
-    and @watched == start.watched + if start.phase is :watching { @now - start.now } else { 0s }
+    and @time_watched
+      == start.time_watched + if start.phase is :watching { @now - start.now } else { 0s }
     and identical(
       @night,
       night.after_ticks(start.night, @night.timing.ticks - start.night.timing.ticks),
     )
-    and identical(self, Game { ..start, night: @night, watched: @watched, now: @now })
+    and identical(self, Game { ..start, night: @night, time_watched: @time_watched, now: @now })
 }
 
 proof fn waits_add_up(first: Game, second: Game, third: Game) {
@@ -78,6 +81,7 @@ spec fn Game.is_response(self, before: Game, action: Action) -> Bool {
   false
 }
 
+// A spec function can't call a method that edits, so `is_response` needs `respond` in this form.
 fn responded(take game: Game, action: Action) -> Game {
   game.respond(action)
   game
