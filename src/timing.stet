@@ -51,9 +51,14 @@ pub type Timing {
   // How many more ticks each house ignores its leader for.
   pub readonly holds: [Size; house_count] = [0; house_count],
   // The faults that are still to be mended, begun or not.
-  pub readonly unmended: Sources,
+  pub readonly unmended: List<Source>,
 }
   claim every source in @unmended { @secret.sources.has(source) }
+  // No two of them share a house. As a claim this never runs, where `Sources` is checked at each
+  // change.
+  claim every first in 0..@unmended.size {
+    every second in 0..first { @unmended[first].house != @unmended[second].house }
+  }
   // **A house is only ever late with an error of its own, or of a house that it follows.**
   claim every house in 0..house_count {
     every ago in 0..trace_length {
