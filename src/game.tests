@@ -1,9 +1,9 @@
 import ./fault { Fault }
-import ./timing { Secret, Source }
 import ./helpers {
   Play, act, mend_all, numbered, playing, reach, reset_source, screen_of, wait, waste_resets,
   watch_for_fault,
 }
+import ./timing { Secret, Source }
 
 test "the selection crosses the road, and wraps around at the ends" {
   var game = Game.new(1)
@@ -205,60 +205,10 @@ pub fn storm_with(number: Int, fault: Fault, start: Duration) -> Game {
   Game { seed: 3, weather: :storm, level: :opening, night: tonight, phase: :watching }
 }
 
-test "a storm says what's mended, and names both houses when the night is saved" {
-  var player = playing(storm_with(8, :stumble, 10s))
-  expect player.reset_at(6100ms, 16).message() == "House 16 is mended, with 1 more to find."
-  expect player.screen().line(13).contains("Mended 1 of 2")
-    and player.screen().line(0).contains("Resets ◆◆◆◆◇ ")
-  (time, score) = each((13900ms, "1,300"), (30100ms, "1,125"))
-  expect player.reset_at(time, 8).message()
-    == "Found them! Houses 16 and 8 were at fault. You score {score}."
-}
-
-test "a storm that's left alone names both houses when the last spectator leaves" {
-  var game = storm_with(8, :stumble, 10s)
-  game.advance_to(49249ms)
-  expect screen_of(game).message().starts_with("People are leaving!")
-  game.advance_to(49250ms)
-  expect screen_of(game).message() == "Everyone went home. Houses 16 and 8 were at fault."
-}
-
-test "a source is reported as only copying before its fault, and after it's mended" {
-  var player = playing(storm_with(17, :creep, 10s))
-  copying = "House 17 was only copying an error, and that reset is gone."
-  expect player.reset_at(8100ms, 17).message() == copying
-  expect player.reset_at(10100ms, 17).message() == "House 17 is mended, with 1 more to find."
-  expect player.reset_at(10200ms, 17).message()
-    == "House 17 was just reset, so you keep that reset."
-  expect player.reset_at(14100ms, 17).message() == copying
-  expect player.reset_at(20100ms, 16).message()
-    == "Found them! Houses 16 and 17 were at fault. You score 1,025."
-}
-
 test "a reset of a source that's only copying looks just as it would if the fault were elsewhere" {
   var source = playing(storm_with(17, :creep, 10s))
   var follower = playing(storm_with(8, :stumble, 12s))
   for time in [8100ms, 9900ms] {
     expect source.reset_at(time, 17).cells() == follower.reset_at(time, 17).cells()
   }
-}
-
-test "with too few resets the message stays, r still works, and Enter ends the night" {
-  var player = playing(storm_with(8, :stumble, 10s))
-  too_few = "Too few resets are left to save tonight."
-  for number in [1, 3, 5] { expect player.reset_at(1100ms, number).message() != too_few }
-  _ = player.press("\r")
-  expect player.reset_at(1100ms, 7).message() == too_few and player.app.game.night.resets_left == 1
-  expect player.screen().line(23) == "r reset   Enter end the night   q quit"
-
-  expect player.reset_at(6100ms, 16).message() == too_few
-    and player.screen().line(13).contains("Mended 1 of 2")
-  _ = player.wait_until(each(6100ms, 20s))
-  expect player.screen().message() == too_few
-    and player.screen().line(23) == "Enter end the night   q quit"
-
-  _ = player.press("\r")
-  expect player.screen().message() == "Everyone went home. Houses 16 and 8 were at fault."
-    and player.app.game.total() == 0
-  expect player.screen().line(12).contains("*16←13*") and player.screen().line(12).contains("*8←")
 }

@@ -2,8 +2,8 @@ import random
 import ./game { storm_with }
 import ./helpers { houses_astray, numbered }
 import ./season { Level, Weather }
-import ./street { Street, house_count }
-import ./timing { Source, Sources }
+import ./street { Street }
+import ./timing { Sources }
 
 const onset = 8
 

@@ -3,7 +3,7 @@ import ./helpers {
   Play, Snapshot, act, houses_astray, numbered, reach, reset_house, reset_source, screen_of, select,
   text_of, wait, waste_resets, watch_for_fault, watching,
 }
-import ./season { Level, Seed, Weather }
+import ./season { Level, Seed }
 
 test "every slip in a trace is drawn at its own time and height" (trace: Trace) {
   var frame = Frame.new((80, 2))

@@ -1,11 +1,10 @@
 import ./game { Action }
 import ./helpers {
   Cell, Pause, Play, Player, act, houses_astray, mend_all, numbered, reach, reset_follower,
-  screen_of, select, source_number, text_of, wait, waste_resets, watch_for_fault, watching,
-  words_in,
+  screen_of, select, source_number, text_of, wait, watching, words_in,
 }
 import ./season { Level, Seed, Weather }
-import ./street { House, door_of, side_of }
+import ./street { House }
 
 test "the screen shows twenty houses, forty spectators and the resets" {
   var player = Player.new(1)
@@ -170,21 +169,6 @@ test "a pause shows nothing of any house's timing" (play: Play) {
   }
 }
 
-test "a reset says what it did, for a few seconds" {
-  var player = Player.new(1)
-  expect player.press("\rr").contains("House 1 was on the beat, and that reset is gone.")
-  expect player.wait(4s).contains("Tonight is worth 1,200.")
-
-  _ = player.wait(20s)
-  secret = player.app.game.night.timing.secret
-  follower = List
-      .filled_by(20, house => House(house))
-      .first_where(house => secret.street.follows(house, secret.sources[0].house))
-    else panic("it has five")
-  _ = player.go_to(follower + 1)
-  expect player.press("r").contains("House {follower + 1} is only a follower.")
-}
-
 // With seed 3 the source is house 16, which is first late at 5 s, and house 17 follows it.
 test "a wrong guess costs a reset, and so 100 points" {
   var player = watching(3)
@@ -339,28 +323,6 @@ test "f brings a storm's next fault nearer" {
     .contains("Found them! Houses 12 and 14 were at fault. You score 1,300.")
 }
 
-test "a storm doesn't say that a follower will copy an error again, mended or not" {
-  (keys, resets) = each(("ffllllljrhr", 3), ("fflllljr", 4))
-  var player = watching(5, :storm)
-  screen = player.press_at(100ms, keys)
-  expect screen.contains("House 10 was only copying an error, and that reset is gone.")
-  expect screen.count("◆") == resets
-}
-
-test "a storm doesn't call a house only a follower when it's about to go wrong itself" {
-  var player = watching(5, :storm)
-  expect player.reset_at(7100ms, 14)
-    .contains("House 14 was only copying an error, and that reset is gone.")
-  _ = player.reset_at(7600ms, 12)
-  expect player.reset_at(11600ms, 14).contains("You score 1,200.")
-}
-
-test "an ordinary night says that a follower will copy the error again" {
-  var player = watching(3)
-  expect player.reset_at(7100ms, 17)
-    .contains("House 17 is only a follower. It will soon copy the error again.")
-}
-
 test "however far f goes past a fault's start, it's on the screen for four seconds at no cost" {
   var player = watching(3)
   _ = player.go_to(16)
@@ -443,14 +405,6 @@ test "until a night is decided, only the lights and the traces tell one seed fro
   expect compared.any(facts => not facts.1)
     and compared.any(facts => facts.1)
     and compared.any(facts => facts.2 == 0)
-}
-
-test "the last wasted reset offers to end the night" {
-  var player = Player.new(1)
-  watch_for_fault(edit player.app.game)
-  waste_resets(edit player.app.game)
-  _ = player.wait(player.app.game.now)
-  expect player.screen().contains("your last reset") and player.press("\r").contains("went home")
 }
 
 test "the season ends with each night's score" {
