@@ -156,6 +156,15 @@ fn games_along(take game: Game, steps: [Step]) -> List<Game> {
   games
 }
 
+// The sizes of a window that has words as well as traces.
+pub type Columns = Int where 40 <= it <= 100
+pub type Rows = Int where 16 <= it <= 30
+
+// Such windows that aren't full. The smallest is the tightest, so it's always tried.
+pub fn small_windows(columns: Columns, rows: Rows) -> List<(Int, Int)> {
+  [(40, 16), (min(columns, 79), rows), (columns, min(rows, 23))]
+}
+
 // What the player sees in the window. Its rows and columns count from 0.
 pub data Snapshot { frame: Frame }
 

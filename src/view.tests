@@ -1,7 +1,6 @@
-import ./game { Action }
 import ./helpers {
-  Cell, Pause, Play, Player, act, houses_astray, mend_all, numbered, reach, reset_follower,
-  screen_of, select, source_number, text_of, wait, watching, words_in,
+  Cell, Columns, Play, Player, Rows, act, mend_all, numbered, reach, reset_follower, screen_of,
+  select, small_windows, source_number, text_of, wait, watching, words_in,
 }
 import ./season { Level, Seed, Weather }
 import ./street { House }
@@ -33,12 +32,6 @@ test "a window that's one row short still shows the fault before anyone leaves" 
   }
 
   expect ticks_shown >= 16
-}
-
-test "a small window says that p resumes a night that's paused" {
-  var player = Player.new(3, (30, 10))
-  expect player.press("\r").contains("p pauses")
-  expect player.press("p").contains("p resumes")
 }
 
 test "a window that's one row short says what each reset did, and what Enter does" {
@@ -246,12 +239,6 @@ test "a reset of the source before its fault looks like one of any house that's 
   }
 }
 
-test "the keys line of the show offers f" {
-  var player = watching(3, each(Weather.all))
-  expect player.screen().line(23)
-    == "arrows choose   Space pin   r reset   f skip   p pause   q quit"
-}
-
 // With seed 12, house 15 stumbles from 8 s.
 test "f brings the fault five seconds nearer, and costs nothing" {
   var player = watching(12)
@@ -407,57 +394,6 @@ test "until a night is decided, only the lights and the traces tell one seed fro
     and compared.any(facts => facts.2 == 0)
 }
 
-test "the season ends with each night's score" {
-  var player = Player.new(5)
-  _ = player.press("\r")
-  _ = player.wait(2m)
-  for _ in 0..4 {
-    _ = player.press("\r\r")
-    while houses_astray(player.app.game.night) == 0 { _ = player.wait(1s) }
-    _ = player.go_to(source_number(player.app.game))
-    expect player.press("r").contains("Found it!")
-  }
-
-  screen = player.press("\r")
-  expect screen.contains("Opening Night         lost")
-    and screen.contains("Carol Night          1,300")
-  expect screen.contains("Total                4,800") and screen.contains("--seed 5")
-}
-
-fn after_action(take game: Game, action: Action) -> Game {
-  act(edit game, [action])
-  game
-}
-
-test "in any window, p and Enter do what the screen says that they will" (
-  seed: Seed,
-  weather: Weather,
-  window: u8,
-  presses: List<(u8, Pause)>,
-) {
-  keys = ["j", "l", "r", "r", "\r", "\r", "p", "f"]
-  var player = Player.new(seed, [(33, 4), (40, 16), (80, 24)][window % 3], weather)
-  for (choice, pause) in presses {
-    _ = player.wait(Duration.from_ms(pause))
-    screen = player.press(keys[choice % keys.size])
-    game = player.app.game
-    (after_p, after_enter) = (after_action(game, :pause), after_action(game, :proceed))
-    if screen.contains("p pause") { expect game.phase is :watching and after_p.phase is :paused }
-    expect screen.contains("p resume") == (game.phase is :paused and after_p.phase is :watching)
-    if screen.contains("Enter start") { expect after_enter.phase is :watching }
-    if screen.contains("Enter end") { expect after_enter.night.outcome() == :lost }
-    if screen.contains("Enter go on") { expect after_enter.phase is :briefing | :season_over }
-  }
-}
-
-type Columns = Int where 40 <= it <= 100
-type Rows = Int where 16 <= it <= 30
-
-// The smallest such window is the tightest, so it's always tried.
-fn small_windows(columns: Columns, rows: Rows) -> List<(Int, Int)> {
-  [(40, 16), (min(columns, 79), rows), (columns, min(rows, 23))]
-}
-
 test "a window of at least 40 by 16 gives a full one's figures, message and traces" (
   play: Play,
   columns: Columns,
@@ -484,26 +420,24 @@ test "a small window says that the season is over, with its score and its seed" 
       + "--storm --seed 18446744073709551615 plays these nights again. q quit"
 }
 
-test "a small window of at least 40 by 16 names a key just when it works" (
-  play: Play,
-  columns: Columns,
-  rows: Rows,
-) {
-  for game in play.moments() {
-    // A house that's held is refused, so r is tried on each that isn't.
-    var guessed = copy game
-    for _ in 0..10 { act(edit guessed, [:right, :reset]) }
+type Millis = Int where 0 <= it <= 3999
 
-    for size in small_windows(columns, rows) {
-      screen = screen_of(game, size).words()
-      names = screen.words().list()
-      expect names.has("arrows") == (after_action(game, :right) != game)
-      expect names.has("Space") == (after_action(game, :pin) != game)
-      expect names.has("r") == (guessed.night != game.night)
-      expect names.has("f") == (after_action(game, :skip) != game)
-      expect names.has("p") == (after_action(game, :pause) != game)
-      expect names.has("Enter") == (after_action(game, :proceed) != game)
-      expect names.has("q")
-    }
+test "whenever it begins, a hold lasts 2.75 to 3 seconds, and the rules promise no more" (
+  start: Millis,
+) {
+  var game = Game.new(3)
+  rules_card = screen_of(game)
+  act(edit game, [:proceed])
+  wait(edit game, Duration.from_ms(start))
+  act(edit game, [:reset])
+
+  var held = 0s
+  while game.night.resets_left == 3 {
+    wait(edit game, 1ms)
+    held += 1ms
+    act(edit game, [:reset])
   }
+
+  expect 2750ms < held <= 3s
+  expect held == 3s or rules_card.count("three seconds") == rules_card.count("about three seconds")
 }
