@@ -34,19 +34,6 @@ test "the night stands still during the briefing and a pause, and can't be playe
   expect game.night == before and game.selected == numbered(1) and game.phase == :watching
 }
 
-test "Enter doesn't end a night that can still be saved, but ends one that can't" {
-  var game = Game.new(1)
-  watch_for_fault(edit game)
-  act(edit game, [:proceed])
-  expect game.level == :opening and game.night.outcome() is none
-
-  waste_resets(edit game)
-  act(edit game, [:proceed])
-  expect game.level == :opening and game.night.outcome() == :lost
-  act(edit game, [:pin, :proceed])
-  expect game.level == :carols and game.past_scores == [0] and game.pins.is_empty()
-}
-
 test "a perfect season scores 6,100" (seed: Seed) {
   var game = Game.new(seed)
   for _ in Level.all {
@@ -68,17 +55,6 @@ test "a storm season scores 6,100 too, if each fault is mended within its warnin
   }
 
   expect game.phase == :season_over and game.total() == 6100
-}
-
-test "resetting every house ten times a second wins nothing" {
-  var game = Game.new(5, each(Weather.all))
-  while game.phase is not :season_over {
-    wait(edit game, 100ms)
-    for _ in 0..10 { act(edit game, [:up, :reset, :down, :reset, :right]) }
-    act(edit game, [:proceed])
-  }
-
-  expect game.total() == 0
 }
 
 test "f does nothing once a night is saved, or on the last screen" {

@@ -1,14 +1,15 @@
 import random
 import ./game { storm_with }
-import ./helpers { houses_astray, numbered }
+import ./helpers { numbered }
 import ./season { Level, Weather }
 import ./street { Street }
 import ./timing { Sources }
 
-const onset = 8
+// When the fault of `night_for` begins.
+pub const onset = 8
 
 // A night on which the timekeeper drifts, so that every other house is a follower.
-fn night_for(seed: u32, resets: Size = 3, patience: Patience = 100) -> Night {
+pub fn night_for(seed: u32, resets: Size = 3, patience: Patience = 100) -> Night {
   var rng = random.new(seed)
   street = Street.new(edit rng)
   source: House = street.leaders.find(none) else panic("every street has a timekeeper")
@@ -17,18 +18,22 @@ fn night_for(seed: u32, resets: Size = 3, patience: Patience = 100) -> Night {
   Night.new(secret, resets, patience)
 }
 
-fn Night.run(edit self, ticks: Size) {
-  for _ in 0..ticks { @tick() }
+pub fn run(edit night: Night, ticks: Size) {
+  for _ in 0..ticks { night.tick() }
 }
 
-fn Night.source(self) -> House { @timing.secret.sources[0].house }
-fn Night.follower(self, nth: Size) -> House { (@source() + nth) % house_count }
+pub fn source_of(night: Night) -> House { night.timing.secret.sources[0].house }
+pub fn follower_of(night: Night, nth: Size) -> House { (source_of(night) + nth) % house_count }
+
+// Only this module can see a Night's private fields, so other tests use these.
+pub fn wear_of(night: Night) -> Int { 40 * night.patience - night.goodwill }
+pub fn with_resets(night: Night, resets_left: Size) -> Night { Night { ..night, resets_left } }
 
 test "even the least patient crowd stays for four seconds after the fault first shows" {
   var night = night_for(1, patience: 1)
-  night.run(onset + 1)
-  expect night.timing.slip(night.source()) > 0
-  night.run(15)
+  run(edit night, onset + 1)
+  expect night.timing.slip(source_of(night)) > 0
+  run(edit night, 15)
   expect night.crowd() == 40
   night.tick()
   expect night.crowd() < 40
@@ -36,9 +41,9 @@ test "even the least patient crowd stays for four seconds after the fault first 
 
 test "a quick find scores the whole crowd and the spare resets, for good" {
   var night = night_for(1)
-  night.run(onset + 1)
-  expect night.reset(night.source()) == :found_source
-  night.run(500)
+  run(edit night, onset + 1)
+  expect night.reset(source_of(night)) == :found_source
+  run(edit night, 500)
   expect night.outcome() == :saved and night.score() == 40 * 25 + 2 * 100
 }
 
@@ -46,76 +51,15 @@ test "a slow find scores only those who stayed" {
   var night = night_for(1)
 
   // Fifty ticks of twenty houses astray drive ten spectators away.
-  night.run(onset + 16 + 50)
-  expect night.reset(night.source()) == :found_source and night.score() == 30 * 25 + 2 * 100
+  run(edit night, onset + 16 + 50)
+  expect night.reset(source_of(night)) == :found_source and night.score() == 30 * 25 + 2 * 100
 }
 
 test "a fault that's left alone empties the street, and then it's too late" (seed: u32) {
   var night = night_for(seed)
-  night.run(300)
-  expect night.reset(night.source()) == :night_over
+  run(edit night, 300)
+  expect night.reset(source_of(night)) == :night_over
   expect night.outcome() == :lost and night.crowd() == 0 and night.score() == 0
-}
-
-test "resetting a follower slows the crowd's leaving, but only for a while" (seed: u32) {
-  var helped = night_for(seed)
-  helped.run(40)
-  var ignored = copy helped
-  expect helped.reset(helped.follower(1)) == :follower
-
-  helped.run(40)
-  ignored.run(40)
-  expect helped.goodwill > ignored.goodwill and houses_astray(helped) == 20
-}
-
-test "a house that's on the beat costs a reset, and one that was just reset doesn't" {
-  var night = night_for(1)
-  expect night.reset(night.source()) == :on_beat and night.resets_left == 2
-  night.run(40)
-  expect night.reset(night.follower(1)) == :follower
-  expect night.reset(night.follower(1)) == :just_reset and night.resets_left == 1
-}
-
-test "an early reset of the source changes nothing of its fault, or of the crowd" {
-  var early = night_for(1)
-  early.run(each(0..=onset))
-  var left_alone = copy early
-  expect early.reset(early.source()) == :on_beat
-
-  early.run(40)
-  left_alone.run(40)
-  expect early == Night { ..left_alone, resets_left: 2 }
-}
-
-test "a late follower costs a reset, even if its leader's reset was about to reach it" {
-  var night = night_for(1)
-  night.run(40)
-  leaders = night.timing.secret.street.leaders
-  house: House = leaders.find_where(leader => leader is not none and leader != night.source())
-    else panic("the street is more than one house deep")
-  expect night.reset(leaders[house] else panic("it's a follower")) == :follower
-  night.tick()
-
-  var left_alone = copy night
-  expect night.reset(house) == :follower and night.resets_left == 1
-  night.run(30)
-  left_alone.run(30)
-  expect night.timing.traces == left_alone.timing.traces
-}
-
-test "the resets run out, even for the source" {
-  var night = night_for(1, resets: 2)
-  night.run(40)
-  for nth in 1..=2 { expect night.reset(night.follower(nth)) == :follower }
-  expect night.reset(night.source()) == :none_left and night.is_hopeless()
-  night.give_up()
-  expect night.outcome() == :lost and night.score() == 0
-}
-
-test "the last reset can save the night" {
-  var night = night_for(1, resets: 1)
-  night.run(onset + 1)
-  expect night.reset(night.source()) == :found_source and night.score() == 1000
 }
 
 fn Night.wait_until(edit self, time: Duration) { @run_until(time.ms() / 250) }
@@ -231,7 +175,7 @@ test "the part of a warning that's skipped is still to come" {
   var night = Level.opening.night(3)
   night.wait_until(from)
   night.skip_to(each(10s, 10m))
-  night.run(ticks_left - 1)
+  run(edit night, ticks_left - 1)
   expect night.goodwill == 40 * night.patience and not night.is_losing_crowd()
   night.tick()
   expect night.goodwill < 40 * night.patience and night.is_losing_crowd()

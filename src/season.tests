@@ -22,32 +22,6 @@ test "resetting the first trace to leave the beat wins any night, with a full cr
   expect night.reset(earliest) == :found_source and night.crowd() == 40
 }
 
-type Tick = Int where 0 <= it <= 300
-
-fn ticks_until_lost(take night: Night, resets: [(Tick, House)]) -> (Int, Int) {
-  var spent = 0
-  while night.outcome() is none {
-    night.tick()
-    for (tick, house) in resets {
-      if tick == night.timing.ticks and house != night.timing.secret.sources[0].house {
-        if night.reset(house) is :follower | :on_beat { spent += 1 }
-      }
-    }
-  }
-
-  (night.timing.ticks, spent)
-}
-
-test "each reset of a follower keeps the crowd for three more seconds at most" (
-  seed: Seed,
-  level: Level,
-  resets: List<(Tick, House)>,
-) {
-  (left_alone, _) = ticks_until_lost(level.night(seed), [])
-  (helped, spent) = ticks_until_lost(level.night(seed), resets)
-  expect left_alone <= helped <= left_alone + 12 * spent
-}
-
 test "the source could be any house" {
   var sources = Set<House>()
   for seed in 0..100 {

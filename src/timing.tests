@@ -55,26 +55,12 @@ test "a trace keeps the latest ticks, newest first" {
 }
 
 // A street on which the timekeeper has drifted, and every house has caught it.
-fn all_astray(seed: u32) -> Timing {
+pub fn all_astray(seed: u32) -> Timing {
   leaders = timing_for(seed, 0, :creep, 1).secret.street.leaders
   timekeeper: House = leaders.find(none) else panic("every street has a timekeeper")
   var timing = timing_for(seed, timekeeper, :creep, 1)
   for _ in 0..onset + house_count { timing.tick() }
   timing
-}
-
-test "a follower that's reset is back astray after three seconds" (seed: u32, house: House) {
-  var timing = all_astray(seed)
-  if house == timing.secret.sources[0].house { return }
-
-  timing.reset(house)
-  for _ in 0..12 {
-    timing.tick()
-    expect timing.slip(house) == 0
-  }
-
-  timing.tick()
-  expect timing.slip(house) > 0 and timing.unmended.size == 1
 }
 
 test "the whole street comes back to the beat once the source is reset" (seed: u32) {

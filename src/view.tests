@@ -162,71 +162,6 @@ test "a pause shows nothing of any house's timing" (play: Play) {
   }
 }
 
-// With seed 3 the source is house 16, which is first late at 5 s, and house 17 follows it.
-test "a wrong guess costs a reset, and so 100 points" {
-  var player = watching(3)
-  screen = player.reset_at(1100ms, 1)
-  expect screen.count("◆") == 3
-  expect screen.contains("House 1 was on the beat, and that reset is gone.")
-  expect player.reset_at(6100ms, 16).contains("You score 1,200.")
-}
-
-test "a source that's reset too early still slips on time, and can be mended while it's held" {
-  var player = watching(3)
-  screen = player.reset_at(4100ms, 16)
-  expect screen.count("◆") == 3
-  expect screen.contains("House 16 was on the beat, and that reset is gone.")
-  expect player.reset_at(4600ms, 16).contains("House 16 was just reset, so you keep that reset.")
-  expect not player.wait_until(4950ms).contains("ms late")
-  expect player.wait_until(5s).contains("ms late")
-  expect player.reset_at(5100ms, 16).contains("You score 1,200.")
-}
-
-test "a follower that's reset while it's on the beat is held too" {
-  var player = watching(3)
-  (resets, first_late) = each((false, 6250ms), (true, 8250ms))
-  _ = player.go_to(17)
-  if resets { expect player.reset_at(5100ms, 17).count("◆") == 3 }
-  _ = player.wait_until(first_late - 50ms)
-  expect player.app.game.night.timing.traces[numbered(17)].all(slip => slip == 0)
-  expect player.wait_until(first_late).contains("ms late")
-}
-
-test "the rules say that a hold is about three seconds, since it can be a little less" {
-  var player = Player.new(3)
-  expect player.screen()
-    .contains("A follower that's reset only holds the beat for about three seconds.")
-  _ = player.press("\r")
-  _ = player.reset_at(1100ms, 1)
-  screen = player.reset_at(3850ms, 1)
-  expect screen.contains("House 1 was just reset, so you keep that reset.")
-  expect screen.count("◆") == 3 and player.reset_at(4150ms, 1).count("◆") == 2
-  expect player.reset_at(6100ms, 16).contains("You score 1,100.")
-}
-
-test "r on a house is free for about three seconds after a reset of it" {
-  var player = watching(3)
-  for tenths in 11..=39 { expect player.reset_at(100ms * tenths, 1).count("◆") == 3 }
-  expect player.reset_at(4100ms, 1).count("◆") == 2
-}
-
-// With seed 5 the source is house 12.
-test "a sweep spends every reset on its first four houses, and says so until the night ends" {
-  var player = watching(5)
-  message = "House 7 was on the beat, and that was your last reset."
-  _ = player.wait(100ms)
-  expect player.press("rl".repeat(10)).contains(message)
-  for house in 0..20 {
-    expect player.app.game.night.timing.is_held(house) == (house + 1 is 1 | 3 | 5 | 7)
-  }
-
-  _ = player.wait_until(5100ms)
-  before = copy player.app.game.night
-  expect player.go_to(12).contains("ms late")
-  expect player.press("r").contains(message) and player.app.game.night == before
-  expect player.press("\r").contains("Everyone went home. House 12 had")
-}
-
 test "a reset of the source before its fault looks like one of any house that's on the beat" (
   seed: Seed,
   other_seed: Seed,
@@ -418,26 +353,4 @@ test "a small window says that the season is over, with its score and its seed" 
   expect screen_of(game, (40, 16)).words(top: 1)
     == "Spectators 40 Resets ◆◇◇◇ Score 6,100 The season is over "
       + "--storm --seed 18446744073709551615 plays these nights again. q quit"
-}
-
-type Millis = Int where 0 <= it <= 3999
-
-test "whenever it begins, a hold lasts 2.75 to 3 seconds, and the rules promise no more" (
-  start: Millis,
-) {
-  var game = Game.new(3)
-  rules_card = screen_of(game)
-  act(edit game, [:proceed])
-  wait(edit game, Duration.from_ms(start))
-  act(edit game, [:reset])
-
-  var held = 0s
-  while game.night.resets_left == 3 {
-    wait(edit game, 1ms)
-    held += 1ms
-    act(edit game, [:reset])
-  }
-
-  expect 2750ms < held <= 3s
-  expect held == 3s or rules_card.count("three seconds") == rules_card.count("about three seconds")
 }
