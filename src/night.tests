@@ -22,12 +22,18 @@ pub fn run(edit night: Night, ticks: Size) {
   for _ in 0..ticks { night.tick() }
 }
 
+pub fn wait_until(edit night: Night, time: Duration) { night.run_until(time.ms() / 250) }
+
 pub fn source_of(night: Night) -> House { night.timing.secret.sources[0].house }
 pub fn follower_of(night: Night, nth: Size) -> House { (source_of(night) + nth) % house_count }
 
 // Only this module can see a Night's private fields, so other tests use these.
 pub fn wear_of(night: Night) -> Int { 40 * night.patience - night.goodwill }
 pub fn with_resets(night: Night, resets_left: Size) -> Night { Night { ..night, resets_left } }
+
+pub fn as_if_watched(night: Night) -> Night {
+  Night { ..night, fault_ticks_skipped: [0; house_count] }
+}
 
 test "even the least patient crowd stays for four seconds after the fault first shows" {
   var night = night_for(1, patience: 1)
@@ -62,20 +68,18 @@ test "a fault that's left alone empties the street, and then it's too late" (see
   expect night.outcome() == :lost and night.crowd() == 0 and night.score() == 0
 }
 
-fn Night.wait_until(edit self, time: Duration) { @run_until(time.ms() / 250) }
-
 fn Night.reset_at(edit self, time: Duration, number: Int) -> ResetResult {
-  @wait_until(time)
+  wait_until(edit self, time)
   @reset(numbered(number))
 }
 
 fn Night.late_at(edit self, time: Duration, number: Int) -> Duration {
-  @wait_until(time)
+  wait_until(edit self, time)
   50ms * @timing.slip(numbered(number))
 }
 
 fn Night.crowd_at(edit self, time: Duration) -> Int {
-  @wait_until(time)
+  wait_until(edit self, time)
   @crowd()
 }
 
@@ -133,12 +137,12 @@ test "a source that's mended goes on to copy the error of a later one that it fo
 
 test "what's left of a mended fault's error costs nothing, though another fault is showing" {
   var night = storm_with(8, :stumble, 10s).night
-  night.wait_until(11100ms)
+  wait_until(edit night, 11100ms)
   expect night.is_losing_crowd() and night.reset(numbered(16)) == :found_source
   goodwill = night.goodwill
   expect not night.is_losing_crowd() and night.late_at(12s, 17) > 0s
 
-  night.wait_until(13750ms)
+  wait_until(edit night, 13750ms)
   expect night.goodwill == goodwill and not night.is_losing_crowd()
   night.tick()
   expect night.goodwill < goodwill and night.is_losing_crowd()
@@ -154,40 +158,6 @@ test "with fewer resets than faults, begun or not, a fault can be mended but the
   expect night.reset_at(6100ms, 16) == :found_source and night.is_hopeless()
   night.give_up()
   expect night.outcome() == :lost and night.score() == 0
-}
-
-fn Night.skip_to(edit self, time: Duration) { @skip_until(time.ms() / 250) }
-
-test "a skip that covers no part of a warning is just like waiting" {
-  (from, to) = each((0s, 4750ms), (14s, 19s), (45s, 50s))
-  var skipped = storm_with(8, :stumble, 10s).night
-  skipped.wait_until(from)
-  var waited = copy skipped
-
-  skipped.skip_to(to)
-  waited.wait_until(to)
-  expect Night { ..skipped, fault_ticks_skipped: waited.fault_ticks_skipped } == waited
-}
-
-test "the part of a warning that's skipped is still to come" {
-  // Before the skip, the fault has shown at none, 1, 8 or 16 of the 17 ticks that start the wear.
-  (from, ticks_left) = each((4750ms, 17), (5s, 16), (6750ms, 9), (8750ms, 1))
-  var night = Level.opening.night(3)
-  night.wait_until(from)
-  night.skip_to(each(10s, 10m))
-  run(edit night, ticks_left - 1)
-  expect night.goodwill == 40 * night.patience and not night.is_losing_crowd()
-  night.tick()
-  expect night.goodwill < 40 * night.patience and night.is_losing_crowd()
-}
-
-test "a fault that begins during a skip costs nothing yet, while one that's had its warning does" {
-  var storm = storm_with(8, :stumble, 10s).night, ordinary = Level.opening.night(3)
-  storm.wait_until(9s)
-  storm.skip_to(29s)
-  expect storm.timing.is_late(numbered(8))
-    and storm.crowd() == ordinary.crowd_at(29s)
-    and storm.crowd() < 40
 }
 
 test "a storm night is the ordinary one, with more faults and a reset for each" (seed: u64) {

@@ -1,6 +1,6 @@
 import ./helpers {
-  Cell, Columns, Play, Player, Rows, act, mend_all, numbered, reach, reset_follower, screen_of,
-  select, small_windows, source_number, text_of, wait, watching, words_in,
+  Cell, Columns, Play, Player, Rows, act, mend_all, reach, reset_follower, screen_of, select,
+  small_windows, source_number, text_of, wait, watching, words_in,
 }
 import ./season { Level, Seed, Weather }
 import ./street { House }
@@ -172,85 +172,6 @@ test "a reset of the source before its fault looks like one of any house that's 
     _ = (player.reset_at(time, number), other.reset_at(time, number))
     expect screen_of(player.app.game).cells() == screen_of(other.app.game).cells()
   }
-}
-
-// With seed 12, house 15 stumbles from 8 s.
-test "f brings the fault five seconds nearer, and costs nothing" {
-  var player = watching(12)
-  _ = player.go_to(15)
-  screen = player.press_at(1100ms, each("f", "F"))
-  expect screen.contains("Spectators 40") and screen.count("◆") == 4
-  expect player.app.game.night.traces.all(trace => trace.all(slip => slip == 0))
-  expect not player.wait_until(2950ms).contains("ms late")
-  expect player.wait_until(3s).contains("ms late")
-  expect player.reset_at(3600ms, 15).contains("You score 1,300.")
-}
-
-test "a hold wears off during a skip, and so does its message" {
-  var player = watching(12)
-  _ = player.reset_at(600ms, 1)
-  expect player.press_at(1100ms, "f").contains("Tonight is worth 1,200.")
-  screen = player.reset_at(1600ms, 1)
-  expect screen.contains("House 1 was on the beat, and that reset is gone.")
-  expect screen.count("◆") == 2
-  expect player.reset_at(3600ms, 15).contains("You score 1,100.")
-}
-
-test "the crowd leaves and the traces fill in during a skip, and the pin and the choice stay" {
-  var player = watching(3), waiter = watching(3)
-  _ = (player.press("hhhj lk"), waiter.press("hhhj lk"))
-  expect player.wait_until(20100ms).contains("Spectators 34")
-  expect player.press("f").contains("Spectators 31")
-  screen = player.press("f")
-  expect screen.contains("Spectators 28")
-  expect player.app.game.pins == [numbered(16)] and player.app.game.selected == numbered(17)
-  expect screen.cells()[13..] == waiter.wait_until(30100ms).cells()[13..]
-  expect player.reset_at(20600ms, 16).contains("You score 1,000.")
-}
-
-test "a night that's lost during a skip stands still from that moment, and f then does nothing" {
-  var player = watching(3), waiter = watching(3)
-  expect player.wait_until(75100ms).contains("Spectators 3 ")
-  expect player.press("f").contains("Everyone went home. House 16 had a wobbly timer.")
-  expect not waiter.wait_until(78700ms).contains("went home")
-  expect waiter.wait_until(78750ms).contains("went home")
-  expect player.app.game.night.traces == waiter.app.game.night.traces
-
-  before = copy player.app.game
-  _ = player.press("f")
-  expect player.app.game == before
-}
-
-test "f skips nothing before the show, or in a pause" {
-  var player = Player.new(3)
-  expect player.press("f").contains("Enter start the show")
-  _ = player.press("\rhhhj")
-  for (time, key) in [(1100ms, "p"), (1600ms, "f"), (2100ms, "p")] {
-    _ = player.press_at(time, key)
-  }
-
-  expect not player.wait_until(5950ms).contains("ms late")
-  expect player.wait_until(6s).contains("ms late")
-}
-
-// With seed 5, houses 12 and 14 go wrong at 4.75 s and 11 s.
-test "f brings a storm's next fault nearer" {
-  var player = watching(5, :storm)
-  _ = player.reset_at(5100ms, 12)
-  _ = player.press_at(5600ms, "f")
-  _ = player.go_to(14)
-  expect not player.wait_until(5950ms).contains("ms late")
-  expect player.wait_until(6s).contains("ms late")
-  expect player.reset_at(7100ms, 14)
-    .contains("Found them! Houses 12 and 14 were at fault. You score 1,300.")
-}
-
-test "however far f goes past a fault's start, it's on the screen for four seconds at no cost" {
-  var player = watching(3)
-  _ = player.go_to(16)
-  expect player.press_at(1100ms, "f".repeat(each(1, 3, 50))).contains("ms late")
-  expect player.wait_until(5200ms).contains("beat first? Tonight is worth 1,300.")
-  expect player.wait_until(5250ms).contains("People are leaving!")
 }
 
 test "who followed whom is shown only when the night is decided" {
