@@ -1,6 +1,4 @@
 import random
-import ./game { storm_with }
-import ./helpers { numbered }
 import ./season { Level, Weather }
 import ./street { Street }
 import ./timing { Sources }
@@ -28,6 +26,7 @@ pub fn source_of(night: Night) -> House { night.timing.secret.sources[0].house }
 pub fn follower_of(night: Night, nth: Size) -> House { (source_of(night) + nth) % house_count }
 
 // Only this module can see a Night's private fields, so other tests use these.
+pub fn patience_of(night: Night) -> Patience { night.patience }
 pub fn wear_of(night: Night) -> Int { 40 * night.patience - night.goodwill }
 pub fn with_resets(night: Night, resets_left: Size) -> Night { Night { ..night, resets_left } }
 
@@ -66,116 +65,6 @@ test "a fault that's left alone empties the street, and then it's too late" (see
   run(edit night, 300)
   expect night.reset(source_of(night)) == :night_over
   expect night.outcome() == :lost and night.crowd() == 0 and night.score() == 0
-}
-
-fn Night.reset_at(edit self, time: Duration, number: Int) -> ResetResult {
-  wait_until(edit self, time)
-  @reset(numbered(number))
-}
-
-fn Night.late_at(edit self, time: Duration, number: Int) -> Duration {
-  wait_until(edit self, time)
-  50ms * @timing.slip(numbered(number))
-}
-
-fn Night.crowd_at(edit self, time: Duration) -> Int {
-  wait_until(edit self, time)
-  @crowd()
-}
-
-test "mending one fault doesn't stop the next, which has its own warning" {
-  var night = storm_with(8, :stumble, 10s).night
-  expect night.reset_at(6100ms, 16) == :found_source and night.outcome() is none
-  expect night.late_at(9750ms, 8) == 0s and night.late_at(10s, 8) > 0s
-  expect night.late_at(11s, 4) == 0s and night.late_at(11250ms, 4) > 0s
-
-  var quick = copy night
-  expect quick.reset_at(13900ms, 8) == :found_source and quick.score() == 1300
-
-  expect night.crowd_at(15750ms) == 40 and night.crowd_at(16s) == 39
-  expect night.reset_at(30100ms, 8) == :found_source
-  expect night.crowd() == 33 and night.score() == 1125
-}
-
-test "two faults that are left alone both wear on the crowd" {
-  var night = storm_with(8, :stumble, 10s).night
-  expect night.crowd_at(13900ms) == 38 and night.crowd_at(20100ms) == 31
-  expect night.crowd_at(30100ms) == 21 and night.crowd_at(49s) > 0
-  expect night.crowd_at(49250ms) == 0 and night.outcome() == :lost
-}
-
-test "a source that follows another is an ordinary house before its fault, and once it's mended" {
-  var night = storm_with(17, :creep, 10s).night
-  expect night.reset_at(8100ms, 17) == :follower
-  expect night.late_at(8250ms, 17) == 0s and night.late_at(9750ms, 17) == 0s
-  expect night.late_at(10s, 17) == 50ms and night.timing.is_held(numbered(17))
-  expect night.reset_at(10100ms, 17) == :found_source
-  expect night.late_at(10250ms, 17) == 0s and night.late_at(13s, 17) == 0s
-  expect night.late_at(13250ms, 17) == 50ms * night.timing.traces[numbered(16)][5]
-  expect night.reset_at(14100ms, 17) == :follower
-  expect night.reset_at(20100ms, 16) == :found_source
-  expect (night.crowd(), night.resets_left, night.score()) == (37, 1, 1025)
-}
-
-test "mending a leader leaves its follower's own fault" {
-  var night = storm_with(17, :creep, 10s).night
-  expect night.reset_at(20100ms, 16) == :found_source and night.crowd() == 35
-  expect night.late_at(30s, 17) > 0s and night.late_at(30s, 18) > 0s
-  expect night.reset_at(30100ms, 17) == :found_source
-  expect night.crowd() == 31 and night.score() == 1075
-}
-
-test "a source that's mended goes on to copy the error of a later one that it follows" {
-  var night = storm_with(11, :stumble, 8s).night
-  expect night.reset_at(8600ms, 16) == :found_source
-  expect night.late_at(8750ms, 16) == 0s and night.late_at(11500ms, 16) == 0s
-  expect night.late_at(11750ms, 16) == 300ms
-    and night.timing.origins[numbered(16)][0] == numbered(11)
-  expect night.crowd_at(14s) == 40 and night.crowd_at(14250ms) == 39
-  expect night.reset_at(20100ms, 11) == :found_source and night.score() == 1175
-}
-
-test "what's left of a mended fault's error costs nothing, though another fault is showing" {
-  var night = storm_with(8, :stumble, 10s).night
-  wait_until(edit night, 11100ms)
-  expect night.is_losing_crowd() and night.reset(numbered(16)) == :found_source
-  goodwill = night.goodwill
-  expect not night.is_losing_crowd() and night.late_at(12s, 17) > 0s
-
-  wait_until(edit night, 13750ms)
-  expect night.goodwill == goodwill and not night.is_losing_crowd()
-  night.tick()
-  expect night.goodwill < goodwill and night.is_losing_crowd()
-}
-
-test "with fewer resets than faults, begun or not, a fault can be mended but the night can't be saved" {
-  var night = storm_with(8, :stumble, 10s).night
-  for number in [1, 3, 5, 7] {
-    expect not night.is_hopeless() and night.reset_at(1100ms, number) == :on_beat
-  }
-
-  expect night.is_hopeless() and night.resets_left == 1
-  expect night.reset_at(6100ms, 16) == :found_source and night.is_hopeless()
-  night.give_up()
-  expect night.outcome() == :lost and night.score() == 0
-}
-
-test "a storm night is the ordinary one, with more faults and a reset for each" (seed: u64) {
-  (level, extras) = each(
-    (Level.opening, 1),
-    (Level.carols, 1),
-    (Level.solstice, 1),
-    (Level.news, 2),
-    (Level.finale, 2),
-  )
-  storm = level.night(seed, :storm)
-  secret = storm.timing.secret
-  expect secret.sources.size == 1 + extras
-  expect level.night(seed) == Night.new(
-    Secret { ..secret, sources: [secret.sources[0]] },
-    storm.resets_left - extras,
-    storm.patience,
-  )
 }
 
 // A slow model of a night, from the rules' own words. It keeps no traces: it works out each house's

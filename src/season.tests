@@ -1,4 +1,5 @@
 import ./helpers { houses_astray }
+import ./night { patience_of }
 
 test "a fault that's left alone reaches every follower, and the night is lost in 40 to 90 seconds" (
   seed: Seed,
@@ -78,6 +79,24 @@ test "seed 3 deals the same five nights from one build to the next" {
     "house 18, stumble, lost at 51.5s",
     "house 18, stumble, lost at 47.75s",
   ]
+}
+
+test "a storm night is the ordinary one, with more faults and a reset for each" (seed: u64) {
+  (level, extras) = each(
+    (Level.opening, 1),
+    (Level.carols, 1),
+    (Level.solstice, 1),
+    (Level.news, 2),
+    (Level.finale, 2),
+  )
+  storm = level.night(seed, :storm)
+  secret = storm.timing.secret
+  expect secret.sources.size == 1 + extras
+  expect level.night(seed) == Night.new(
+    Secret { ..secret, sources: [secret.sources[0]] },
+    storm.resets_left - extras,
+    patience_of(storm),
+  )
 }
 
 // A storm night's sources, each with its kind and when it begins.
