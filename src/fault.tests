@@ -1,3 +1,8 @@
+import ./game { Game }
+import ./helpers { act, numbered, reset_house, screen_of, wait }
+import ./season { Level, Seed }
+import ./timing { Trace, trace_length }
+
 test "every fault starts small, and then swings widely" {
   fault = each(Fault.all)
   slips = List.filled_by(50, age => fault.slip_at(age))
@@ -46,6 +51,40 @@ test "no eight seconds of a fault come twice in two minutes" {
     stretch = List.filled_by(32, later => fault.slip_at(age + later))
     if last_seen.get(stretch) is some(earlier) { expect age - earlier >= 480 }
     last_seen[stretch] = age
+  }
+}
+
+// Whether `trace` is `other` moved this many ticks to the right, wherever both are on the screen.
+fn repeats(trace: Trace, other: Trace, ticks: Int) -> Bool {
+  trace[..trace_length - ticks] == other[ticks..]
+}
+
+// With seed 9 the source is house 13, and its error takes 6.25 seconds to reach house 4.
+test "a distant follower doesn't seem to be ahead of the source after 30 seconds" {
+  var game = Game.new(9)
+  act(edit game, [:proceed])
+  wait(edit game, 30100ms)
+  (source, follower) =
+    (game.night.timing.traces[numbered(13)], game.night.timing.traces[numbered(4)])
+  expect repeats(follower, source, 25)
+  expect not repeats(source, follower, 11)
+  expect game.night.crowd() == 29
+
+  reset_house(edit game, 13)
+  expect screen_of(game).message() == "Found it! House 13 had a creeping timer. You score 1,025."
+}
+
+// The timing goes on after the crowd has left, so this watches for three minutes.
+test "however long I take, the source never seems to repeat eight seconds of any trace" (
+  seed: Seed,
+) {
+  var night = each(Level.all).night(seed)
+  for second in 10..=180 by 10 {
+    night.run_until(second * 4)
+    source = night.timing.traces[night.timing.secret.sources[0].house]
+    for trace in night.timing.traces {
+      for lead in 1..=32 { expect not repeats(source, trace, lead) }
+    }
   }
 }
 

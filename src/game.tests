@@ -1,6 +1,16 @@
+// The choice, the pins, the clock and whole seasons. resets.tests and skips.tests have r and f.
 import ./fault { Fault }
-import ./helpers { act, mend_all, numbered, playing, reset_source, wait, watch_for_fault }
+import ./helpers { act, mend_all, numbered, reset_source, wait, watch_for_fault }
 import ./timing { Secret, Source }
+
+// Seed 3's first storm night, just started, with this second fault in place of the one that's
+// dealt. House 16 wobbles from 5 s. Only this module can build a Game, so other tests import this.
+pub fn storm_with(number: Int, fault: Fault, start: Duration) -> Game {
+  secret = Level.opening.night(3).timing.secret
+  second = Source { house: numbered(number), fault, onset: start.ms() / 250 - 1 }
+  tonight = Night.new(Secret { ..secret, sources: secret.sources + [second] }, 5, patience: 42)
+  Game { seed: 3, weather: :storm, level: :opening, night: tonight, phase: :watching }
+}
 
 test "the selection crosses the road, and wraps around at the ends" {
   var game = Game.new(1)
@@ -81,21 +91,4 @@ test "the same seed and timed keys give the same game, at any frame rate" (
   weather = each(Weather.all)
   expect played(seed, weather, presses, Duration.from_ms(frame))
     == played(seed, weather, presses, 1h)
-}
-
-// Seed 3's first storm night, just started, with this second fault in place of the one that's
-// dealt. House 16 wobbles from 5 s. Only this module can build a Game, so other tests import this.
-pub fn storm_with(number: Int, fault: Fault, start: Duration) -> Game {
-  secret = Level.opening.night(3).timing.secret
-  second = Source { house: numbered(number), fault, onset: start.ms() / 250 - 1 }
-  tonight = Night.new(Secret { ..secret, sources: secret.sources + [second] }, 5, patience: 42)
-  Game { seed: 3, weather: :storm, level: :opening, night: tonight, phase: :watching }
-}
-
-test "a reset of a source that's only copying looks just as it would if the fault were elsewhere" {
-  var source = playing(storm_with(17, :creep, 10s))
-  var follower = playing(storm_with(8, :stumble, 12s))
-  for time in [8100ms, 9900ms] {
-    expect source.reset_at(time, 17).cells() == follower.reset_at(time, 17).cells()
-  }
 }

@@ -1,4 +1,7 @@
+// The crowd and the score of one night, and a slow model of it. resets.tests, skips.tests and
+// storms.tests have the rest of its rules.
 import random
+import ./helpers { Player, source_number }
 import ./season { Level, Weather }
 import ./street { Street }
 import ./timing { Sources }
@@ -42,6 +45,18 @@ test "even the least patient crowd stays for four seconds after the fault first 
   expect night.crowd() == 40
   night.tick()
   expect night.crowd() < 40
+}
+
+test "the fault is on the screen for four seconds before anyone leaves" (seed: u64) {
+  var player = Player.new(seed), ticks_shown = 0
+  _ = player.press("\r")
+  var screen = player.go_to(source_number(player.app.game))
+  while screen.contains("Spectators 40") {
+    if screen.contains("ms late") { ticks_shown += 1 }
+    screen = player.wait(250ms)
+  }
+
+  expect ticks_shown >= 16
 }
 
 test "a quick find scores the whole crowd and the spare resets, for good" {

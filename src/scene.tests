@@ -1,6 +1,6 @@
 import ./helpers {
-  Cell, Play, act, mend_all, numbered, reach, reset_source, screen_of, select, spreading, text_of,
-  wait, watching,
+  Cell, Play, Player, act, mend_all, numbered, reach, reset_source, screen_of, select,
+  source_number, spreading, text_of, wait, watching,
 }
 import ./season { Level, Seed, Weather }
 
@@ -55,6 +55,8 @@ test "through the whole show, the houses that look wrong are the source and its 
       == (house == secret.sources[0].house or secret.street.follows(house, secret.sources[0].house))
   }
 }
+
+expect Set.of(Hue.all.map(bulb_color)).size == Hue.all.size
 
 test "snow falls on every row of the street but those of the house numbers" {
   var game = Game.new(1), snowy_rows = Set<Int>()
@@ -165,7 +167,17 @@ test "the road has each spectator who's left, and some look puzzled once they've
   }
 }
 
-expect Set.of(Hue.all.map(bulb_color)).size == Hue.all.size
+test "spectators leave the road until the source is reset" {
+  var player = Player.new(1)
+  _ = player.press("\r")
+  _ = player.wait(30s)
+  crowd = player.app.game.night.crowd()
+  expect crowd < 40 and player.screen().count("▲") == crowd
+
+  _ = player.go_to(source_number(player.app.game))
+  expect player.press("r").contains("Resets ◆◆◆◇")
+  expect player.wait(1m).contains("Spectators {crowd}")
+}
 
 test "the crowd stands until the night is saved, and then half of it jumps at a time" {
   var player = watching(3)

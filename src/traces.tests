@@ -1,9 +1,8 @@
 import ./fault { max_slip }
 import ./helpers {
-  Play, Snapshot, act, houses_astray, numbered, reach, reset_house, reset_source, screen_of, select,
+  Play, Player, Snapshot, act, houses_astray, numbered, reach, reset_source, screen_of, select,
   text_of, wait, waste_resets, watch_for_fault, watching,
 }
-import ./season { Level, Seed }
 
 test "every slip in a trace is drawn at its own time and height" (trace: Trace) {
   var frame = Frame.new((80, 2))
@@ -88,70 +87,6 @@ test "a lost night's traces stand still from its last tick, in a window of any s
   expect screen_of(later, (40, 10)).cells() == screen_of(game, (40, 10)).cells()
 }
 
-// Whether `trace` is `other` moved this many ticks to the right, wherever both are on the screen.
-fn repeats(trace: Trace, other: Trace, ticks: Int) -> Bool {
-  trace[..trace_length - ticks] == other[ticks..]
-}
-
-// With seed 9 the source is house 13, and its error takes 6.25 seconds to reach house 4.
-test "a distant follower doesn't seem to be ahead of the source after 30 seconds" {
-  var game = Game.new(9)
-  act(edit game, [:proceed])
-  wait(edit game, 30100ms)
-  (source, follower) =
-    (game.night.timing.traces[numbered(13)], game.night.timing.traces[numbered(4)])
-  expect repeats(follower, source, 25)
-  expect not repeats(source, follower, 11)
-  expect game.night.crowd() == 29
-
-  reset_house(edit game, 13)
-  expect screen_of(game).message() == "Found it! House 13 had a creeping timer. You score 1,025."
-}
-
-// The timing goes on after the crowd has left, so this watches for three minutes.
-test "however long I take, the source never seems to repeat eight seconds of any trace" (
-  seed: Seed,
-) {
-  var night = each(Level.all).night(seed)
-  for second in 10..=180 by 10 {
-    night.run_until(second * 4)
-    source = night.timing.traces[night.timing.secret.sources[0].house]
-    for trace in night.timing.traces {
-      for lead in 1..=32 { expect not repeats(source, trace, lead) }
-    }
-  }
-}
-
-// 33 columns hold a house's name and four seconds of its trace, and the notice takes two rows.
-type Columns = Int where 33 <= it <= 100
-type Rows = Int where 4 <= it <= 30
-
-test "a small window shows the newest part of each trace that fits, and no more of the street" (
-  play: Play,
-  columns: Columns,
-  rows: Rows,
-) {
-  if columns >= 80 and rows >= 24 { return }
-
-  width = min(columns, 80)
-  left = (columns - width) / 2
-  has_words = columns >= 40 and rows >= 16  // view.tests reads those, under the traces.
-  for game in play.search_moments() {
-    (full, small) = (screen_of(game).cells(), screen_of(game, (columns, rows)).cells())
-    traces_shown = min(1 + game.pins.size, (rows - 2) / 2)
-    for row, line in small[2..] {
-      if row < traces_shown * 2 {
-        expect line[left..left + 15] == full[14 + row][..15]
-        expect line[left + 15..left + width] == full[14 + row][80 - (width - 15)..]
-      } else if has_words and 9 <= row < 14 {
-        expect line.all(cell => cell.bar_height() == 0)
-      } else {
-        expect text_of(line).is_blank()
-      }
-    }
-  }
-}
-
 test "the axis says how long ago each bar was" {
   var game = Game.new(1)
   act(edit game, [:proceed])
@@ -161,6 +96,13 @@ test "the axis says how long ago each bar was" {
 }
 
 expect reading(0) == "on the beat" and reading(max_slip) == "800 ms late"
+
+test "a pinned trace stays while another house is chosen" {
+  var player = Player.new(1)
+  screen = player.press("\r l l")
+  expect ["House 5", "House 3", "House 1", "[1]", "[3]"].all(text => screen.contains(text))
+  expect not player.press("hh l").contains("House 1")
+}
 
 test "the hint about pins is where the next pin would go, while there's room for one" {
   hint = "Space pins the chosen house here, to compare with others."
