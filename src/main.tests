@@ -13,6 +13,91 @@ with Env = FakeEnv { vars: Map(), arguments: ["--seed", "7"] },
   Stdout, Console = FakeStdout.new(),
   Terminal = FakeTerminal.new()
 
+fn resize_after(time: Duration, columns: Int, rows: Int) {
+  Terminal.after(time, columns, rows)
+  Signals.after(time, :winch)
+}
+
+// A terminal that takes this long over each frame.
+type SlowStdout { delay: Duration }
+
+SlowStdout is Stdout {
+  forward write, flush
+
+  fn write_unbuffered(self, data: [u8], more_ms: Int) -> Stdout.write_unbuffered {
+    _ = tasks.sleep(@delay)
+    Stdout.write_unbuffered(data, more_ms)
+  }
+}
+
+// A terminal at the end of a link that carries 20 KB a second, which is less than the show draws.
+type SlowLink {}
+
+SlowLink is Stdout {
+  forward write, flush
+
+  fn write_unbuffered(self, data: [u8], more_ms: Int) -> Stdout.write_unbuffered {
+    _ = tasks.sleep(50us * data.size)
+    Stdout.write_unbuffered(data, more_ms)
+  }
+}
+
+// Plays seed 3 over that link, and returns what the terminal has been sent by this time.
+fn sent_by(time: Duration) -> List<u8> {
+  Env.arguments = ["--seed", "3"]
+  Stdin.after(time + 1s, "q")
+  (_, sent) = tasks.all(
+    () => with Stdout = SlowLink {} { main() },
+    () => {
+      _ = tasks.sleep(time)
+      Stdout.out
+    },
+  )
+
+  sent
+}
+
+// ---- Starting
+
+test "it says so if there's no terminal" {
+  Terminal.attached = false
+  expect main() == 1 and Log.lines.any(line => line.contains("can't use the terminal"))
+}
+
+test "a seed that isn't a whole number is refused" {
+  Env.arguments = ["--seed", each("-1", "soon", "18446744073709551616")]
+  expect main() == 2
+}
+
+test "without --seed, the game picks one and says which" {
+  run_as_written()
+  Env.arguments = []
+  Stdin.after(1s, "q")
+  expect main() == 0 and Stdout.out.ends_with(": 0 points\n")
+}
+
+test "without --seed, each run has its own" {
+  run_as_written()
+  Env.arguments = []
+  var endings = Set<List<u8>>()
+  for run in 1..=3 {
+    Stdin.after(1s * run, "q")
+    expect main() == 0
+    endings.add(Stdout.out.cut_last('S').1 else [])
+  }
+
+  expect endings.size > 1
+}
+
+test "--storm works without --seed" {
+  run_as_written()
+  Env.arguments = ["--storm"]
+  Stdin.after(1s, "q")
+  expect main() == 0 and Stdout.out.ends_with(", storm: 0 points\n")
+}
+
+// ---- Stopping
+
 test "q quits, and the terminal is put back" {
   // If the q were lost, the program would rightly keep running.
   run_as_written()
@@ -35,15 +120,89 @@ test "the terminal is put back after SIGTERM" {
   expect Terminal.mode is :normal and Signals.exit_signal == :term
 }
 
-test "it says so if there's no terminal" {
-  Terminal.attached = false
-  expect main() == 1 and Log.lines.any(line => line.contains("can't use the terminal"))
+test "a slow terminal is put back too, after q or SIGTERM" {
+  run_as_written()
+  if each(true, false) { Stdin.after(1s, "q") } else { Signals.after(1s, :term) }
+  with Stdout = SlowStdout { delay: 3s } { _ = main() }
+  (on_screen, some(after)) =
+    Stdout.out.cut_bytes("\x1b[?1049l") else panic("it left the full screen")
+  expect Terminal.mode is :normal and on_screen.contains("Opening Night")
+  expect after.ends_with("Seed 7: 0 points\n") and not after.contains("Opening Night")
 }
 
-test "a seed that isn't a whole number is refused" {
-  Env.arguments = ["--seed", each("-1", "soon", "18446744073709551616")]
-  expect main() == 2
+test "a key before q or Ctrl-C counts, and one after it doesn't" {
+  run_as_written()
+  Env.arguments = ["--seed", "3"]
+  (key, code) = each(("q", 0), ("\x03", 130))
+  (typed, points) = each(("r{key}", 1300), ("{key}r", 0))
+  Stdin.after(1s, "\rhhhjf" + typed)
+  expect main() == code and Stdout.out.ends_with("Seed 3: {points} points\n")
 }
+
+test "the game ends when its input does, and the last keys count" {
+  run_as_written()
+  Env.arguments = ["--seed", "3"]
+  Stdin.stays_open = false
+  Stdin.after(1s, "\rhhhjfr")
+  expect main() == 130 and Stdout.out.ends_with("Seed 3: 1300 points\n")
+}
+
+// ---- The score that's printed
+
+test "the score that's printed is the season's total, in any window and either season" {
+  run_as_written()
+  (is_storm, columns, rows, keys, ending) = each(
+    (false, 39, 16, "\rhhhjffr", "Seed 3: 1300 points"),
+    (true, 80, 24, "\rffhhhjrhkr\r", "Seed 3, storm: 1300 points"),
+    (
+      false,
+      80,
+      24,
+      "\rrlrlrlr\r\r\rffllljr\r\rffhhhhjr\r\rffhhjr\r\rffhhjr\r\rfpr",
+      "Seed 3: 4800 points",
+    ),
+  )
+  Env.arguments = if is_storm { ["--storm", "--seed", "3"] } else { ["--seed", "3"] }
+  resize_after(500ms, columns, rows)
+  Stdin.after(1s, keys)
+  Stdin.after(2s, "q")
+  expect main() == 0 and Stdout.out.ends_with("{ending}\n")
+}
+
+test "leaving during a later night keeps the points that were won" {
+  run_as_written()
+  Env.arguments = ["--seed", "3"]
+  (key, code) = each(("q", 0), ("\x03", 130))
+  Stdin.after(1s, "\rhhhj")
+  Stdin.after(10s, "r\r\r")
+  Stdin.after(30s, key)
+  expect main() == code and Stdout.out.contains("Carol Night")
+  expect Stdout.out.ends_with("Seed 3: 1300 points\n")
+}
+
+test "mending each of seed 3's storm faults a second after it begins prints a perfect score" {
+  set_time_limit(120s)
+  run_as_written()
+  Env.arguments = ["--storm", "--seed", "3"]
+  var start = 1s
+  for level in season.Level.all {
+    Stdin.after(start, "\r")
+    var chosen = 1
+    for source in level.night(3, :storm).timing.secret.sources {
+      number = source.house + 1
+      Stdin.after(start + 250ms * (source.onset + 1) + 1s, keys_for(walk(chosen, number)) + "r")
+      chosen = number
+    }
+
+    Stdin.after(start + 19s, "\r")
+    start += 20s
+  }
+
+  Stdin.after(start, "q")
+  expect main() == 0 and Stdout.out.ends_with("Seed 3, storm: 6100 points\n")
+}
+
+// ---- Each key counts once, from when it arrives
 
 // With seed 3, the first night's source is house 16.
 test "the same seed and timed keys print the same score, whenever the show is started" {
@@ -58,18 +217,6 @@ test "the same seed and timed keys print the same score, whenever the show is st
   Stdin.after(start + 20100ms, "r")
   Stdin.after(start + 25s, "q")
   expect main() == 0 and Stdout.out.ends_with("Seed 3: 1150 points\n")
-}
-
-// A terminal that takes this long over each frame.
-type SlowStdout { delay: Duration }
-
-SlowStdout is Stdout {
-  forward write, flush
-
-  fn write_unbuffered(self, data: [u8], more_ms: Int) -> Stdout.write_unbuffered {
-    _ = tasks.sleep(@delay)
-    Stdout.write_unbuffered(data, more_ms)
-  }
 }
 
 // With seed 3, house 16 first slips five seconds in, and a reset before that is wasted.
@@ -136,39 +283,54 @@ test "whatever keys and resizes come with it, each key counts once, and from its
   expect Stdout.out.ends_with("Seed 3: {expected.total()} points\n")
 }
 
+test "more keys than the inbox holds all count, in order" {
+  set_time_limit(120s)
+  run_as_written()
+  Env.arguments = ["--seed", "3"]
+  Stdin.after(1s, "\rhhh" + "kj".repeat(inbox.max_waiting) + "frq")
+  expect main() == 0 and Stdout.out.ends_with("Seed 3: 1300 points\n")
+}
+
+test "an arrow that arrives in two parts is one key, unless its Esc is left alone too long" {
+  run_as_written()
+  sim.set_max_delay(0ms)
+  Env.arguments = ["--seed", "3"]
+  (gap, points) = each((40ms, 1300), (60ms, 0))
+  Stdin.after(1s, "\rhhh\x1b")
+  Stdin.after(1s + gap, "[Bfrq")
+  expect main() == 0 and Stdout.out.ends_with("Seed 3: {points} points\n")
+}
+
+test "a stray Esc doesn't swallow the key after it" {
+  run_as_written()
+  Env.arguments = ["--seed", "3"]
+  Stdin.after(1s, "\rhhhj")
+  Stdin.after(10s, "\x1br")
+  Stdin.after(11s, "q")
+  expect main() == 0 and Stdout.out.ends_with("Seed 3: 1300 points\n")
+}
+
+// ---- The screen keeps up
+
+test "a key is on the screen at once, and doesn't wait for the next frame" {
+  run_as_written()
+  sim.set_max_delay(0ms)
+  Stdin.after(1010ms, "\r")
+  Stdin.after(2s, "q")
+  (_, sent) = tasks.all(main, () => {
+    _ = tasks.sleep(1012ms)
+    Stdout.out
+  })
+
+  expect sent.contains("Timing")
+}
+
 test "frames don't pile up for a terminal that's behind" {
   run_as_written()
   Stdin.after(1s, "\r")
   Stdin.after(60s, "q")
   with Stdout = SlowStdout { delay: 10s } { expect main() == 0 }
   expect Stdout.out.size < 100_000
-}
-
-// A terminal at the end of a link that carries 20 KB a second, which is less than the show draws.
-type SlowLink {}
-
-SlowLink is Stdout {
-  forward write, flush
-
-  fn write_unbuffered(self, data: [u8], more_ms: Int) -> Stdout.write_unbuffered {
-    _ = tasks.sleep(50us * data.size)
-    Stdout.write_unbuffered(data, more_ms)
-  }
-}
-
-// Plays seed 3 over that link, and returns what the terminal has been sent by this time.
-fn sent_by(time: Duration) -> List<u8> {
-  Env.arguments = ["--seed", "3"]
-  Stdin.after(time + 1s, "q")
-  (_, sent) = tasks.all(
-    () => with Stdout = SlowLink {} { main() },
-    () => {
-      _ = tasks.sleep(time)
-      Stdout.out
-    },
-  )
-
-  sent
 }
 
 // House 16 first slips five seconds in, and the crowd notices four seconds after that.
@@ -189,11 +351,6 @@ type Prod = move | pin | reset | skip | unused_key | ctrl_l | resize
 data Burst { prod: Prod, repeats: Repeats, gap: Gap }
 
 type Bursts = List<Burst> where it.size <= 3
-
-fn resize_after(time: Duration, columns: Int, rows: Int) {
-  Terminal.after(time, columns, rows)
-  Signals.after(time, :winch)
-}
 
 test "whatever came before, a slow link shows a key or a resize within a second" (
   bursts: Bursts,
@@ -233,151 +390,4 @@ test "Ctrl-L on a slow link draws the whole screen again, and doesn't move the c
   Stdin.after(1s + reset_at, "r")
   expect sent_by(7s).utf8_lossy().count("\x1b[2J") == 2
   expect Stdout.out.ends_with("Seed 3: {points} points\n")
-}
-
-test "a slow terminal is put back too, after q or SIGTERM" {
-  run_as_written()
-  if each(true, false) { Stdin.after(1s, "q") } else { Signals.after(1s, :term) }
-  with Stdout = SlowStdout { delay: 3s } { _ = main() }
-  (on_screen, some(after)) =
-    Stdout.out.cut_bytes("\x1b[?1049l") else panic("it left the full screen")
-  expect Terminal.mode is :normal and on_screen.contains("Opening Night")
-  expect after.ends_with("Seed 7: 0 points\n") and not after.contains("Opening Night")
-}
-
-test "leaving during a later night keeps the points that were won" {
-  run_as_written()
-  Env.arguments = ["--seed", "3"]
-  (key, code) = each(("q", 0), ("\x03", 130))
-  Stdin.after(1s, "\rhhhj")
-  Stdin.after(10s, "r\r\r")
-  Stdin.after(30s, key)
-  expect main() == code and Stdout.out.contains("Carol Night")
-  expect Stdout.out.ends_with("Seed 3: 1300 points\n")
-}
-
-test "a key before q or Ctrl-C counts, and one after it doesn't" {
-  run_as_written()
-  Env.arguments = ["--seed", "3"]
-  (key, code) = each(("q", 0), ("\x03", 130))
-  (typed, points) = each(("r{key}", 1300), ("{key}r", 0))
-  Stdin.after(1s, "\rhhhjf" + typed)
-  expect main() == code and Stdout.out.ends_with("Seed 3: {points} points\n")
-}
-
-test "the game ends when its input does, and the last keys count" {
-  run_as_written()
-  Env.arguments = ["--seed", "3"]
-  Stdin.stays_open = false
-  Stdin.after(1s, "\rhhhjfr")
-  expect main() == 130 and Stdout.out.ends_with("Seed 3: 1300 points\n")
-}
-
-test "a key is on the screen at once, and doesn't wait for the next frame" {
-  run_as_written()
-  sim.set_max_delay(0ms)
-  Stdin.after(1010ms, "\r")
-  Stdin.after(2s, "q")
-  (_, sent) = tasks.all(main, () => {
-    _ = tasks.sleep(1012ms)
-    Stdout.out
-  })
-
-  expect sent.contains("Timing")
-}
-
-test "more keys than the inbox holds all count, in order" {
-  set_time_limit(120s)
-  run_as_written()
-  Env.arguments = ["--seed", "3"]
-  Stdin.after(1s, "\rhhh" + "kj".repeat(inbox.max_waiting) + "frq")
-  expect main() == 0 and Stdout.out.ends_with("Seed 3: 1300 points\n")
-}
-
-test "an arrow that arrives in two parts is one key, unless its Esc is left alone too long" {
-  run_as_written()
-  sim.set_max_delay(0ms)
-  Env.arguments = ["--seed", "3"]
-  (gap, points) = each((40ms, 1300), (60ms, 0))
-  Stdin.after(1s, "\rhhh\x1b")
-  Stdin.after(1s + gap, "[Bfrq")
-  expect main() == 0 and Stdout.out.ends_with("Seed 3: {points} points\n")
-}
-
-test "a stray Esc doesn't swallow the key after it" {
-  run_as_written()
-  Env.arguments = ["--seed", "3"]
-  Stdin.after(1s, "\rhhhj")
-  Stdin.after(10s, "\x1br")
-  Stdin.after(11s, "q")
-  expect main() == 0 and Stdout.out.ends_with("Seed 3: 1300 points\n")
-}
-
-test "without --seed, each run has its own" {
-  run_as_written()
-  Env.arguments = []
-  var endings = Set<List<u8>>()
-  for run in 1..=3 {
-    Stdin.after(1s * run, "q")
-    expect main() == 0
-    endings.add(Stdout.out.cut_last('S').1 else [])
-  }
-
-  expect endings.size > 1
-}
-
-test "without --seed, the game picks one and says which" {
-  run_as_written()
-  Env.arguments = []
-  Stdin.after(1s, "q")
-  expect main() == 0 and Stdout.out.ends_with(": 0 points\n")
-}
-
-test "mending each of seed 3's storm faults a second after it begins prints a perfect score" {
-  set_time_limit(120s)
-  run_as_written()
-  Env.arguments = ["--storm", "--seed", "3"]
-  var start = 1s
-  for level in season.Level.all {
-    Stdin.after(start, "\r")
-    var chosen = 1
-    for source in level.night(3, :storm).timing.secret.sources {
-      number = source.house + 1
-      Stdin.after(start + 250ms * (source.onset + 1) + 1s, keys_for(walk(chosen, number)) + "r")
-      chosen = number
-    }
-
-    Stdin.after(start + 19s, "\r")
-    start += 20s
-  }
-
-  Stdin.after(start, "q")
-  expect main() == 0 and Stdout.out.ends_with("Seed 3, storm: 6100 points\n")
-}
-
-test "--storm works without --seed" {
-  run_as_written()
-  Env.arguments = ["--storm"]
-  Stdin.after(1s, "q")
-  expect main() == 0 and Stdout.out.ends_with(", storm: 0 points\n")
-}
-
-test "the score that's printed is the season's total, in any window and either season" {
-  run_as_written()
-  (is_storm, columns, rows, keys, ending) = each(
-    (false, 39, 16, "\rhhhjffr", "Seed 3: 1300 points"),
-    (true, 80, 24, "\rffhhhjrhkr\r", "Seed 3, storm: 1300 points"),
-    (
-      false,
-      80,
-      24,
-      "\rrlrlrlr\r\r\rffllljr\r\rffhhhhjr\r\rffhhjr\r\rffhhjr\r\rfpr",
-      "Seed 3: 4800 points",
-    ),
-  )
-  Env.arguments = if is_storm { ["--storm", "--seed", "3"] } else { ["--seed", "3"] }
-  resize_after(500ms, columns, rows)
-  Stdin.after(1s, keys)
-  Stdin.after(2s, "q")
-  expect main() == 0 and Stdout.out.ends_with("{ending}\n")
 }
