@@ -169,6 +169,16 @@ test "the score that's printed is the season's total, in any window and either s
   expect main() == 0 and Stdout.out.ends_with("{ending}\n")
 }
 
+test "README.md's example prints its score, however its five seconds are used" {
+  run_as_written()
+  Env.arguments = ["--seed", "3"]
+  Stdin.after(1s, "\r")
+  Stdin.after(each(1s, 3s, 6s), "ff")
+  Stdin.after(6s + 1ms, "hhhjr")
+  Stdin.after(20s, " lkq")
+  expect main() == 0 and Stdout.out.ends_with("Seed 3: 1300 points\n")
+}
+
 test "leaving during a later night keeps the points that were won" {
   run_as_written()
   Env.arguments = ["--seed", "3"]

@@ -87,6 +87,19 @@ test "a lost night's traces stand still from its last tick, in a window of any s
   expect screen_of(later, (40, 10)).cells() == screen_of(game, (40, 10)).cells()
 }
 
+test "README.md's example draws the traces that it shows" {
+  var player = watching(3)
+  screen = player.press("ffhhhjr lk")
+  expect screen.message() == "Found it! House 16 had a wobbly timer. You score 1,300."
+  expect screen.frame.text().lines()[13..18] == [
+    "─ Timing ──────────────── 12s ago ─────── 8s ago ──────── 4s ago ────────── now",
+    "  House 17            ┊       ┊       ┊       ┊       ┊       ┊       ┊    ▁▁▂▃",
+    "  550 ms late  .......┊.......┊.......┊.......┊.......┊.......┊▁▁▂▃▃▄▅▅▆▇▇█████",
+    "  House 16            ┊       ┊       ┊       ┊       ┊       ┊       ▁▁▂▃▃▄▃▃▂",
+    "  500 ms late  .......┊.......┊.......┊.......┊.......┊...▁▁▂▃▃▄▅▅▆▇▇██████████",
+  ]
+}
+
 test "the axis says how long ago each bar was" {
   var game = Game.new(1)
   act(edit game, [:proceed])
