@@ -1,5 +1,4 @@
 // Puts the parts of the screen together, in a window of any size.
-import arrays
 import extra/tui { Frame }
 import ./cards
 import ./game { Game }
@@ -46,7 +45,7 @@ fn full_picture(game: Game) -> Frame {
 fn small_picture(game: Game, size: (Int, Int)) -> Frame {
   var frame = notice_and_traces(game, size)
   left = (frame.columns - Layout.small.min_columns) / 2
-  columns = arrays.map(layout.small_figure_columns, column => left + column)
+  columns = layout.small_figure_columns.map(column => left + column)
   draw_figures(edit frame, layout.small_figures_row, columns, game)
   if game.phase is not :watching {
     ink.centered(edit frame, layout.small_title_row, cards.title(game.phase), ink.heading)
@@ -83,7 +82,7 @@ fn draw_header(edit frame: Frame, game: Game) {
 }
 
 // The spectators, the resets and the score each begin at their own column.
-fn draw_figures(edit frame: Frame, row: Int, columns: [Int; 3], game: Game) {
+fn draw_figures(edit frame: Frame, row: Int, columns: [Int], game: Game) {
   tonight = game.night
   spent = game.level.resets_in(game.weather) - tonight.resets_left
   resets = "◆".repeat(tonight.resets_left) + "◇".repeat(spent)
